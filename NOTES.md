@@ -1,0 +1,27 @@
+# Notes
+
+## Open questions about the spec
+- **What is "smallest"?** Taken as the least total opening area. A tie goes to fewer pipes, and then
+  to the pipe that the catalog lists first. Prices aren't considered.
+- **Does water over the road rule an option out?** Taken as no, since the spec judges by fields and
+  fish alone. A low road can spare the fields by acting as a spillway, so the recommendation says
+  when water crosses it.
+- **Which floods must the fields be spared in?** Every one, unless it's marked `check_only`.
+- **What if no option both spares the fields and passes fish?** Nothing is recommended. The options
+  are still ranked.
+- **What are the fish limits?** Taken as a least depth and a greatest speed anywhere in the pipe, and
+  a greatest drop at its outlet, at each low flow that the user lists.
+- **May an option mix pipes?** Taken as no. Its pipes are alike, lie at one level, and share the flow
+  equally, even a low flow.
+
+## Rules that must always hold
+1. An option that fails my fish limits is never recommended.
+2. An option that floods one of my fields in a design flood is never recommended.
+3. The recommendation is the smallest option that does neither, and there is one whenever such an
+   option exists.
+4. At each flow, the higher of the inlet and outlet water levels governs, and the report says which.
+5. Every option is a whole number of catalog pipes that fit under my road, and none that fits is
+   left out.
+6. No water is lost or invented: what goes through the pipes and over the road adds up to the flow,
+   and both are driven by the same water level.
+7. A mistake in my site file is refused and pointed out, and never turned into a design.
