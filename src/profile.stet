@@ -1,0 +1,85 @@
+// Traces a steady water surface by the standard step method, in a stream or in a pipe.
+// Distances increase upstream.
+import ./roots
+
+// What a flow is like at one place and depth.
+pub data Hydraulics { velocity_head: F64, friction_slope: F64 }
+
+// A length of stream or pipe that carries one flow.
+pub trait Waterway {
+  bed(self, distance: F64) -> F64
+  critical_depth(self, distance: F64) -> F64
+  hydraulics(self, distance: F64, depth: F64) -> Hydraulics
+}
+
+// A point of a profile, with the energy that friction took between it and the profile's start.
+pub data Point { distance: F64, depth: F64, friction_loss: F64 = 0.0 }
+
+// A step is accepted when two half steps agree with it this closely, in feet or meters.
+const absolute_tolerance = 1e-5
+const relative_tolerance = 5e-5
+
+// A step this small, as a share of the whole way, is accepted regardless. That crosses a ledge in
+// the profile, where no step is small enough to agree with its halves.
+const smallest_step = 1e-6
+
+// Continues a profile as far as `to`. Slow (subcritical) water is controlled from below, so it's
+// traced upstream, and fast (supercritical) water is traced downstream. Where the energy doesn't
+// allow that kind of flow, the depth is exactly the critical one.
+pub fn trace_to<W: Waterway>(waterway: W, start: Point, to: F64) -> Point {
+  var point = start, done = 0.0, share = 1.0
+  while done < 1.0 {
+    share = min(share, 1.0 - done)
+    end = if done + share < 1.0 {
+      start.distance + (done + share) * (to - start.distance)
+    } else {
+      to
+    }
+
+    whole = step(waterway, point, end)
+    halves = step(waterway, step(waterway, point, (point.distance + end) / 2.0), end)
+    if share <= smallest_step or whole.agrees_with(halves) {
+      point = halves
+      done += share
+      share *= 2.0
+    } else {
+      share /= 4.0
+    }
+  }
+
+  point
+}
+
+fn Point.agrees_with(self, other: Point) -> Bool {
+  @depth.is_near(other.depth, absolute_tolerance + relative_tolerance * @depth)
+    and @friction_loss.is_near(
+      other.friction_loss,
+      absolute_tolerance + relative_tolerance * @friction_loss,
+    )
+}
+
+// Finds the depth at `to` for which the energy upstream is the energy downstream plus friction.
+fn step<W: Waterway>(waterway: W, from: Point, to: F64) -> Point {
+  run = to - from.distance
+  if run == 0.0 { return from }
+
+  known = waterway.hydraulics(from.distance, from.depth)
+  energy = waterway.bed(from.distance) - waterway.bed(to) + from.depth + known.velocity_head
+  critical = waterway.critical_depth(to)
+  (lowest, highest) = if run > 0.0 { (critical, F64.infinity()) } else { (0.0, critical) }
+  depth = roots.solve_rising(from.depth, lowest, highest, trial => {
+    there = waterway.hydraulics(to, trial)
+    excess = trial + there.velocity_head - energy - run * mean_friction_slope(known, there)
+
+    // Fast water has less energy the deeper it is.
+    if run > 0.0 { excess } else { -excess }
+  })
+
+  loss = run.abs() * mean_friction_slope(known, waterway.hydraulics(to, depth))
+  Point { distance: to, depth, friction_loss: from.friction_loss + loss }
+}
+
+// The friction slope that goes with the mean of the two ends' conveyances.
+fn mean_friction_slope(a: Hydraulics, b: Hydraulics) -> F64 {
+  (2.0 / (1.0 / a.friction_slope.sqrt() + 1.0 / b.friction_slope.sqrt())).powi(2)
+}
