@@ -1,0 +1,174 @@
+// A surveyed cross-section of the stream and its flood plain.
+import json { Json }
+import ./profile { Hydraulics }
+import ./quantities { Coordinate, Distance, Roughness }
+import ./roots
+import ./units { Units }
+
+pub data Section {
+  distance: Distance,                      // Along the stream, away from the culvert.
+  points: List<(Coordinate, Coordinate)>,  // Offsets and elevations, from left to right.
+  roughness: Roughness,
+  flood_plain: FloodPlain?,
+}
+  where points.size >= 2, "needs at least two points",
+    every i in 1..points.size { points[i - 1].0 <= points[i].0 },
+    "the points' offsets must not decrease",
+    points[0].0 + 0.01 <= points[points.size - 1].0, "must be at least 0.01 wide",
+    if flood_plain is some(plain) {
+      points[0].0 <= plain.left_bank and plain.right_bank <= points[points.size - 1].0
+    }, "the banks must lie within the points' offsets"
+
+// The ground beyond the offsets of the two banks.
+pub data FloodPlain { left_bank: Coordinate, right_bank: Coordinate, roughness: Roughness }
+  where left_bank < right_bank, "left_bank must be less than right_bank"
+
+pub Section is Json
+
+// A section, cut up for computing.
+pub type Ground {
+  pub readonly bed: F64,
+  pub readonly brim: F64,  // The elevation of the lower end. Above an end, a wall is assumed.
+  zones: List<Zone>,
+  units: Units,
+}
+
+// The channel and each side's flood plain carry water separately. Taken as one, shallow water on a
+// field would seem to slow the whole stream.
+data Zone { roughness: F64, strips: List<Strip> }
+
+// A straight piece of ground, with the heights of its ends above the bed.
+data Strip { width: F64, low: F64, high: F64 }
+
+// The water in a section. `energy_factor` corrects the velocity head for the zones' unequal speeds.
+pub data Wetted { area: F64, conveyance: F64, energy_factor: F64 }
+
+pub fn Wetted.hydraulics(self, flow: F64, units: Units) -> Hydraulics {
+  Hydraulics {
+    velocity_head: @energy_factor * units.velocity_head(flow / @area),
+    friction_slope: (flow / @conveyance).powi(2),
+  }
+}
+
+pub fn Ground.new(section: Section, units: Units) -> Ground {
+  (left, left_top) = section.points[0]
+  (right, right_top) = section.points[section.points.size - 1]
+  plain = section.flood_plain
+    else FloodPlain { left_bank: left, right_bank: right, roughness: section.roughness }
+  bed = section.bed()
+  var zones: List<Zone> = [
+    Zone { roughness: plain.roughness, strips: [] },
+    Zone { roughness: section.roughness, strips: [] },
+    Zone { roughness: plain.roughness, strips: [] },
+  ]
+
+  for (offset, top) in [(left, left_top), (right, right_top)] {
+    wall = Strip { width: 0.0, low: top - bed, high: F64.infinity() }
+    zones[plain.zone_at(offset)].strips.push(wall)
+  }
+
+  for i in 1..section.points.size {
+    var from: (F64, F64) = section.points[i - 1]
+    to: (F64, F64) = section.points[i]
+    for bank in [plain.left_bank, plain.right_bank] {
+      if from.0 < bank < to.0 {
+        on_bank: (F64, F64) = (bank, from.1 + (to.1 - from.1) * (bank - from.0) / (to.0 - from.0))
+        zones[plain.zone_at((from.0 + bank) / 2.0)].strips.push(Strip(from, on_bank, bed))
+        from = on_bank
+      }
+    }
+
+    zones[plain.zone_at((from.0 + to.0) / 2.0)].strips.push(Strip(from, to, bed))
+  }
+
+  Ground { bed, brim: min(left_top, right_top), zones, units }
+}
+
+// The lowest elevation that can hold water. A crack with no width can't.
+pub fn Section.bed(self) -> F64 {
+  var lowest = F64.infinity()
+  for i in 1..@points.size {
+    (from, to) = (@points[i - 1], @points[i])
+    if to.0 - from.0 > 1e-9 { lowest = min(lowest, min(from.1, to.1)) }
+  }
+
+  lowest
+}
+
+fn FloodPlain.zone_at(self, offset: F64) -> Int {
+  if offset < @left_bank { 0 } else if offset <= @right_bank { 1 } else { 2 }
+}
+
+fn Strip.new(from: (F64, F64), to: (F64, F64), bed: F64) -> Strip {
+  Strip { width: to.0 - from.0, low: min(from.1, to.1) - bed, high: max(from.1, to.1) - bed }
+}
+
+pub fn Ground.wetted(self, depth: F64) -> Wetted {
+  var area = 0.0, conveyance = 0.0, energy_flux = 0.0
+  for zone in @zones {
+    (zone_area, perimeter) = zone.area_and_perimeter(depth)
+    if zone_area > 0.0 {
+      zone_conveyance = @units.conveyance(zone_area, perimeter, zone.roughness)
+      area += zone_area
+      conveyance += zone_conveyance
+      energy_flux += zone_conveyance * (zone_conveyance / zone_area).powi(2)
+    }
+  }
+
+  Wetted { area, conveyance, energy_factor: energy_flux / conveyance * (area / conveyance).powi(2) }
+}
+
+fn Zone.area_and_perimeter(self, depth: F64) -> (F64, F64) {
+  var area = 0.0, perimeter = 0.0
+  for strip in @strips {
+    if depth <= strip.low { continue }
+    rise = min(depth, strip.high) - strip.low
+    width = if depth < strip.high {
+      strip.width * rise / (strip.high - strip.low)
+    } else {
+      strip.width
+    }
+
+    area += width * (depth - strip.low - rise / 2.0)
+    perimeter += (width * width + rise * rise).sqrt()
+  }
+
+  (area, perimeter)
+}
+
+// The depth of uniform flow on this slope.
+pub fn Ground.normal_depth(self, flow: F64, slope: F64) -> F64 {
+  needed = flow / slope.sqrt()
+  roots.solve_rising(1.0, 0.0, F64.infinity(), depth => @wetted(depth).conveyance - needed)
+}
+
+// The depth at which the flow has the least energy.
+pub fn Ground.critical_depth(self, flow: F64) -> F64 {
+  // A flood plain can give the energy several dips, so first sample the depths, from the top down.
+  // No depth is better than one whose whole energy is below it, or one whose velocity head alone is
+  // too much.
+  var best = @nearest_dip(1.0, flow)
+  var least = @energy(best, flow)
+  var depth = least
+  while @units.velocity_head(flow / @wetted(depth).area) < least {
+    energy = @energy(depth, flow)
+    if energy < least {
+      best = depth
+      least = energy
+    }
+
+    depth *= 0.99
+  }
+
+  @nearest_dip(best, flow)
+}
+
+fn Ground.nearest_dip(self, guess: F64, flow: F64) -> F64 {
+  roots.solve_rising(guess, 0.0, F64.infinity(), depth => {
+    @energy(depth * 1.00001, flow) - @energy(depth * 0.99999, flow)
+  })
+}
+
+fn Ground.energy(self, depth: F64, flow: F64) -> F64 {
+  depth + @wetted(depth).hydraulics(flow, @units).velocity_head
+}

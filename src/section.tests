@@ -1,0 +1,68 @@
+fn ground(points: Str, more: Str = "") -> Ground {
+  text = "\{\"distance\": 0, \"roughness\": 0.03, \"points\": {points}{more}}"
+  Ground(json.decode_strict<Section>(text), :si)
+}
+
+const trapezoid = "[[0, 12], [4, 10], [7, 10], [11, 12]]"
+
+// A channel that's 2 wide and 1 deep, between two level fields that are 50 wide.
+const valley = "[[0, 3], [0, 1], [50, 1], [50, 0], [52, 0], [52, 1], [102, 1], [102, 3]]"
+const fields = `, "flood_plain": {"left_bank": 50, "right_bank": 52, "roughness": 0.06}`
+
+fn manning(area: F64, perimeter: F64, roughness: F64) -> F64 {
+  area * (area / perimeter).pow(2.0 / 3.0) / roughness
+}
+
+test "a trapezoid has the textbook's area and conveyance" {
+  wetted = ground(trapezoid).wetted(1.0)
+  expect wetted.area.is_near(5.0, 1e-9)
+  expect wetted.conveyance.is_near(manning(5.0, 3.0 + 2.0 * 5.0.sqrt(), 0.03), 1e-9)
+  expect wetted.energy_factor.is_near(1.0, 1e-9)
+}
+
+test "the normal depth satisfies Manning's formula" {
+  flow = manning(5.0, 3.0 + 2.0 * 5.0.sqrt(), 0.03) * 0.002.sqrt()
+  expect ground(trapezoid).normal_depth(flow, 0.002).is_near(1.0, 1e-8)
+}
+
+test "the critical depth has a Froude number of 1" {
+  expect ground(trapezoid).critical_depth((9.80665 * 125.0 / 7.0).sqrt()).is_near(1.0, 1e-6)
+}
+
+test "walls stand on the ends of the survey" {
+  flat = ground("[[0, 5], [4, 5]]")
+  expect flat.brim == 5.0
+  expect flat.wetted(2.0).conveyance.is_near(manning(8.0, 8.0, 0.03), 1e-9)
+}
+
+test "a crack with no width isn't the bed" {
+  expect ground("[[0, 5], [2, 4], [2, 0], [2, 4], [4, 5]]").bed == 4.0
+}
+
+test "the flood plain carries its water separately" {
+  (channel, field) = (manning(3.0, 4.0, 0.03), manning(25.0, 50.5, 0.06))
+  total = channel + 2.0 * field
+  wetted = ground(valley, fields).wetted(1.5)
+  expect wetted.conveyance.is_near(total, 1e-9)
+
+  factor = (channel.powi(3) / 9.0 + 2.0 * field.powi(3) / 625.0) * 53.0 * 53.0 / total.powi(3)
+  expect wetted.energy_factor.is_near(factor, 1e-9)
+}
+
+test "a bank between two points cuts the ground there" {
+  banks = `, "flood_plain": {"left_bank": 1, "right_bank": 3, "roughness": 0.06}`
+  cut = ground("[[0, 4], [4, 0]]", banks).wetted(3.5)
+  surveyed = ground("[[0, 4], [1, 3], [3, 1], [4, 0]]", banks).wetted(3.5)
+  expect cut.conveyance.is_near(surveyed.conveyance, 1e-9)
+}
+
+test "of several dips in the energy, the critical depth is at the lowest" {
+  (section, flow) = (ground(valley, fields), each(2.0, 3.5, 4.0, 4.5, 5.0, 6.0, 9.0, 40.0))
+  least = section.energy(section.critical_depth(flow), flow)
+  for i in 1..3000 { expect least <= section.energy(F64(i) / 1000.0, flow) + 1e-3 }
+}
+
+test "a section that makes no sense is refused" {
+  expect ground(each("[]", "[[0, 1]]", "[[0, 1], [0, 2]]", "[[0, 1], [5, 0], [4, 1]]")) fails _
+  expect ground(trapezoid, fields) fails _
+}
