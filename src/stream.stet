@@ -1,0 +1,122 @@
+// The stream on each side of the road. Below it, the stream sets the level at the outlet. Above it,
+// the stream carries the culvert's backwater up to the fields.
+import json { Json }
+import ./profile { Hydraulics, Point, Waterway }
+import ./section { Ground, Section, Wetted }
+import ./units { Units }
+
+pub data Stream {
+  slope: Slope,  // Past the farthest section downstream, where the flow is taken to be uniform.
+  downstream: Sections,
+  upstream: Sections,
+}
+
+type Slope = F64 where 1e-6 <= it <= 1.0, "must be from 0.000001 to 1"
+
+type Sections = List<Section>
+  where it.size > 0 and it[0].distance == 0.0, "must begin with a section at distance 0",
+    every i in 1..it.size { it[i - 1].distance < it[i].distance }, "the distances must increase"
+
+pub Stream is Json
+
+// The sections on one side of the road, carrying one flow. They're in order, going upstream.
+pub type Side { stations: List<Station>, flow: F64, units: Units }
+
+// Here a distance increases upstream, so below the road it's negative.
+data Station { distance: F64, ground: Ground, critical_depth: F64 }
+
+// A water surface along one side, as the depth at each of its sections.
+pub type Surface { depths: List<F64> }
+
+// The level at the outlet, and how far from it the sections are that the water stands higher than.
+pub data Tailwater { level: F64, overfull_sections: List<F64> }
+
+pub fn Stream.tailwater(self, flow: F64, units: Units) -> Tailwater {
+  stations = @downstream.reversed().map(section => Station(section, -section.distance, flow, units))
+  side = Side { stations, flow, units }
+  farthest = side.stations[0].ground
+  surface = side.trace_from(farthest.bed + farthest.normal_depth(flow, @slope))
+  Tailwater { level: side.level_at(surface, 0.0), overfull_sections: side.overfull(surface) }
+}
+
+pub fn Stream.upstream_side(self, flow: F64, units: Units) -> Side {
+  stations = @upstream.map(section => Station(section, section.distance, flow, units))
+  Side { stations, flow, units }
+}
+
+fn Station.new(section: Section, distance: F64, flow: F64, units: Units) -> Station {
+  ground = Ground(section, units)
+  Station { distance, critical_depth: ground.critical_depth(flow), ground }
+}
+
+// Traces the surface upstream from this level at the lowest section. The stream is never taken to
+// be shallower than its critical depth.
+pub fn Side.trace_from(self, level: F64) -> Surface {
+  first = @stations[0]
+  var depths: List<F64> = [max(level - first.ground.bed, first.critical_depth)]
+  for i in 1..@stations.size {
+    depths.push(@depth_above(i - 1, depths[i - 1], @stations[i].distance))
+  }
+
+  Surface { depths }
+}
+
+// The water level at a distance that's within the sections.
+pub fn Side.level_at(self, surface: Surface, distance: F64) -> F64 {
+  below = @stations.find_last_where(station => station.distance <= distance)
+    else panic("the distance is within the sections")
+  if @stations[below].distance == distance { return @level_of(below, surface) }
+  @reach(below).bed(distance) + @depth_above(below, surface.depths[below], distance)
+}
+
+// The distances from the road of the sections where the water is above an end of the survey.
+pub fn Side.overfull(self, surface: Surface) -> List<F64> {
+  var distances = List<F64>()
+  for i, station in @stations {
+    if @level_of(i, surface) > station.ground.brim { distances.push(station.distance.abs()) }
+  }
+
+  distances
+}
+
+fn Side.level_of(self, station: Int, surface: Surface) -> F64 {
+  @stations[station].ground.bed + surface.depths[station]
+}
+
+fn Side.depth_above(self, station: Int, depth: F64, distance: F64) -> F64 {
+  start = Point { distance: @stations[station].distance, depth }
+  profile.trace_to(@reach(station), start, distance).depth
+}
+
+fn Side.reach(self, below: Int) -> Reach {
+  Reach { lower: @stations[below], upper: @stations[below + 1], flow: @flow, units: @units }
+}
+
+// The stream between two sections, which changes evenly from one into the other.
+data Reach { lower: read Station, upper: read Station, flow: F64, units: Units }
+
+fn Reach.blend(self, distance: F64, lower: F64, upper: F64) -> F64 {
+  share = (distance - @lower.distance) / (@upper.distance - @lower.distance)
+  lower * (1.0 - share) + upper * share
+}
+
+Reach is Waterway {
+  fn bed(self, distance: F64) -> F64 { @blend(distance, @lower.ground.bed, @upper.ground.bed) }
+
+  // A rectangle's width goes as its critical depth to the power of -1.5, so that's what is blended.
+  fn critical_depth(self, distance: F64) -> F64 {
+    @blend(distance, @lower.critical_depth.pow(-1.5), @upper.critical_depth.pow(-1.5))
+      .pow(-1.0 / 1.5)
+  }
+
+  fn hydraulics(self, distance: F64, depth: F64) -> Hydraulics {
+    (lower, upper) = (@lower.ground.wetted(depth), @upper.ground.wetted(depth))
+    wetted = Wetted {
+      area: @blend(distance, lower.area, upper.area),
+      conveyance: @blend(distance, lower.conveyance, upper.conveyance),
+      energy_factor: @blend(distance, lower.energy_factor, upper.energy_factor),
+    }
+
+    wetted.hydraulics(@flow, @units)
+  }
+}

@@ -1,0 +1,78 @@
+// A rectangle whose walls are 3 high.
+fn flume(distance: F64, bed: F64, width: F64 = 5.0) -> Section {
+  top = bed + 3.0
+  Section {
+    distance,
+    points: [(0.0, top), (0.0, bed), (width, bed), (width, top)],
+    roughness: 0.03,
+    flood_plain: none,
+  }
+}
+
+// A flume on a slope of 0.002, with its bed at 10 by the road.
+fn even_stream() -> Stream {
+  Stream {
+    slope: 0.002,
+    downstream: [flume(0.0, 10.0), flume(100.0, 9.8), flume(500.0, 9.0)],
+    upstream: [flume(0.0, 10.0), flume(250.0, 10.5), flume(5000.0, 20.0)],
+  }
+}
+
+// The flow that runs 1 deep in that stream.
+const flow = 5.0 * (5.0 / 7.0).pow(2.0 / 3.0) / 0.03 * 0.002.sqrt()
+
+// The direct step method, which chooses the depths and works out the distances between them.
+fn distance_between_depths(from: F64, to: F64) -> F64 {
+  var distance = 0.0
+  change = (to - from) / 10_000.0
+  for i in 0..10_000 {
+    depth = from + (F64(i) + 0.5) * change
+    speed = flow / (5.0 * depth)
+    friction = (0.03 * speed).powi(2) / (5.0 * depth / (5.0 + 2.0 * depth)).pow(4.0 / 3.0)
+    distance += change * (1.0 - speed * speed / (9.80665 * depth)) / (friction - 0.002)
+  }
+
+  distance
+}
+
+test "an even stream's tailwater is at its normal depth" {
+  tailwater = even_stream().tailwater(flow, :si)
+  expect tailwater.level.is_near(11.0, 1e-4)
+  expect tailwater.overfull_sections.is_empty()
+}
+
+test "a sill downstream raises the tailwater" {
+  stream = Stream { ..even_stream(), downstream: [flume(0.0, 10.0), flume(1.0, 11.0)] }
+  expect 12.0 < stream.tailwater(flow, :si).level < 12.1
+}
+
+test "a steep stream's tailwater is at its critical depth" {
+  stream = Stream { ..even_stream(), slope: 0.1, downstream: [flume(0.0, 10.0)] }
+  critical = ((flow / 5.0).powi(2) / 9.80665).cbrt()
+  expect stream.tailwater(flow, :si).level.is_near(10.0 + critical, 1e-6)
+}
+
+test "a backwater matches the direct step method, between sections too" {
+  side = even_stream().upstream_side(flow, :si)
+  depth = each(2.4, 2.1, 1.5, 1.05)
+  distance = distance_between_depths(2.5, depth)
+  level = side.level_at(side.trace_from(12.5), distance)
+  expect level.is_near(10.0 + 0.002 * distance + depth, 0.001)
+}
+
+test "far upstream, the culvert makes no difference" {
+  side = even_stream().upstream_side(flow, :si)
+  expect side.level_at(side.trace_from(each(0.0, 11.0, 12.5)), 5000.0).is_near(21.0, 0.001)
+}
+
+test "water that speeds up into a narrows is lower there, by its velocity head" {
+  stream = Stream { ..even_stream(), upstream: [flume(0.0, 10.0, 2.0), flume(0.001, 10.0, 1e4)] }
+  side = stream.upstream_side(4.0, :si)
+  expect side.level_at(side.trace_from(12.0), 0.001).is_near(12.0 + 0.5 / 9.80665, 1e-4)
+}
+
+test "water above the ends of a survey is noticed" {
+  side = even_stream().upstream_side(flow, :si)
+  expect side.overfull(side.trace_from(13.2)) == [0.0]
+  expect even_stream().tailwater(100.0, :si).overfull_sections == [500.0, 100.0, 0.0]
+}
