@@ -1,0 +1,92 @@
+import math { pi }
+import ./fixtures { box_pipe, round_pipe, trench_from }
+import ./quantities { Elevation }
+
+const gravity = 9.80665
+
+// A box that's 2 wide and 2 high, carrying 4. Its critical depth is 0.742.
+fn box_from(inlet_invert: Elevation) -> Barrel {
+  Barrel(box_pipe(2, 2), trench_from(inlet_invert), 4.0, :si)
+}
+
+fn box_head(depth: F64) -> F64 { (2.0 / depth).powi(2) / (2.0 * gravity) }
+
+// The direct step method for that box: how far downstream the depth goes from one to the other.
+fn run_between(from: F64, to: F64, slope: F64) -> F64 {
+  var run = 0.0
+  change = (to - from) / 10_000.0
+  for i in 0..10_000 {
+    depth = from + (F64(i) + 0.5) * change
+    friction = (0.012 * 2.0 / depth).powi(2) / (depth / (1.0 + depth)).pow(4.0 / 3.0)
+    run += change * (1.0 - 2.0 * box_head(depth) / depth) / (slope - friction)
+  }
+
+  run
+}
+
+test "a full pipe loses what the full-flow formula says" {
+  barrel = Barrel(round_pipe(1, 0.024), trench_from(100.1), 2.0, :si)
+  speed = 2.0 / (pi / 4.0)
+  friction = 2.0 * gravity * 0.024 * 0.024 * 30.0 / 0.25.pow(4.0 / 3.0)
+  expected = 101.5 + (1.0 + 0.5 + friction) * speed * speed / (2.0 * gravity)
+  expect barrel.outlet_control_level(101.5).is_near(expected, 1e-6)
+
+  water = barrel.profile(101.5)
+  expect water.regime == :full
+  expect water.outlet().speed.is_near(speed, 1e-9) and water.outlet().depth == 1.0
+}
+
+test "a level pipe draws down to a free outlet" {
+  barrel = box_from(100)
+  water = barrel.profile(each(90.0, 100.5))
+  at_inlet = water.samples[0].depth
+  expect water.regime == :subcritical
+  expect water.outlet().depth.is_near((4.0 / gravity).cbrt(), 1e-9)
+  expect run_between(at_inlet, water.outlet().depth, 0.0).is_near(30.0, 0.1)
+  expect barrel.outlet_control_level(90.0)
+    .is_near(100.0 + at_inlet + 1.4 * box_head(at_inlet), 1e-3)
+}
+
+test "a steep pipe runs fast from its inlet" {
+  water = box_from(101.5).profile(100.2)
+  expect water.regime == :supercritical
+  expect water.samples[0].depth.is_near((4.0 / gravity).cbrt(), 1e-9)
+  expect run_between(water.samples[0].depth, water.outlet().depth, 0.05).is_near(30.0, 0.1)
+}
+
+test "a steep box runs fast even when its entrance is choked" {
+  water = Barrel(box_pipe(1, 1), trench_from(103), 4.0, :si).profile(99.0)
+  expect water.regime == :supercritical
+  expect water.samples[0].depth == 1.0 and water.outlet().speed > 6.0
+}
+
+test "a jump stands where its two sides are conjugate depths" {
+  tailwater = each(1.5, 1.8, 1.95)
+  water = box_from(101.5).profile(100.0 + tailwater)
+  expect water.regime == :jump
+
+  at = water.samples.find_min_by(sample => sample.depth) else panic("there are samples")
+  (before, after) = (water.samples[at], water.samples[at + 1])
+  froude_squared = 2.0 * box_head(before.depth) / before.depth
+  expect before.from_inlet == after.from_inlet
+  expect after.depth.is_near(before.depth / 2.0 * ((1.0 + 8.0 * froude_squared).sqrt() - 1.0), 1e-4)
+  expect run_between(water.samples[0].depth, before.depth, 0.05).is_near(before.from_inlet, 0.1)
+  expect run_between(after.depth, tailwater, 0.05).is_near(30.0 - after.from_inlet, 0.1)
+}
+
+test "a rough pipe fills toward its inlet" {
+  water = Barrel(round_pipe(1, 0.024), trench_from(100), 1.5, :si).profile(99.0)
+  expect water.regime == :partly_full
+  expect water.samples[0].depth == 1.0 and water.outlet().depth < 0.8
+}
+
+test "more flow needs more head, with no leap as a pipe fills or turns steep" {
+  (pipe, tailwater) = (each(box_pipe(1, 1), round_pipe(1)), each(99.0, 100.95, 101.2))
+  trench = trench_from(each(99.9, 100.12, 100.3))
+  var previous = Barrel(pipe, trench, 0.1, :si).outlet_control_level(tailwater)
+  for i in 11..400 {
+    level = Barrel(pipe, trench, F64(i) / 100.0, :si).outlet_control_level(tailwater)
+    expect previous - 1e-4 <= level < previous + 0.03
+    previous = level
+  }
+}

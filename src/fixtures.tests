@@ -1,0 +1,37 @@
+// Parts of a site, in meters, that the tests of several modules share.
+import ./inlet { Inlet }
+import ./opening { Circle, Opening, Rectangle }
+import ./pipe { Pipe, Trench }
+import ./quantities { Dimension, Elevation }
+
+const square_edge = Inlet { form: 1, k: 0.0098, m: 2.0, c: 0.0398, y: 0.67, entrance_loss: 0.5 }
+const wingwalls = Inlet { form: 1, k: 0.026, m: 1.0, c: 0.0347, y: 0.81, entrance_loss: 0.4 }
+
+pub fn round_pipe(diameter: Dimension, roughness: F64 = 0.012) -> Pipe {
+  opening = Opening.circle(Circle { diameter })
+  Pipe { name: "round {F64(diameter)}", opening, wall: 0.1, roughness, inlet: square_edge }
+}
+
+pub fn box_pipe(span: Dimension, rise: Dimension) -> Pipe {
+  opening = Opening.box(Rectangle { span, rise })
+  Pipe {
+    name: "box {F64(span)}x{F64(rise)}",
+    opening,
+    wall: 0.2,
+    roughness: 0.012,
+    inlet: wingwalls,
+  }
+}
+
+// A trench that's 30 long, with its outlet at 100.
+pub fn trench_from(inlet_invert: Elevation) -> Trench {
+  Trench {
+    length: 30,
+    inlet_invert,
+    outlet_invert: 100,
+    width: 6,
+    spacing: 0.5,
+    min_cover: 0.3,
+    max_pipes: none,
+  }
+}
