@@ -1,0 +1,77 @@
+// One flow through the whole crossing: which end of the pipes controls it, and how it divides
+// between the pipes and the road.
+import ./barrel { Barrel, Profile }
+import ./pipe { Count, Pipe, Trench }
+import ./road { Road }
+import ./roots
+import ./units { Units }
+
+pub data Crossing { pipe: Pipe, count: Count, trench: Trench, road: Road, units: Units }
+
+pub type Control = inlet | outlet
+
+// The water behind the road: the level that each end of the pipes needs, and the one that governs.
+pub type Headwater {
+  pub readonly inlet: F64,
+  pub readonly outlet: F64,
+  pub readonly level: F64,
+  pub readonly control: Control,
+}
+  // The higher level governs, and `control` names it.
+  claim @level >= @inlet and @level >= @outlet
+  claim @level == if @control is :inlet { @inlet } else { @outlet }
+
+// A tie goes to the inlet.
+fn Headwater.new(inlet: F64, outlet: F64) -> Headwater {
+  claim result.inlet == inlet and result.outlet == outlet
+
+  if inlet >= outlet {
+    return Headwater { inlet, outlet, level: inlet, control: :inlet }
+  }
+
+  if outlet > inlet {
+    return Headwater { inlet, outlet, level: outlet, control: :outlet }
+  }
+
+  panic("both levels are numbers")
+}
+
+// How one flow gets past the road. The profile is that of each pipe.
+pub data Passage {
+  through_pipes: F64,
+  over_road: F64,
+  tailwater: F64,
+  headwater: Headwater,
+  profile: Profile,
+}
+
+// When the road is so drowned that the pipes carry less than this share, they're given this much.
+const least_share = 1e-9
+
+pub fn Crossing.pass(self, flow: F64, tailwater: F64) -> Passage {
+  // The more the pipes carry, the higher the water stands, and the more crosses the road too. So
+  // there's one share for which the two add up. If none crosses, it's exactly the whole flow.
+  through_pipes = roots.solve_rising(flow, flow * least_share, flow, trial => {
+    trial + @road.overflow(@headwater(trial, tailwater).level, tailwater, @units) - flow
+  })
+
+  Passage {
+    through_pipes,
+    over_road: flow - through_pipes,
+    tailwater,
+    headwater: @headwater(through_pipes, tailwater),
+    profile: @barrel(through_pipes).profile(tailwater),
+  }
+}
+
+fn Crossing.headwater(self, through_pipes: F64, tailwater: F64) -> Headwater {
+  inlet_depth = @pipe.inlet.depth(@pipe.opening, @trench.slope(), @share(through_pipes), @units)
+  outlet_level = @barrel(through_pipes).outlet_control_level(tailwater)
+  Headwater(F64(@trench.inlet_invert) + inlet_depth, outlet_level)
+}
+
+fn Crossing.barrel(self, through_pipes: F64) -> Barrel {
+  Barrel(@pipe, @trench, @share(through_pipes), @units)
+}
+
+fn Crossing.share(self, through_pipes: F64) -> F64 { through_pipes / F64(@count) }

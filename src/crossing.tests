@@ -1,0 +1,69 @@
+import ./fixtures { box_pipe, round_pipe, trench_from }
+import ./quantities { Elevation }
+
+const lane = Road { elevation: 103, overflow_length: 20, weir_coefficient: 1.5 }
+
+fn crossing_of(pipe: Pipe, count: Count, inlet_invert: Elevation) -> Crossing {
+  Crossing { pipe, count, trench: trench_from(inlet_invert), road: lane, units: :si }
+}
+
+test "the inlet controls a steep, smooth pipe with a free outlet" {
+  passage = crossing_of(round_pipe(1), 1, 100.6).pass(2.0, 100.3)
+  intensity = 1.811 * 2.0 / 0.785398
+  expect passage.headwater.control == :inlet
+  expect passage.headwater.level.is_near(100.6 + 0.0398 * intensity.powi(2) + 0.67 - 0.01, 1e-4)
+  expect passage.through_pipes == 2.0 and passage.over_road == 0.0
+}
+
+test "the outlet takes control if that pipe is rough, or drowned" {
+  expect crossing_of(round_pipe(1, 0.03), 1, 100.6).pass(2.0, 100.3).headwater.control == :outlet
+  expect crossing_of(round_pipe(1), 1, 100.6).pass(2.0, 102.0).headwater.control == :outlet
+}
+
+test "the inlet controls a steep pipe at a low flow too" {
+  expect crossing_of(round_pipe(1), 1, 100.6).pass(0.05, 100.1).headwater.control == :inlet
+}
+
+test "a tie goes to the inlet" { expect Headwater(5.0, 5.0).control == :inlet }
+
+test "three pipes carry three times the flow at the same level" {
+  one = crossing_of(round_pipe(1), 1, 100.1).pass(1.0, 100.5)
+  three = crossing_of(round_pipe(1), 3, 100.1).pass(3.0, 100.5)
+  expect three.headwater == one.headwater and three.profile == one.profile
+}
+
+test "a flood divides between a full pipe and the road as it does by hand" {
+  // At a level of 103.25, the road takes 1.5 × 20 × 0.25^1.5 = 3.75. The pipe has 1.25 of head.
+  losses = 1.5 + 2.0 * 9.80665 * 0.024 * 0.024 * 30.0 / 0.25.pow(4.0 / 3.0)
+  through = 0.785398 * (2.0 * 9.80665 * 1.25 / losses).sqrt()
+  passage = crossing_of(round_pipe(1, 0.024), 1, 100.1).pass(through + 3.75, 102.0)
+  expect passage.headwater.level.is_near(103.25, 1e-5)
+  expect passage.through_pipes.is_near(through, 1e-4) and passage.over_road.is_near(3.75, 1e-4)
+}
+
+type Tenths = Int where 3 <= it <= 25
+type Percent = Int where 0 <= it <= 100
+
+test "no water is lost, and the pipes and the road share one level" (
+  is_box: Bool,
+  size: Tenths,
+  count: Tenths,
+  steepness: Percent,
+  flood: Percent,
+  drowning: Percent,
+) {
+  rise = Elevation.units(size * 100_000)
+  pipe = if is_box { box_pipe(1, rise) } else { round_pipe(rise, 0.02) }
+  crossing = crossing_of(pipe, count / 3, Elevation.units(99_800_000 + steepness * 10_000))
+  (flow, tailwater) = (0.01 + F64(flood * flood) / 100.0, 99.0 + F64(drowning) / 20.0)
+  passage = crossing.pass(flow, tailwater)
+  level = passage.headwater.level
+
+  expect passage.through_pipes > 0.0 and passage.over_road >= 0.0 and level >= tailwater
+  expect (passage.through_pipes + passage.over_road).is_near(flow, 1e-12 * flow)
+  expect lane.overflow(level - 1e-3, tailwater, :si) <= passage.over_road
+  expect lane.overflow(level + 1e-3, tailwater, :si) >= passage.over_road
+
+  // A larger flood never stands lower.
+  expect crossing.pass(flow * 1.05, tailwater).headwater.level >= level - 1e-4
+}

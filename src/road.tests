@@ -1,0 +1,15 @@
+const lane = Road { elevation: 100, overflow_length: 50, weir_coefficient: none }
+
+test "nothing crosses until the water is above the road and the tailwater" {
+  expect lane.overflow(each(99.0, 100.0), 98.0, :us) == 0.0
+  expect lane.overflow(101.0, 101.0, :us) == 0.0
+}
+
+test "a free overflow follows the weir formula" {
+  expect lane.overflow(104.0, each(90.0, 100.0), :us).is_near(2.6 * 50.0 * 8.0, 1e-9)
+  expect Road { ..lane, weir_coefficient: 3.0 }.overflow(101.0, 90.0, :us).is_near(150.0, 1e-9)
+}
+
+test "a tailwater over the road holds the overflow back" {
+  expect lane.overflow(104.0, 101.0, :us).is_near(1040.0 * 0.875.pow(0.385), 1e-9)
+}
