@@ -35,7 +35,8 @@ pub fn solve_rising(guess: F64, lowest: F64, highest: F64, f: fn(F64) -> F64) ->
 }
 
 // Ridders' method. Each round at least halves the bracket, so a jump in `f` can't stall it.
-fn narrow(take bracket: Bracket, f: fn(F64) -> F64) -> F64 {
+fn narrow(start: Bracket, f: fn(F64) -> F64) -> F64 {
+  var bracket = start
   while bracket.high - bracket.low > relative_tolerance * bracket.high {
     middle = (bracket.low + bracket.high) / 2.0
     at_middle = a_number(f(middle))

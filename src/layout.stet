@@ -1,0 +1,69 @@
+// The options for a site: each pipe of the catalog, in each number that fits under the road.
+import ./pipe { Count, Pipe, Trench }
+import ./quantities { Measure }
+import ./road { Road }
+
+// `pipe` is a position in the catalog.
+pub data Layout { pipe: Size, count: Count }
+
+// This many of the pipe lie side by side in the trench, with cover above both of their ends.
+pub spec fn fits(pipe: Pipe, count: Int, trench: Trench, road: Road) -> Bool {
+  outer_span = pipe.opening.span().units + 2 * pipe.wall.units
+  height = pipe.opening.rise().units + pipe.wall.units + trench.min_cover.units
+  count >= 1
+    and count <= (trench.max_pipes else count)
+    and count * outer_span + (count - 1) * trench.spacing.units <= trench.width.units
+    and trench.inlet_invert.units + height <= road.elevation.units
+    and trench.outlet_invert.units + height <= road.elevation.units
+}
+
+// The largest number of this pipe that fits, which may be 0.
+pub fn most_that_fit(pipe: Pipe, trench: Trench, road: Road) -> Int {
+  claim result >= 0
+  claim every count: Int { fits(pipe, count, trench, road) == (1 <= count <= result) }
+
+  if is_too_tall(pipe, trench, road) { return 0 }
+  pitch = pipe.opening.span() + pipe.wall * 2 + trench.spacing
+  side_by_side = (trench.width + trench.spacing).units / pitch.units
+  min(side_by_side, trench.max_pipes else side_by_side)
+}
+
+pub fn is_too_tall(pipe: Pipe, trench: Trench, road: Road) -> Bool {
+  top: Measure = max(trench.inlet_invert, trench.outlet_invert) + pipe.opening.rise() + pipe.wall
+  top + trench.min_cover > road.elevation
+}
+
+// Lists the layouts in the catalog's order.
+pub fn all_that_fit(catalog: [Pipe], trench: Trench, road: Road) -> List<Layout> {
+  claim every layout in result {
+    layout.pipe < catalog.size and fits(catalog[layout.pipe], layout.count, trench, road)
+  }
+
+  claim every layout: Layout {
+    if layout.pipe < catalog.size and fits(catalog[layout.pipe], layout.count, trench, road) {
+      result.has(layout)
+    }
+  }
+
+  var layouts = List<Layout>()
+  for at, pipe in catalog {
+    invariant every layout: Layout {
+      if layout.pipe < at and fits(catalog[layout.pipe], layout.count, trench, road) {
+        layouts.has(layout)
+      }
+    }
+
+    layouts.append(counts_of(at, most_that_fit(pipe, trench, road)))
+  }
+
+  layouts
+}
+
+fn counts_of(pipe: Size, most: Size) -> List<Layout> {
+  claim every layout in result { layout.pipe == pipe and layout.count <= most }
+  claim every layout: Layout {
+    if layout.pipe == pipe and layout.count <= most { result[layout.count - 1] == layout }
+  }
+
+  List.filled_by(most, i => Layout { pipe, count: i + 1 })
+}
