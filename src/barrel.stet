@@ -77,7 +77,8 @@ pub data Sample { from_inlet: F64, level: F64, depth: F64, speed: F64 }
 
 // The samples run from the inlet to the outlet, and include both sides of a hydraulic jump. Between
 // two of them the depth only rises or only falls, so they include the extremes.
-pub data Profile { regime: Regime, samples: List<Sample> } where samples.size > 0
+// `drop` is how far the water falls from the outlet to the tailwater.
+pub data Profile { regime: Regime, samples: List<Sample>, drop: F64 } where samples.size > 0
 
 pub fn Profile.outlet(self) -> Sample { @samples[@samples.size - 1] }
 
@@ -85,7 +86,7 @@ const intervals = 10
 
 pub fn Barrel.profile(self, tailwater: F64) -> Profile {
   slow = @slow_points(tailwater)
-  if slow[0].depth > @critical { return @profile_of(@slow_regime(slow), slow) }
+  if slow[0].depth > @critical { return @profile_of(@slow_regime(slow), slow, tailwater) }
 
   // The backwater doesn't reach the inlet, so fast water runs down from there until it meets slow
   // water that pushes back harder.
@@ -95,13 +96,13 @@ pub fn Barrel.profile(self, tailwater: F64) -> Profile {
     if @holds_back(slow[i], fast) {
       points.extend(@jump_between(points[i - 1], slow[i]))
       points.extend(slow[i..])
-      return @profile_of(:jump, points)
+      return @profile_of(:jump, points, tailwater)
     }
 
     points.push(fast)
   }
 
-  @profile_of(:supercritical, points)
+  @profile_of(:supercritical, points, tailwater)
 }
 
 // The backwater at even intervals, from the inlet to the outlet.
@@ -148,7 +149,7 @@ fn Barrel.sides_of_jump(self, fast: Point, slow: Point, run: F64) -> [Point; 2] 
   [profile.trace_to(self, fast, distance), profile.trace_to(self, slow, distance)]
 }
 
-fn Barrel.profile_of(self, regime: Regime, points: [Point]) -> Profile {
+fn Barrel.profile_of(self, regime: Regime, points: [Point], tailwater: F64) -> Profile {
   samples = points.map(point => {
     depth = min(point.depth, F64(@opening.rise()))
     Sample {
@@ -159,5 +160,7 @@ fn Barrel.profile_of(self, regime: Regime, points: [Point]) -> Profile {
     }
   })
 
-  Profile { regime, samples }
+  // This compares depths and not levels, so that a drowned outlet's drop is exactly 0.
+  drop = samples[samples.size - 1].depth - (tailwater - F64(@trench.outlet_invert))
+  Profile { regime, samples, drop: max(drop, 0.0) }
 }

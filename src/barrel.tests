@@ -74,6 +74,11 @@ test "a jump stands where its two sides are conjugate depths" {
   expect run_between(after.depth, tailwater, 0.05).is_near(30.0 - after.from_inlet, 0.1)
 }
 
+test "water drops from a perched outlet, and not at all from a drowned one" {
+  expect box_from(100).profile(99.5).drop.is_near(0.5 + (4.0 / gravity).cbrt(), 1e-9)
+  expect box_from(100).profile(100.8 + F64(each(0..20)) / 7.0).drop == 0.0
+}
+
 test "a rough pipe fills toward its inlet" {
   water = Barrel(round_pipe(1, 0.024), trench_from(100), 1.5, :si).profile(99.0)
   expect water.regime == :partly_full
