@@ -35,3 +35,11 @@ pub fn trench_from(inlet_invert: Elevation) -> Trench {
     max_pipes: none,
   }
 }
+
+pub const example_file: Str = embed "../examples/miller-lane.json"
+
+// The example site's file, with one piece of its text replaced.
+pub fn example_with(original: Str, replacement: Str) -> Text {
+  (before, some(after)) = example_file.cut_text(original) else panic("the example has that text")
+  "{before}{replacement}{after}"
+}

@@ -1,0 +1,98 @@
+{
+  "name": "Miller Lane over Alder Creek",
+  "units": "us",
+  "stream": {
+    "slope": 0.004,
+    "downstream": [
+      {
+        "distance": 0,
+        "points": [[0, 108], [30, 103.6], [70, 103], [74, 100], [80, 100], [84, 103], [130, 103.8], [160, 108]],
+        "roughness": 0.04,
+        "flood_plain": {"left_bank": 70, "right_bank": 84, "roughness": 0.06}
+      },
+      {
+        "distance": 150,
+        "points": [[0, 107], [25, 103], [66, 102.3], [71, 99.4], [76, 99.4], [81, 102.4], [135, 103], [165, 107]],
+        "roughness": 0.04,
+        "flood_plain": {"left_bank": 66, "right_bank": 81, "roughness": 0.06}
+      }
+    ],
+    "upstream": [
+      {
+        "distance": 0,
+        "points": [[0, 110], [40, 104.4], [90, 103.3], [94, 100.2], [100, 100.2], [104, 103.3], [160, 104.2], [200, 110]],
+        "roughness": 0.04,
+        "flood_plain": {"left_bank": 90, "right_bank": 104, "roughness": 0.06}
+      },
+      {
+        "distance": 300,
+        "points": [[0, 111], [50, 105.4], [110, 104.4], [114, 101.4], [120, 101.4], [125, 104.5], [190, 105.5], [230, 111]],
+        "roughness": 0.04,
+        "flood_plain": {"left_bank": 110, "right_bank": 125, "roughness": 0.06}
+      },
+      {
+        "distance": 700,
+        "points": [[0, 112], [35, 107], [80, 106], [84, 103], [89, 103], [94, 106.1], [150, 107], [180, 112]],
+        "roughness": 0.04,
+        "flood_plain": {"left_bank": 80, "right_bank": 94, "roughness": 0.06}
+      }
+    ]
+  },
+  "road": {"elevation": 107, "overflow_length": 60},
+  "trench": {
+    "length": 44,
+    "inlet_invert": 100.1,
+    "outlet_invert": 99.9,
+    "width": 16,
+    "spacing": 2,
+    "min_cover": 1,
+    "max_pipes": 3
+  },
+  "floods": [
+    {"name": "10-year", "flow": 110},
+    {"name": "25-year", "flow": 160},
+    {"name": "100-year", "flow": 270, "check_only": true}
+  ],
+  "fields": [
+    {"name": "Miller's hayfield", "distance": 120, "elevation": 105.6},
+    {"name": "North orchard", "distance": 550, "elevation": 106.8}
+  ],
+  "fish": {"low_flows": [3, 12], "min_depth": 0.5, "max_speed": 3, "max_drop": 0.25},
+  "catalog": [
+    {
+      "name": "36 in concrete",
+      "opening": {"shape": "circle", "diameter": 3},
+      "wall": 0.33,
+      "roughness": 0.012,
+      "inlet": {"form": 1, "k": 0.0098, "m": 2, "c": 0.0398, "y": 0.67, "entrance_loss": 0.5}
+    },
+    {
+      "name": "48 in corrugated",
+      "opening": {"shape": "circle", "diameter": 4},
+      "wall": 0.05,
+      "roughness": 0.024,
+      "inlet": {"form": 1, "k": 0.0078, "m": 2, "c": 0.0379, "y": 0.69, "entrance_loss": 0.5}
+    },
+    {
+      "name": "60 in concrete",
+      "opening": {"shape": "circle", "diameter": 5},
+      "wall": 0.5,
+      "roughness": 0.012,
+      "inlet": {"form": 1, "k": 0.0098, "m": 2, "c": 0.0398, "y": 0.67, "entrance_loss": 0.5}
+    },
+    {
+      "name": "72 in corrugated",
+      "opening": {"shape": "circle", "diameter": 6},
+      "wall": 0.05,
+      "roughness": 0.024,
+      "inlet": {"form": 1, "k": 0.021, "m": 1.33, "c": 0.0463, "y": 0.75, "entrance_loss": 0.7, "mitered": true}
+    },
+    {
+      "name": "6 x 4 ft box",
+      "opening": {"shape": "box", "span": 6, "rise": 4},
+      "wall": 0.6,
+      "roughness": 0.013,
+      "inlet": {"form": 1, "k": 0.026, "m": 1, "c": 0.0347, "y": 0.81, "entrance_loss": 0.4}
+    }
+  ]
+}

@@ -1,0 +1,76 @@
+// The site file: all that the engineer enters. Each value is checked by its type as it's read.
+import json { Json }
+import ./fish
+import ./pipe { Pipe, Trench }
+import ./quantities { Coordinate, Distance, Flow, Name }
+import ./road { Road }
+import ./stream { Stream }
+import ./units { Units }
+
+pub data Site {
+  name: Name,
+  units: Units,
+  stream: Stream,
+  road: Road,
+  trench: Trench,
+  floods: Floods,
+  fields: Fields,
+  fish: fish.Limits,
+  catalog: Catalog,
+}
+
+// A flood that's `check_only` is reported, but the fields needn't be spared in it. The others are
+// the design floods.
+pub data Flood { name: Name, flow: Flow, check_only: Bool = false }
+
+// A field's distance is upstream from the inlet, and its elevation is that of its lowest ground.
+pub data Field { name: Name, distance: Distance, elevation: Coordinate }
+
+type Floods = List<Flood>
+  where it.any(flood => not flood.check_only), "needs a flood that isn't check_only",
+    Set.of(it.map(flood => flood.name)).size == it.size, "two floods have the same name"
+
+type Fields = List<Field>
+  where Set.of(it.map(field => field.name)).size == it.size, "two fields have the same name"
+
+type Catalog = List<Pipe>
+  where it.size > 0, "needs at least one pipe",
+    Set.of(it.map(pipe => pipe.name)).size == it.size, "two pipes have the same name"
+
+Site is Json
+
+// Says where the mistake in a site file is, and what it is.
+pub data Mistake { message: Text }
+
+pub fn parse(source: [u8]) -> Site {
+  site = json.decode_strict<Site>(source, accepts_non_finite: false) catch e {
+    fail Mistake { message: describe(e, source) }
+  }
+
+  site.check_parts_agree()
+  site
+}
+
+fn describe(error: json.Error, source: [u8]) -> Text {
+  message = if error.path.is_empty() { "{error.reason}" } else { "{error.path}: {error.reason}" }
+  offset = error.offset else return message
+  line = "line {1 + source.first_items(offset).count(byte => byte == '\n')}"
+
+  // Some of the reader's reasons give the line already.
+  if message.contains(line) { message } else { "{line}: {message}" }
+}
+
+fn Site.check_parts_agree(self) {
+  surveyed = @stream.upstream[@stream.upstream.size - 1].distance
+  if @fields.find_where(field => field.distance > surveyed) is some(at) {
+    fail Mistake {
+      message: "fields[{at}].distance: is beyond the last section upstream, at {surveyed}",
+    }
+  }
+
+  // This is usually a sign that the road and the stream were surveyed from different datums.
+  bed = max(@stream.upstream[0].bed(), @stream.downstream[0].bed())
+  if F64(@road.elevation) <= bed {
+    fail Mistake { message: "road.elevation: must be above the stream's bed, at {bed}" }
+  }
+}
