@@ -41,9 +41,9 @@
   "road": {"elevation": 107, "overflow_length": 60},
   "trench": {
     "length": 44,
-    "inlet_invert": 100.1,
-    "outlet_invert": 99.9,
-    "width": 16,
+    "inlet_invert": 99.8,
+    "outlet_invert": 99.6,
+    "width": 20,
     "spacing": 2,
     "min_cover": 1,
     "max_pipes": 3
@@ -54,8 +54,8 @@
     {"name": "100-year", "flow": 270, "check_only": true}
   ],
   "fields": [
-    {"name": "Miller's hayfield", "distance": 120, "elevation": 105.6},
-    {"name": "North orchard", "distance": 550, "elevation": 106.8}
+    {"name": "Miller's hayfield", "distance": 120, "elevation": 106.2},
+    {"name": "North orchard", "distance": 550, "elevation": 106.9}
   ],
   "fish": {"low_flows": [3, 12], "min_depth": 0.5, "max_speed": 3, "max_drop": 0.25},
   "catalog": [
@@ -81,8 +81,8 @@
       "inlet": {"form": 1, "k": 0.0098, "m": 2, "c": 0.0398, "y": 0.67, "entrance_loss": 0.5}
     },
     {
-      "name": "72 in corrugated",
-      "opening": {"shape": "circle", "diameter": 6},
+      "name": "84 in corrugated",
+      "opening": {"shape": "circle", "diameter": 7},
       "wall": 0.05,
       "roughness": 0.024,
       "inlet": {"form": 1, "k": 0.021, "m": 1.33, "c": 0.0463, "y": 0.75, "entrance_loss": 0.7, "mitered": true}

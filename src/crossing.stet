@@ -38,6 +38,7 @@ fn Headwater.new(inlet: F64, outlet: F64) -> Headwater {
 
 // How one flow gets past the road. The profile is that of each pipe.
 pub data Passage {
+  flow: F64,
   through_pipes: F64,
   over_road: F64,
   tailwater: F64,
@@ -49,6 +50,8 @@ pub data Passage {
 const least_share = 1e-9
 
 pub fn Crossing.pass(self, flow: F64, tailwater: F64) -> Passage {
+  claim identical(result.flow, flow)
+
   // The more the pipes carry, the higher the water stands, and the more crosses the road too. So
   // there's one share for which the two add up. If none crosses, it's exactly the whole flow.
   through_pipes = roots.solve_rising(flow, flow * least_share, flow, trial => {
@@ -56,6 +59,7 @@ pub fn Crossing.pass(self, flow: F64, tailwater: F64) -> Passage {
   })
 
   Passage {
+    flow,
     through_pipes,
     over_road: flow - through_pipes,
     tailwater,

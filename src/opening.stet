@@ -27,6 +27,14 @@ pub fn Opening.rise(self) -> Dimension {
 
 pub fn Opening.full_area(self) -> F64 { @wetted(F64(@rise())).area }
 
+pub type Area = Decimal(6)
+
+// The area of several openings together. It's rounded, so that equal areas tie however they're
+// made.
+pub fn Opening.total_area(self, count: Int) -> Area {
+  Area.from_float(F64(count) * @full_area(), :half_even) else panic("the pipes fit in a trench")
+}
+
 // `moment` is the area times the depth of its center, which is what the water's pressure goes by.
 pub data Wetted { area: F64, perimeter: F64, surface_width: F64, moment: F64 }
 

@@ -32,6 +32,11 @@ test "the area and the moment are what thin slices add up to" {
   expect opening.wetted(depth).moment.is_near(moment, 1e-5 * moment + 1e-20)
 }
 
+test "equal areas tie" {
+  large = Opening.circle(Circle { diameter: 2.1 }).total_area(1)
+  expect Opening.circle(Circle { diameter: 0.7 }).total_area(9) == large and large == 3.463606
+}
+
 test "critical depths" {
   half_full = (9.80665 * (pi / 2.0).powi(3) / 2.0).sqrt()
   expect round.critical_depth(half_full, :si).is_near(1.0, 1e-9)

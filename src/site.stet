@@ -26,6 +26,9 @@ pub data Flood { name: Name, flow: Flow, check_only: Bool = false }
 // A field's distance is upstream from the inlet, and its elevation is that of its lowest ground.
 pub data Field { name: Name, distance: Distance, elevation: Coordinate }
 
+// Water that's exactly level with a field doesn't flood it.
+pub fn Field.is_flooded_at(self, level: F64) -> Bool { not (level <= @elevation) }
+
 type Floods = List<Flood>
   where it.any(flood => not flood.check_only), "needs a flood that isn't check_only",
     Set.of(it.map(flood => flood.name)).size == it.size, "two floods have the same name"

@@ -7,7 +7,7 @@ fn mistake_with(original: Str, replacement: Str) -> Text {
 
 test "the example is read" {
   site = parse(example_file)
-  expect site.units == :us and site.catalog.size == 5 and site.trench.inlet_invert == 100.1
+  expect site.units == :us and site.catalog.size == 5 and site.trench.inlet_invert == 99.8
   expect site.floods.map(flood => flood.check_only) == [false, false, true]
 }
 
@@ -39,7 +39,7 @@ test "a value that's out of range is pointed out" {
 
 test "values that disagree with each other are pointed out" {
   expect mistake_with(`"25-year"`, `"10-year"`) == "line 51: floods: two floods have the same name"
-  expect mistake_with(`"inlet_invert": 100.1`, `"inlet_invert": 1001`)
+  expect mistake_with(`"inlet_invert": 99.8`, `"inlet_invert": 1001`)
     == "line 42: trench: the inverts must differ by less than the length"
   expect mistake_with(`"distance": 300`, `"distance": 800`)
     == "line 20: stream.upstream: the distances must increase"

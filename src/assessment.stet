@@ -1,0 +1,141 @@
+// Puts one option through every flood and every low flow, and judges it.
+import ./crossing { Crossing, Passage }
+import ./fish
+import ./layout { Layout }
+import ./opening { Area }
+import ./site { Site }
+import ./stream { Side, Tailwater }
+
+// What the stream does at each of a site's flows. That's the same for every option.
+pub data Conditions { floods: List<FloodConditions>, low_flows: List<Tailwater> }
+pub data FloodConditions { tailwater: Tailwater, upstream: Side }
+
+pub fn Conditions.new(site: Site) -> Conditions {
+  floods = site.floods.map(flood => FloodConditions {
+    tailwater: site.stream.tailwater(flood.flow, site.units),
+    upstream: site.stream.upstream_side(flood.flow, site.units),
+  })
+
+  Conditions {
+    floods,
+    low_flows: site.fish.low_flows.map(flow => site.stream.tailwater(flow, site.units)),
+  }
+}
+
+// Its lists are in the order of the site's floods, low flows and fields.
+pub data Assessment {
+  layout: Layout,
+  area: Area,
+  floods: List<FloodResult>,
+  low_flows: List<Passage>,
+  passes_fish: Bool,
+  fields_lost: Size,  // How many are flooded in a design flood.
+}
+
+// `overfull_sections` are those upstream where the water is above an end of the survey.
+pub data FloodResult { passage: Passage, field_levels: List<F64>, overfull_sections: List<F64> }
+
+// Fish get through at every one of the site's low flows.
+pub spec fn lets_fish_pass(site: Site, low_flows: [Passage]) -> Bool {
+  low_flows.size == site.fish.low_flows.size and every at, passage in low_flows {
+    passage.flow == site.fish.low_flows[at] and fish.can_pass(site.fish, passage.profile)
+  }
+}
+
+// There's a result for each of the site's floods, with a water level for each of its fields.
+spec fn covers(site: Site, floods: [FloodResult]) -> Bool {
+  floods.size == site.floods.size and every at in 0..floods.size {
+    floods[at].passage.flow == site.floods[at].flow
+      and floods[at].field_levels.size == site.fields.size
+  }
+}
+
+spec fn stays_dry(site: Site, floods: [FloodResult], field: Int) -> Bool {
+  every at in 0..site.floods.size {
+    site.floods[at].check_only or floods[at].field_levels[field] <= site.fields[field].elevation
+  }
+}
+
+// In every design flood, the water is no higher than any field.
+pub spec fn spares_fields(site: Site, floods: [FloodResult]) -> Bool {
+  covers(site, floods) and every field in 0..site.fields.size { stays_dry(site, floods, field) }
+}
+
+pub fn assess(site: Site, conditions: Conditions, layout: Layout) -> Assessment {
+  claim result.layout == layout
+  claim result.passes_fish == lets_fish_pass(site, result.low_flows)
+  claim (result.fields_lost == 0) == spares_fields(site, result.floods)
+
+  pipe = site.catalog[layout.pipe]
+  crossing = Crossing {
+    pipe,
+    count: layout.count,
+    trench: site.trench,
+    road: site.road,
+    units: site.units,
+  }
+
+  floods = List.filled_by(site.floods.size, at => {
+    flood_result(site, crossing, site.floods[at].flow, conditions.floods[at])
+  })
+
+  low_flows = List.filled_by(site.fish.low_flows.size, at => {
+    crossing.pass(site.fish.low_flows[at], conditions.low_flows[at].level)
+  })
+
+  Assessment {
+    layout,
+    area: pipe.opening.total_area(layout.count),
+    passes_fish: low_flows.all(passage => site.fish.barriers(passage.profile).is_empty()),
+    fields_lost: lost_fields(site, floods).size,
+    floods,
+    low_flows,
+  }
+}
+
+fn flood_result(
+  site: Site,
+  crossing: Crossing,
+  flow: F64,
+  conditions: FloodConditions,
+) -> FloodResult {
+  claim identical(result.passage.flow, flow) and result.field_levels.size == site.fields.size
+
+  passage = crossing.pass(flow, conditions.tailwater.level)
+  surface = conditions.upstream.trace_from(passage.headwater.level)
+  FloodResult {
+    passage,
+    field_levels: site.fields.map(field => conditions.upstream.level_at(surface, field.distance)),
+    overfull_sections: conditions.upstream.overfull(surface),
+  }
+}
+
+// The positions of the fields that any design flood puts under water.
+pub fn lost_fields(site: Site, floods: [FloodResult]) -> List<Int> {
+  claim if covers(site, floods) { result.is_empty() == spares_fields(site, floods) }
+
+  var lost = List<Int>()
+  for field in 0..site.fields.size {
+    invariant if covers(site, floods) {
+      lost.is_empty() == every earlier in 0..field { stays_dry(site, floods, earlier) }
+    }
+
+    if is_lost(site, floods, field) { lost.push(field) }
+  }
+
+  lost
+}
+
+fn is_lost(site: Site, floods: [FloodResult], field: Int) -> Bool {
+  claim if covers(site, floods) and 0 <= field < site.fields.size {
+    result != stays_dry(site, floods, field)
+  }
+
+  for at, flood in site.floods {
+    if not flood.check_only and site.fields[field].is_flooded_at(floods[at].field_levels[field]) {
+      return true
+    }
+  }
+
+  false
+}
