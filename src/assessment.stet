@@ -32,6 +32,8 @@ pub data Assessment {
   fields_lost: Size,  // How many are flooded in a design flood.
 }
 
+pub fn Assessment.is_acceptable(self) -> Bool { @passes_fish and @fields_lost == 0 }
+
 // `overfull_sections` are those upstream where the water is above an end of the survey.
 pub data FloodResult { passage: Passage, field_levels: List<F64>, overfull_sections: List<F64> }
 

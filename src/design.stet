@@ -1,0 +1,55 @@
+// Ranks every option for a site, and picks the one to recommend.
+import ./assessment { Assessment, Conditions, assess, lets_fish_pass, spares_fields }
+import ./layout { Layout, all_that_fit, fits }
+import ./site { Site }
+
+// The options are in order of rank, so a recommended one is the first.
+pub data Design { conditions: Conditions, options: List<Assessment> }
+
+pub fn Design.recommended(self) -> read Assessment? {
+  best = try @options.first()
+  if best.is_acceptable() { best } else { none }
+}
+
+spec fn meets_needs(site: Site, option: Assessment) -> Bool {
+  lets_fish_pass(site, option.low_flows) and spares_fields(site, option.floods)
+}
+
+spec fn is_in_catalog_and_fits(site: Site, layout: Layout) -> Bool {
+  layout.pipe < site.catalog.size
+    and fits(site.catalog[layout.pipe], layout.count, site.trench, site.road)
+}
+
+pub fn Design.new(site: Site) -> Design {
+  // The options are exactly the layouts that fit.
+  claim every option in result.options { is_in_catalog_and_fits(site, option.layout) }
+  claim every layout: Layout {
+    if is_in_catalog_and_fits(site, layout) {
+      any option in result.options { option.layout == layout }
+    }
+  }
+
+  // What's recommended never blocks fish or floods a field.
+  claim if result.recommended() is some(chosen) { meets_needs(site, chosen) }
+
+  // If any option would do, one is recommended, and it's no larger.
+  claim every option in result.options {
+    if meets_needs(site, option) {
+      result.recommended() is some(chosen) and chosen.area <= option.area
+    }
+  }
+
+  conditions = Conditions(site)
+  layouts = all_that_fit(site.catalog, site.trench, site.road)
+  var options = layouts.map(layout => assess(site, conditions, layout))
+  rank(edit options)
+  Design { conditions, options }
+}
+
+// Options that pass fish come first, and then those that lose fewer fields, the smaller, and those
+// with fewer pipes. The sort is stable, so a tie stays in the catalog's order.
+fn rank(edit options: List<Assessment>) {
+  options.sort_by(
+    option => (not option.passes_fish, option.fields_lost, option.area, option.layout.count)
+  )
+}
