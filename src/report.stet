@@ -1,0 +1,115 @@
+// The report's text.
+import unicode { Align }
+import ./assessment { Assessment, lost_fields }
+import ./design { Design }
+import ./layout { is_too_tall, most_that_fit }
+import ./site { Site }
+
+// The recommendation and the ranking.
+pub fn summary(site: Site, design: Design) -> Text {
+  length = site.units.length
+  var text = "{site.name}\n"
+  text.add(
+    "Levels and lengths are in {length}, flows in {site.units.flow}, speeds in {length}/s.\n"
+  )
+  text.add("\n{recommendation(site, design)}")
+  if not design.options.is_empty() { text.add("\n{ranking(site, design)}") }
+
+  left_out = pipes_that_do_not_fit(site)
+  if not left_out.is_empty() { text.add("\n{left_out}") }
+  text
+}
+
+fn recommendation(site: Site, design: Design) -> Text {
+  chosen = design.recommended() else return "No recommendation: {why_none(design)}.\n"
+  var text = "Recommended: {title(site, chosen)}\n"
+  text.add("It's the smallest option that spares the fields and lets fish pass.\n")
+  for at, flood in site.floods {
+    outcome = chosen.floods[at]
+    if outcome.passage.over_road > 0.0 {
+      text.add("In the {flood.name} flood, water crosses the road.\n")
+    }
+
+    for field_at, field in site.fields {
+      if field.is_flooded_at(outcome.field_levels[field_at]) {
+        text.add("In the {flood.name} flood, which is only a check, {field.name} is flooded.\n")
+      }
+    }
+  }
+
+  text
+}
+
+fn why_none(design: Design) -> Str {
+  if design.options.is_empty() { return "no pipe in the catalog fits under the road" }
+  match (
+    design.options.any(option => option.passes_fish),
+    design.options.any(option => option.fields_lost == 0),
+  ) {
+    (true, true) => "every option that spares the fields blocks fish"
+    (true, false) => "every option floods a field"
+    (false, true) => "every option blocks fish"
+    (false, false) => "every option floods a field and blocks fish"
+  }
+}
+
+fn ranking(site: Site, design: Design) -> Text {
+  var rows: List<List<Text>> = [
+    ["Rank", "Option", "Area", "Headwater", "Outlet speed", "Road", "Fish", "Flooded fields"],
+  ]
+  for at, option in design.options {
+    var headwater = -F64.infinity(), speed = 0.0, is_overtopped = false
+    for flood_at, outcome in option.floods {
+      if site.floods[flood_at].check_only { continue }
+      headwater = max(headwater, outcome.passage.headwater.level)
+      speed = max(speed, outcome.passage.profile.outlet().speed)
+      if outcome.passage.over_road > 0.0 { is_overtopped = true }
+    }
+
+    lost = lost_fields(site, option.floods).map(field => Text(site.fields[field].name))
+    rows.push([
+      "{at + 1}",
+      title(site, option),
+      number(F64(option.area)),
+      number(headwater),
+      number(speed),
+      if is_overtopped { "overtopped" } else { "dry" },
+      if option.passes_fish { "pass" } else { "blocked" },
+      if lost.is_empty() { "none" } else { lost.join(", ") },
+    ])
+  }
+
+  "Options, each at its worst in the design floods:\n{columns(rows, "rlrrr")}"
+}
+
+fn pipes_that_do_not_fit(site: Site) -> Text {
+  var text = ""
+  for pipe in site.catalog {
+    if most_that_fit(pipe, site.trench, site.road) > 0 { continue }
+    reason = if is_too_tall(pipe, site.trench, site.road) {
+      "too tall to have its cover under the road"
+    } else {
+      "too wide for the trench"
+    }
+
+    text.add("Left out: {pipe.name} is {reason}.\n")
+  }
+
+  text
+}
+
+fn title(site: Site, option: Assessment) -> Text {
+  "{option.layout.count} x {site.catalog[option.layout.pipe].name}"
+}
+
+// Rounding first keeps a tiny negative number from printing as -0.00.
+fn number(value: F64, places: Int = 2) -> Text { value.round_to(places).to_fixed(places) }
+
+// `sides` has an r for each column that's aligned right, and an l for each that isn't.
+fn columns(rows: [List<Text>], sides: Str) -> Text {
+  unicode.format_table(rows, sides.bytes.map(side => if side == 'r' {
+    Align.right
+  } else {
+    Align.left
+  }))
+}
