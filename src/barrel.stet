@@ -82,6 +82,14 @@ pub data Profile { regime: Regime, samples: List<Sample>, drop: F64 } where samp
 
 pub fn Profile.outlet(self) -> Sample { @samples[@samples.size - 1] }
 
+pub fn Profile.least_depth(self) -> F64 {
+  @samples.map(sample => sample.depth).min() else panic("there are samples")
+}
+
+pub fn Profile.top_speed(self) -> F64 {
+  @samples.map(sample => sample.speed).max() else panic("there are samples")
+}
+
 const intervals = 10
 
 pub fn Barrel.profile(self, tailwater: F64) -> Profile {

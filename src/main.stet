@@ -34,7 +34,10 @@ fn main() -> u8 {
   site = sites.parse(source) catch mistake { return complain(bad_input, mistake.message) }
 
   design = Design(site)
-  io.with_stdout(add => add(report.summary(site, design))) catch e {
+  io.with_stdout(add => {
+    add(report.summary(site, design))
+    for at, option in design.options { add(report.details(site, option, at + 1)) }
+  }) catch e {
     return complain(output_lost, "the report is incomplete: {e}")
   }
 

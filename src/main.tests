@@ -40,6 +40,15 @@ test "a pipe that doesn't fit is named, with the reason" with scenarios {
   })
 }
 
+test "a survey that's too low for the water gets a warning" with scenarios {
+  low = example_with("[0, 108]", "[0, 103.6]").replace("[0, 110]", "[0, 105]")
+  with_tool(() => {
+    report = run_command("-", input: low).stdout
+    expect report.contains("Warning: water rises above an end of the survey at 0 ft downstream.")
+    expect report.contains("Warning: water rises above an end of the survey at 0 ft upstream.")
+  })
+}
+
 test "bad input exits with 2, and prints no report" with scenarios {
   with_tool(() => {
     expect run_command("x")

@@ -1,6 +1,7 @@
 // The report's text.
 import unicode { Align }
 import ./assessment { Assessment, lost_fields }
+import ./crossing { Passage }
 import ./design { Design }
 import ./layout { is_too_tall, most_that_fit }
 import ./site { Site }
@@ -17,6 +18,9 @@ pub fn summary(site: Site, design: Design) -> Text {
 
   left_out = pipes_that_do_not_fit(site)
   if not left_out.is_empty() { text.add("\n{left_out}") }
+
+  warnings = survey_warnings(site, design)
+  if not warnings.is_empty() { text.add("\n{warnings}") }
   text
 }
 
@@ -98,12 +102,106 @@ fn pipes_that_do_not_fit(site: Site) -> Text {
   text
 }
 
+// Names the sections whose survey doesn't reach as high as the water.
+fn survey_warnings(site: Site, design: Design) -> Text {
+  var downstream = List<F64>(), upstream = List<F64>()
+  for flood in design.conditions.floods { downstream.extend(flood.tailwater.overfull_sections) }
+  for tailwater in design.conditions.low_flows { downstream.extend(tailwater.overfull_sections) }
+  for option in design.options {
+    for outcome in option.floods {
+      for distance in outcome.overfull_sections { upstream.push_unique(distance) }
+    }
+  }
+
+  survey_warning("downstream", downstream, site) + survey_warning("upstream", upstream, site)
+}
+
+fn survey_warning(side: Str, take distances: List<F64>, site: Site) -> Text {
+  if distances.is_empty() { return "" }
+  distances.sort_by(distance => distance)
+  distances.dedup()
+  places = distances.map(distance => "{distance}").join(", ")
+  "Warning: water rises above an end of the survey at {places} {site.units.length} {side}."
+    + " Walls were assumed there, which can overstate the levels.\n"
+}
+
+// One option at every flow. `rank` counts from 1.
+pub fn details(site: Site, option: Assessment, rank: Int) -> Text {
+  var text = "\n{rank}. {title(site, option)}\n{flow_table(site, option)}"
+  if not site.fields.is_empty() { text.add("\n{field_table(site, option)}") }
+  text.add("\n{fish_table(site, option)}")
+  text
+}
+
+fn flow_table(site: Site, option: Assessment) -> Text {
+  var rows: List<List<Text>> = [
+    [
+      "Flow", "Total", "Pipes", "Road", "Tailwater", "Inlet", "Outlet", "Governs", "Profile",
+      "Outlet speed",
+    ],
+  ]
+  for at, flood in site.floods { rows.push(flow_row(flood.name, option.floods[at].passage)) }
+  for passage in option.low_flows { rows.push(flow_row("low flow", passage)) }
+  columns(rows, "lrrrrrrllr")
+}
+
+fn flow_row(name: Str, passage: Passage) -> List<Text> {
+  [
+    name,
+    flow_number(passage.flow),
+    flow_number(passage.through_pipes),
+    flow_number(passage.over_road),
+    number(passage.tailwater),
+    number(passage.headwater.inlet),
+    number(passage.headwater.outlet),
+    passage.headwater.control.name,
+    passage.profile.regime.label,
+    number(passage.profile.outlet().speed),
+  ]
+}
+
+fn field_table(site: Site, option: Assessment) -> Text {
+  var rows: List<List<Text>> = [["Field", "Ground"]]
+  for flood in site.floods { rows[0].push(flood.name) }
+  for at, field in site.fields {
+    var row: List<Text> = [field.name, number(field.elevation)]
+    for outcome in option.floods {
+      level = outcome.field_levels[at]
+      row.push(if field.is_flooded_at(level) { "{number(level)} flooded" } else { number(level) })
+    }
+
+    rows.push(row)
+  }
+
+  columns(rows, "lr")
+}
+
+fn fish_table(site: Site, option: Assessment) -> Text {
+  var rows: List<List<Text>> = [["Low flow", "Least depth", "Top speed", "Drop", "Fish"]]
+  for passage in option.low_flows {
+    water = passage.profile
+    barriers = site.fish.barriers(water).map(barrier => barrier.label)
+    rows.push([
+      flow_number(passage.flow),
+      number(water.least_depth()),
+      number(water.top_speed()),
+      number(water.drop),
+      if barriers.is_empty() { "pass" } else { barriers.join(", ") },
+    ])
+  }
+
+  columns(rows, "rrrr")
+}
+
 fn title(site: Site, option: Assessment) -> Text {
   "{option.layout.count} x {site.catalog[option.layout.pipe].name}"
 }
 
 // Rounding first keeps a tiny negative number from printing as -0.00.
 fn number(value: F64, places: Int = 2) -> Text { value.round_to(places).to_fixed(places) }
+
+// A low flow in cubic meters can be a few thousandths.
+fn flow_number(flow: F64) -> Text { number(flow, 3) }
 
 // `sides` has an r for each column that's aligned right, and an l for each that isn't.
 fn columns(rows: [List<Text>], sides: Str) -> Text {
