@@ -1,4 +1,4 @@
-// culvert SITE
+// culvert [--profiles] SITE
 //
 // Reads a site file, and prints the report. Only this module uses ports.
 import cli
@@ -12,6 +12,7 @@ import ./site as sites
 // and lets fish pass. Exits with 1 if no option does both.
 data Options {
   site: cli.FileOrDash,  // the site's JSON file, or - for standard input
+  profiles: Bool,        // also print the water profile along each pipe
 }
 
 Options is cli.Cli { site as "SITE" }
@@ -36,7 +37,10 @@ fn main() -> u8 {
   design = Design(site)
   io.with_stdout(add => {
     add(report.summary(site, design))
-    for at, option in design.options { add(report.details(site, option, at + 1)) }
+    for at, option in design.options {
+      add(report.details(site, option, at + 1))
+      if options.profiles { add(report.profiles(site, option)) }
+    }
   }) catch e {
     return complain(output_lost, "the report is incomplete: {e}")
   }

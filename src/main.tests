@@ -49,6 +49,21 @@ test "a survey that's too low for the water gets a warning" with scenarios {
   })
 }
 
+test "--profiles prints the water along each pipe, at every flow" with scenarios {
+  // Each pipe of 3 ft carries a third of 160 cfs, and is full.
+  full_pipe = """
+    Profile in the 25-year flood:
+    From inlet   Level  Depth  Speed
+          0.00  102.80   3.00   7.55
+          4.40  102.78   3.00   7.55
+    """
+  with_tool(() => {
+    report = run_command("--profiles site.json").stdout
+    expect report.contains(full_pipe)
+    expect report.count("Profile in") == 10 * 3 and report.count("Profile at") == 10 * 2
+  })
+}
+
 test "bad input exits with 2, and prints no report" with scenarios {
   with_tool(() => {
     expect run_command("x")

@@ -193,6 +193,31 @@ fn fish_table(site: Site, option: Assessment) -> Text {
   columns(rows, "rrrr")
 }
 
+// The water along each of an option's pipes, at every flow.
+pub fn profiles(site: Site, option: Assessment) -> Text {
+  var text = ""
+  for at, flood in site.floods {
+    text.add("\nProfile in the {flood.name} flood:\n{profile_table(option.floods[at].passage)}")
+  }
+
+  for passage in option.low_flows {
+    text.add("\nProfile at a low flow of {passage.flow}:\n{profile_table(passage)}")
+  }
+
+  text
+}
+
+fn profile_table(passage: Passage) -> Text {
+  var rows: List<List<Text>> = [["From inlet", "Level", "Depth", "Speed"]]
+  for sample in passage.profile.samples {
+    rows.push(
+      [sample.from_inlet, sample.level, sample.depth, sample.speed].map(value => number(value))
+    )
+  }
+
+  columns(rows, "rrrr")
+}
+
 fn title(site: Site, option: Assessment) -> Text {
   "{option.layout.count} x {site.catalog[option.layout.pipe].name}"
 }
