@@ -2,7 +2,8 @@
 import ./inlet { Inlet }
 import ./opening { Circle, Opening, Rectangle }
 import ./pipe { Pipe, Trench }
-import ./quantities { Dimension, Elevation }
+import ./quantities { Coordinate, Dimension, Elevation }
+import ./section { FloodPlain, Section }
 
 const square_edge = Inlet { form: 1, k: 0.0098, m: 2.0, c: 0.0398, y: 0.67, entrance_loss: 0.5 }
 const wingwalls = Inlet { form: 1, k: 0.026, m: 1.0, c: 0.0347, y: 0.81, entrance_loss: 0.4 }
@@ -33,6 +34,26 @@ pub fn trench_from(inlet_invert: Elevation) -> Trench {
     spacing: 0.5,
     min_cover: 0.3,
     max_pipes: none,
+  }
+}
+
+// A channel that's 2 wide and 1 deep, between two level fields that are 50 wide.
+pub fn valley(distance: F64, bed: F64) -> Section {
+  heights = [
+    (0.0, 3.0),
+    (0.0, 1.0),
+    (50.0, 1.0),
+    (50.0, 0.0),
+    (52.0, 0.0),
+    (52.0, 1.0),
+    (102.0, 1.0),
+    (102.0, 3.0),
+  ]
+  Section {
+    distance,
+    points: heights.map(((offset, height)) => (Coordinate(offset), Coordinate(bed + height))),
+    roughness: 0.03,
+    flood_plain: FloodPlain { left_bank: 50.0, right_bank: 52.0, roughness: 0.04 },
   }
 }
 

@@ -21,7 +21,7 @@ const relative_tolerance = 5e-5
 
 // A step this small, as a share of the whole way, is accepted regardless. That crosses a ledge in
 // the profile, where no step is small enough to agree with its halves.
-const smallest_step = 1e-6
+const smallest_step = 1e-4
 
 // Continues a profile as far as `to`. Slow (subcritical) water is controlled from below, so it's
 // traced upstream, and fast (supercritical) water is traced downstream. Where the energy doesn't
@@ -36,10 +36,9 @@ pub fn trace_to<W: Waterway>(waterway: W, start: Point, to: F64) -> Point {
       to
     }
 
-    whole = step(waterway, point, end)
-    halves = step(waterway, step(waterway, point, (point.distance + end) / 2.0), end)
-    if share <= smallest_step or whole.agrees_with(halves) {
-      point = halves
+    reached = checked_step(waterway, point, end, :mean) else settled_step(waterway, point, end)
+    if reached is not none or share <= smallest_step {
+      point = reached else step(waterway, point, end, :far_end)
       done += share
       share *= 2.0
     } else {
@@ -50,16 +49,33 @@ pub fn trace_to<W: Waterway>(waterway: W, start: Point, to: F64) -> Point {
   point
 }
 
-fn Point.agrees_with(self, other: Point) -> Bool {
-  @depth.is_near(other.depth, absolute_tolerance + relative_tolerance * @depth)
-    and @friction_loss.is_near(
-      other.friction_loss,
-      absolute_tolerance + relative_tolerance * @friction_loss,
-    )
+// Where a step takes its friction slope from. The mean of its ends is the more accurate, but makes
+// a long step swing about the normal depth. The far end alone settles there.
+type Friction = mean | far_end
+
+// Returns none if the step is too long to be accurate.
+fn checked_step<W: Waterway>(waterway: W, from: Point, to: F64, friction: Friction) -> Point? {
+  middle = step(waterway, from, (from.distance + to) / 2.0, friction)
+  halves = step(waterway, middle, to, friction)
+  if step(waterway, from, to, friction).agrees_with(halves) { halves } else { none }
 }
 
+// A step by the far end's friction is only accurate if the near end's would lose as much.
+fn settled_step<W: Waterway>(waterway: W, from: Point, to: F64) -> Point? {
+  reached = try checked_step(waterway, from, to, :far_end)
+  near_slope = waterway.hydraulics(from.distance, from.depth).friction_slope
+  near_loss = (to - from.distance).abs() * near_slope
+  if is_close(reached.friction_loss - from.friction_loss, near_loss) { reached } else { none }
+}
+
+fn Point.agrees_with(self, other: Point) -> Bool {
+  is_close(@depth, other.depth) and is_close(@friction_loss, other.friction_loss)
+}
+
+fn is_close(a: F64, b: F64) -> Bool { a.is_near(b, absolute_tolerance + relative_tolerance * a) }
+
 // Finds the depth at `to` for which the energy upstream is the energy downstream plus friction.
-fn step<W: Waterway>(waterway: W, from: Point, to: F64) -> Point {
+fn step<W: Waterway>(waterway: W, from: Point, to: F64, friction: Friction) -> Point {
   run = to - from.distance
   if run == 0.0 { return from }
 
@@ -69,17 +85,20 @@ fn step<W: Waterway>(waterway: W, from: Point, to: F64) -> Point {
   (lowest, highest) = if run > 0.0 { (critical, F64.infinity()) } else { (0.0, critical) }
   depth = roots.solve_rising(from.depth, lowest, highest, trial => {
     there = waterway.hydraulics(to, trial)
-    excess = trial + there.velocity_head - energy - run * mean_friction_slope(known, there)
+    excess = trial + there.velocity_head - energy - run * friction.slope(known, there)
 
     // Fast water has less energy the deeper it is.
     if run > 0.0 { excess } else { -excess }
   })
 
-  loss = run.abs() * mean_friction_slope(known, waterway.hydraulics(to, depth))
+  loss = run.abs() * friction.slope(known, waterway.hydraulics(to, depth))
   Point { distance: to, depth, friction_loss: from.friction_loss + loss }
 }
 
-// The friction slope that goes with the mean of the two ends' conveyances.
-fn mean_friction_slope(a: Hydraulics, b: Hydraulics) -> F64 {
-  (2.0 / (1.0 / a.friction_slope.sqrt() + 1.0 / b.friction_slope.sqrt())).powi(2)
+// The mean is the slope that goes with the mean of the two ends' conveyances.
+fn Friction.slope(self, near: Hydraulics, far: Hydraulics) -> F64 {
+  match self {
+    :mean => (2.0 / (1.0 / near.friction_slope.sqrt() + 1.0 / far.friction_slope.sqrt())).powi(2)
+    :far_end => far.friction_slope
+  }
 }

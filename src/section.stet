@@ -1,8 +1,6 @@
 // A surveyed cross-section of the stream and its flood plain.
 import json { Json }
-import ./profile { Hydraulics }
 import ./quantities { Coordinate, Distance, Roughness }
-import ./roots
 import ./units { Units }
 
 pub data Section {
@@ -29,6 +27,7 @@ pub Section is Json
 pub type Ground {
   pub readonly bed: F64,
   pub readonly brim: F64,  // The elevation of the lower end. Above an end, a wall is assumed.
+  pub readonly peak: F64,  // The elevation of the highest point.
   zones: List<Zone>,
   units: Units,
 }
@@ -42,13 +41,6 @@ data Strip { width: F64, low: F64, high: F64 }
 
 // The water in a section. `energy_factor` corrects the velocity head for the zones' unequal speeds.
 pub data Wetted { area: F64, conveyance: F64, energy_factor: F64 }
-
-pub fn Wetted.hydraulics(self, flow: F64, units: Units) -> Hydraulics {
-  Hydraulics {
-    velocity_head: @energy_factor * units.velocity_head(flow / @area),
-    friction_slope: (flow / @conveyance).powi(2),
-  }
-}
 
 pub fn Ground.new(section: Section, units: Units) -> Ground {
   (left, left_top) = section.points[0]
@@ -81,7 +73,8 @@ pub fn Ground.new(section: Section, units: Units) -> Ground {
     zones[plain.zone_at((from.0 + to.0) / 2.0)].strips.push(Strip(from, to, bed))
   }
 
-  Ground { bed, brim: min(left_top, right_top), zones, units }
+  peak = section.points.map(point => point.1).max() else panic("there are points")
+  Ground { bed, brim: min(left_top, right_top), peak, zones, units }
 }
 
 // The lowest elevation that can hold water. A crack with no width can't.
@@ -134,41 +127,4 @@ fn Zone.area_and_perimeter(self, depth: F64) -> (F64, F64) {
   }
 
   (area, perimeter)
-}
-
-// The depth of uniform flow on this slope.
-pub fn Ground.normal_depth(self, flow: F64, slope: F64) -> F64 {
-  needed = flow / slope.sqrt()
-  roots.solve_rising(1.0, 0.0, F64.infinity(), depth => @wetted(depth).conveyance - needed)
-}
-
-// The depth at which the flow has the least energy.
-pub fn Ground.critical_depth(self, flow: F64) -> F64 {
-  // A flood plain can give the energy several dips, so first sample the depths, from the top down.
-  // No depth is better than one whose whole energy is below it, or one whose velocity head alone is
-  // too much.
-  var best = @nearest_dip(1.0, flow)
-  var least = @energy(best, flow)
-  var depth = least
-  while @units.velocity_head(flow / @wetted(depth).area) < least {
-    energy = @energy(depth, flow)
-    if energy < least {
-      best = depth
-      least = energy
-    }
-
-    depth *= 0.99
-  }
-
-  @nearest_dip(best, flow)
-}
-
-fn Ground.nearest_dip(self, guess: F64, flow: F64) -> F64 {
-  roots.solve_rising(guess, 0.0, F64.infinity(), depth => {
-    @energy(depth * 1.00001, flow) - @energy(depth * 0.99999, flow)
-  })
-}
-
-fn Ground.energy(self, depth: F64, flow: F64) -> F64 {
-  depth + @wetted(depth).hydraulics(flow, @units).velocity_head
 }

@@ -20,15 +20,6 @@ test "a trapezoid has the textbook's area and conveyance" {
   expect wetted.energy_factor.is_near(1.0, 1e-9)
 }
 
-test "the normal depth satisfies Manning's formula" {
-  flow = manning(5.0, 3.0 + 2.0 * 5.0.sqrt(), 0.03) * 0.002.sqrt()
-  expect ground(trapezoid).normal_depth(flow, 0.002).is_near(1.0, 1e-8)
-}
-
-test "the critical depth has a Froude number of 1" {
-  expect ground(trapezoid).critical_depth((9.80665 * 125.0 / 7.0).sqrt()).is_near(1.0, 1e-6)
-}
-
 test "walls stand on the ends of the survey" {
   flat = ground("[[0, 5], [4, 5]]")
   expect flat.brim == 5.0
@@ -54,12 +45,6 @@ test "a bank between two points cuts the ground there" {
   cut = ground("[[0, 4], [4, 0]]", banks).wetted(3.5)
   surveyed = ground("[[0, 4], [1, 3], [3, 1], [4, 0]]", banks).wetted(3.5)
   expect cut.conveyance.is_near(surveyed.conveyance, 1e-9)
-}
-
-test "of several dips in the energy, the critical depth is at the lowest" {
-  (section, flow) = (ground(valley, fields), each(2.0, 3.5, 4.0, 4.5, 5.0, 6.0, 9.0, 40.0))
-  least = section.energy(section.critical_depth(flow), flow)
-  for i in 1..3000 { expect least <= section.energy(F64(i) / 1000.0, flow) + 1e-3 }
 }
 
 test "a section that makes no sense is refused" {

@@ -2,7 +2,8 @@
 // the stream carries the culvert's backwater up to the fields.
 import json { Json }
 import ./profile { Hydraulics, Point, Waterway }
-import ./section { Ground, Section, Wetted }
+import ./section { Section }
+import ./section_flow { SectionFlow }
 import ./units { Units }
 
 pub data Stream {
@@ -20,10 +21,10 @@ type Sections = List<Section>
 pub Stream is Json
 
 // The sections on one side of the road, carrying one flow. They're in order, going upstream.
-pub type Side { stations: List<Station>, flow: F64, units: Units }
+pub type Side { stations: List<Station> }
 
 // Here a distance increases upstream, so below the road it's negative.
-data Station { distance: F64, ground: Ground, critical_depth: F64 }
+data Station { distance: F64, water: SectionFlow }
 
 // A water surface along one side, as the depth at each of its sections.
 pub type Surface { depths: List<F64> }
@@ -32,27 +33,30 @@ pub type Surface { depths: List<F64> }
 pub data Tailwater { level: F64, overfull_sections: List<F64> }
 
 pub fn Stream.tailwater(self, flow: F64, units: Units) -> Tailwater {
-  stations = @downstream.reversed().map(section => Station(section, -section.distance, flow, units))
-  side = Side { stations, flow, units }
-  farthest = side.stations[0].ground
-  surface = side.trace_from(farthest.bed + farthest.normal_depth(flow, @slope))
+  stations = @downstream.reversed().map(section => Station {
+    distance: -section.distance,
+    water: SectionFlow(section, flow, units),
+  })
+
+  side = Side { stations }
+  farthest = side.stations[0].water
+  surface = side.trace_from(farthest.ground.bed + farthest.normal_depth(@slope))
   Tailwater { level: side.level_at(surface, 0.0), overfull_sections: side.overfull(surface) }
 }
 
 pub fn Stream.upstream_side(self, flow: F64, units: Units) -> Side {
-  stations = @upstream.map(section => Station(section, section.distance, flow, units))
-  Side { stations, flow, units }
-}
+  stations = @upstream.map(section => Station {
+    distance: section.distance,
+    water: SectionFlow(section, flow, units),
+  })
 
-fn Station.new(section: Section, distance: F64, flow: F64, units: Units) -> Station {
-  ground = Ground(section, units)
-  Station { distance, critical_depth: ground.critical_depth(flow), ground }
+  Side { stations }
 }
 
 // Traces the surface upstream from this level at the lowest section. The stream is never taken to
 // be shallower than its critical depth.
 pub fn Side.trace_from(self, level: F64) -> Surface {
-  first = @stations[0]
+  first = @stations[0].water
   var depths: List<F64> = [max(level - first.ground.bed, first.critical_depth)]
   for i in 1..@stations.size {
     depths.push(@depth_above(i - 1, depths[i - 1], @stations[i].distance))
@@ -73,14 +77,14 @@ pub fn Side.level_at(self, surface: Surface, distance: F64) -> F64 {
 pub fn Side.overfull(self, surface: Surface) -> List<F64> {
   var distances = List<F64>()
   for i, station in @stations {
-    if @level_of(i, surface) > station.ground.brim { distances.push(station.distance.abs()) }
+    if @level_of(i, surface) > station.water.ground.brim { distances.push(station.distance.abs()) }
   }
 
   distances
 }
 
 fn Side.level_of(self, station: Int, surface: Surface) -> F64 {
-  @stations[station].ground.bed + surface.depths[station]
+  @stations[station].water.ground.bed + surface.depths[station]
 }
 
 fn Side.depth_above(self, station: Int, depth: F64, distance: F64) -> F64 {
@@ -89,11 +93,11 @@ fn Side.depth_above(self, station: Int, depth: F64, distance: F64) -> F64 {
 }
 
 fn Side.reach(self, below: Int) -> Reach {
-  Reach { lower: @stations[below], upper: @stations[below + 1], flow: @flow, units: @units }
+  Reach { lower: @stations[below], upper: @stations[below + 1] }
 }
 
 // The stream between two sections, which changes evenly from one into the other.
-data Reach { lower: read Station, upper: read Station, flow: F64, units: Units }
+data Reach { lower: read Station, upper: read Station }
 
 fn Reach.blend(self, distance: F64, lower: F64, upper: F64) -> F64 {
   share = (distance - @lower.distance) / (@upper.distance - @lower.distance)
@@ -101,22 +105,22 @@ fn Reach.blend(self, distance: F64, lower: F64, upper: F64) -> F64 {
 }
 
 Reach is Waterway {
-  fn bed(self, distance: F64) -> F64 { @blend(distance, @lower.ground.bed, @upper.ground.bed) }
-
-  // A rectangle's width goes as its critical depth to the power of -1.5, so that's what is blended.
-  fn critical_depth(self, distance: F64) -> F64 {
-    @blend(distance, @lower.critical_depth.pow(-1.5), @upper.critical_depth.pow(-1.5))
-      .pow(-1.0 / 1.5)
+  fn bed(self, distance: F64) -> F64 {
+    @blend(distance, @lower.water.ground.bed, @upper.water.ground.bed)
   }
 
-  fn hydraulics(self, distance: F64, depth: F64) -> Hydraulics {
-    (lower, upper) = (@lower.ground.wetted(depth), @upper.ground.wetted(depth))
-    wetted = Wetted {
-      area: @blend(distance, lower.area, upper.area),
-      conveyance: @blend(distance, lower.conveyance, upper.conveyance),
-      energy_factor: @blend(distance, lower.energy_factor, upper.energy_factor),
-    }
+  fn critical_depth(self, distance: F64) -> F64 {
+    @blend(distance, @lower.water.critical_depth, @upper.water.critical_depth)
+  }
 
-    wetted.hydraulics(@flow, @units)
+  // Blending the velocity heads, and not the areas, keeps the energy from falling as depth rises.
+  fn hydraulics(self, distance: F64, depth: F64) -> Hydraulics {
+    (lower, upper) = (@lower.water.hydraulics(depth), @upper.water.hydraulics(depth))
+    conveyance_per_flow =
+      @blend(distance, 1.0 / lower.friction_slope.sqrt(), 1.0 / upper.friction_slope.sqrt())
+    Hydraulics {
+      velocity_head: @blend(distance, lower.velocity_head, upper.velocity_head),
+      friction_slope: conveyance_per_flow.powi(-2),
+    }
   }
 }

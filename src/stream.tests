@@ -1,3 +1,5 @@
+import ./fixtures { valley }
+
 // A rectangle whose walls are 3 high.
 fn flume(distance: F64, bed: F64, width: F64 = 5.0) -> Section {
   top = bed + 3.0
@@ -75,4 +77,18 @@ test "water above the ends of a survey is noticed" {
   side = even_stream().upstream_side(flow, :si)
   expect side.overfull(side.trace_from(13.2)) == [0.0]
   expect even_stream().tailwater(100.0, :si).overfull_sections == [500.0, 100.0, 0.0]
+}
+
+test "water just over the banks settles at one depth, whatever the culvert does" {
+  (slope, spill) = (each(0.006, 0.008, 0.01, 0.012), each(4.0, 4.5, 5.0, 5.5, 6.0))
+  stream = Stream { ..even_stream(), upstream: [valley(0.0, 0.0), valley(1000.0, 1000.0 * slope)] }
+  side = stream.upstream_side(spill, :si)
+  water = side.stations[0].water
+  settled = max(water.normal_depth(slope), water.critical_depth)
+  for headwater in [1.0, 1.5, 2.0] {
+    surface = side.trace_from(headwater)
+    for distance in [700.0, 810.0, 1000.0] {
+      expect side.level_at(surface, distance).is_near(slope * distance + settled, 0.001)
+    }
+  }
 }
