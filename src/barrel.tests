@@ -95,3 +95,37 @@ test "more flow needs more head, with no leap as a pipe fills or turns steep" {
     previous = level
   }
 }
+
+// A plain model of the backwater in a round pipe, which shares nothing with the solver. It walks
+// upstream in tiny steps of energy, and looks each depth up in a table. Where the backwater has
+// died out, it takes the critical depth.
+fn plain_outlet_level(diameter: F64, slope: F64, flow: F64, tailwater: F64) -> F64 {
+  var rows = List<(F64, F64, F64)>()  // Energy, velocity head and friction slope, by depth.
+  for i in 1..=10_000 {
+    depth = diameter * F64(i) / 10_000.0
+    half_angle = (1.0 - 2.0 * F64(i) / 10_000.0).acos()
+    area = diameter * diameter / 4.0 * (half_angle - half_angle.sin() * half_angle.cos())
+    head = (flow / area).powi(2) / (2.0 * gravity)
+    friction = (0.02 * flow / area).powi(2) / (area / (diameter * half_angle)).pow(4.0 / 3.0)
+    rows.push((depth + head, head, friction))
+  }
+
+  slow = rows[(rows.find_min_by(row => row.0) else panic("there are rows"))..]
+  start = slow.first_where(row => row.0 - row.1 >= tailwater) else slow[slow.size - 1]
+  var energy = max(tailwater, slow[0].0 - slow[0].1) + start.1, head = start.1
+  for _ in 0..3000 {
+    row = slow[min(slow.partition_point(row => row.0 < energy), slow.size - 1)]
+    energy += (row.2 - slope) * 0.01
+    head = row.1
+  }
+
+  100.0 + slope * 30.0 + energy + 0.5 * head
+}
+
+test "a round pipe's outlet control matches a plain model" {
+  (inlet_invert, flow) = (Elevation(each(99.9, 100, 100.15, 100.3, 101)), each(0.2, 1.0, 2.0, 3.5))
+  (trench, tailwater) = (trench_from(inlet_invert), each(-1.0, 0.7, 1.1, 1.3, 2.0))
+  expected = plain_outlet_level(1.2, trench.slope(), flow, tailwater)
+  level = Barrel(round_pipe(1.2, 0.02), trench, flow, :si).outlet_control_level(100.0 + tailwater)
+  expect level.is_near(expected, 0.002)
+}

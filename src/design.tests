@@ -1,5 +1,10 @@
-import ./fixtures { box_pipe, example_file, example_with }
+import ./fixtures { box_pipe, example_file, example_with, round_pipe, valley }
+import ./pipe { Trench }
+import ./quantities { Measure }
+import ./road { Road }
 import ./site as sites
+import ./stream { Stream }
+import ./units { Units }
 
 fn choice(site: Site) -> Layout? { Design(site).recommended()?.layout }
 
@@ -33,4 +38,89 @@ test "of equal areas, fewer pipes win, and then the catalog's order" {
   site.catalog = [box_pipe(3, 4), box_pipe(6, 4), box_pipe(8, 3)]
   expect Design(site).options.first_items(3).map(option => option.layout)
     == [Layout { pipe: 1, count: 1 }, Layout { pipe: 2, count: 1 }, Layout { pipe: 0, count: 2 }]
+}
+
+type Percent = Int where 0 <= it <= 100
+
+// A site in a valley, which a test can lay out in either system of units.
+data Sketch {
+  slope: Percent,
+  flood: Percent,
+  pipe: Percent,
+  tilt: Percent,
+  road: Percent,
+  is_box: Bool,
+}
+
+// `foot` is the length of a foot in those units.
+fn Sketch.site(self, units: Units, foot: Measure) -> Site {
+  scale = F64(foot)
+  slope = 0.0005 + F64(@slope * @slope) * 3e-6
+  flow = (2.0 + F64(@flood * @flood) / 25.0) * scale.powi(3)
+  sections = [0.0, 150.0, 600.0].map(feet => (feet * scale, feet * scale * slope))
+  size = foot.div(20, :down) * (30 + @pipe)
+  example = sites.parse(example_file)
+  Site {
+    ..example,
+    units,
+    stream: Stream {
+      slope,
+      downstream: sections.map(((distance, fall)) => valley(distance, -fall, 3.0 * scale)),
+      upstream: sections.map(((distance, rise)) => valley(distance, rise, 3.0 * scale)),
+    },
+    road: Road {
+      elevation: size + foot.div(20, :down) * (60 + @road),
+      overflow_length: foot * 50,
+      weir_coefficient: none,
+    },
+    trench: Trench {
+      ..example.trench,
+      length: foot * 40,
+      inlet_invert: foot.div(100, :down) * @tilt,
+      outlet_invert: 0,
+      width: 100,
+      min_cover: 0,
+    },
+    floods: [sites.Flood { name: "flood", flow }],
+    fields: [100.0, 500.0].map(feet => sites.Field {
+      name: "{feet}",
+      distance: feet * scale,
+      elevation: 0.0,
+    }),
+    catalog: [if @is_box { box_pipe(size, size) } else { round_pipe(size, 0.02) }],
+  }
+}
+
+// The headwater and the fields' levels, for one, two and three pipes.
+fn levels_by_count(site: Site) -> List<List<F64>> {
+  Design(site).options.sorted_by(option => option.layout.count).map(option => {
+    [option.floods[0].passage.headwater.level] + option.floods[0].field_levels
+  })
+}
+
+test "another pipe never raises the water, at the road or at a field" (sketch: Sketch) {
+  levels = levels_by_count(sketch.site(:us, 1))
+  expect levels.size == 3
+  for place in 0..3 {
+    expect levels[1][place] <= levels[0][place] + 0.005
+    expect levels[2][place] <= levels[1][place] + 0.005
+  }
+}
+
+test "a site has the same water in feet and in meters" (sketch: Sketch) {
+  (feet, meters) = (levels_by_count(sketch.site(:us, 1)), levels_by_count(sketch.site(:si, 0.3048)))
+  for option in 0..3 {
+    for place in 0..3 {
+      expect (meters[option][place] / 0.3048).is_near(feet[option][place], 0.01)
+    }
+  }
+}
+
+test "a file with one byte changed is refused, or else solved" (position: u16, byte: u8) {
+  var source = copy example_file.bytes
+  source[Int(position) % source.size] = if byte < 128 { byte } else { '0' + byte % 10 }
+  site = sites.parse(source) catch _ { return }
+  for option in Design(site).options {
+    expect option.floods.all(flood => flood.field_levels.all(level => level.is_finite()))
+  }
 }

@@ -37,8 +37,8 @@ pub fn trench_from(inlet_invert: Elevation) -> Trench {
   }
 }
 
-// A channel that's 2 wide and 1 deep, between two level fields that are 50 wide.
-pub fn valley(distance: F64, bed: F64) -> Section {
+// A channel that's 2 wide and 1 deep, between two level fields that are 50 wide, times `scale`.
+pub fn valley(distance: F64, bed: F64, scale: F64 = 1.0) -> Section {
   heights = [
     (0.0, 3.0),
     (0.0, 1.0),
@@ -51,9 +51,11 @@ pub fn valley(distance: F64, bed: F64) -> Section {
   ]
   Section {
     distance,
-    points: heights.map(((offset, height)) => (Coordinate(offset), Coordinate(bed + height))),
+    points: heights.map(
+      ((offset, height)) => (Coordinate(offset * scale), Coordinate(bed + height * scale))
+    ),
     roughness: 0.03,
-    flood_plain: FloodPlain { left_bank: 50.0, right_bank: 52.0, roughness: 0.04 },
+    flood_plain: FloodPlain { left_bank: 50.0 * scale, right_bank: 52.0 * scale, roughness: 0.04 },
   }
 }
 
