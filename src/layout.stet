@@ -8,8 +8,13 @@ pub data Layout { pipe: Size, count: Count }
 
 // This many of the pipe lie side by side in the trench, with cover above both of their ends.
 pub spec fn fits(pipe: Pipe, count: Int, trench: Trench, road: Road) -> Bool {
-  outer_span = pipe.opening.span().units + 2 * pipe.wall.units
-  height = pipe.opening.rise().units + pipe.wall.units + trench.min_cover.units
+  (span, rise) = match pipe.opening {
+    :circle(circle) => (circle.diameter, circle.diameter)
+    :box(box) => (box.span, box.rise)
+  }
+
+  outer_span = span.units + 2 * pipe.wall.units
+  height = rise.units + pipe.wall.units + trench.min_cover.units
   count >= 1
     and count <= (trench.max_pipes else count)
     and count * outer_span + (count - 1) * trench.spacing.units <= trench.width.units
