@@ -25,3 +25,17 @@
 6. No water is lost or invented: what goes through the pipes and over the road adds up to the flow,
    and both are driven by the same water level.
 7. A mistake in my site file is refused and pointed out, and never turned into a design.
+
+## Other rules
+- Options that pass fish rank above all that don't. Next comes the number of fields that are flooded
+  in a design flood, and then size.
+- Water that's exactly level with a field spares it, a value that's exactly at a fish limit passes,
+  and a pipe that exactly fits is kept. Levels are compared before they're rounded for the report.
+- If the inlet and outlet levels are equal, the inlet governs.
+- Where a steep pipe's backwater dies out before the inlet, the outlet level counts friction at the
+  critical depth for the rest of the way. So there's always an outlet level to compare.
+- A pipe needs its cover at the higher of its two ends.
+- Water above an end of a surveyed section is held by an assumed wall, and the report warns of it.
+- The road's, the trench's and the pipes' dimensions and elevations have at most 6 decimal places.
+- Names can't be blank, have control characters, or repeat within a list.
+- The road must be above the stream's bed at both ends of the pipes.
