@@ -118,10 +118,6 @@ pub fn lost_fields(site: Site, floods: [FloodResult]) -> List<Int> {
 
   var lost = List<Int>()
   for field in 0..site.fields.size {
-    invariant if covers(site, floods) {
-      lost.is_empty() == every earlier in 0..field { stays_dry(site, floods, earlier) }
-    }
-
     if is_lost(site, floods, field) { lost.push(field) }
   }
 

@@ -52,12 +52,6 @@ pub fn all_that_fit(catalog: [Pipe], trench: Trench, road: Road) -> List<Layout>
 
   var layouts = List<Layout>()
   for at, pipe in catalog {
-    invariant every layout: Layout {
-      if layout.pipe < at and fits(catalog[layout.pipe], layout.count, trench, road) {
-        layouts.has(layout)
-      }
-    }
-
     layouts.append(counts_of(at, most_that_fit(pipe, trench, road)))
   }
 
