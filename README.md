@@ -46,8 +46,8 @@ Everything is required unless it's marked optional, and a name that isn't listed
 
 - **The stream** is traced by the standard step method, with friction as its only loss. It starts at
   the normal depth far downstream to find the tailwater, and at the headwater to reach the fields.
-  It's never taken to be below its critical depth, so a very steep stream's levels are somewhat high.
-  That's cautious for the fields, but flatters the drop and the depth that fish meet.
+  In a flood it's never taken to be below its critical depth, which is cautious for the fields. For
+  fish, a steep stream below the outlet runs at its shallower normal depth, so no drop is hidden.
 - **Inlet control** follows the equations of HDS-5.
 - **Outlet control** traces the backwater through the pipe, open or full, and adds the losses at the
   exit and the entrance. The stream's own speed earns no credit at either end.

@@ -18,7 +18,7 @@ pub fn Conditions.new(site: Site) -> Conditions {
 
   Conditions {
     floods,
-    low_flows: site.fish.low_flows.map(flow => site.stream.tailwater(flow, site.units)),
+    low_flows: site.fish.low_flows.map(flow => site.stream.low_tailwater(flow, site.units)),
   }
 }
 

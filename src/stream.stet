@@ -44,6 +44,18 @@ pub fn Stream.tailwater(self, flow: F64, units: Units) -> Tailwater {
   Tailwater { level: side.level_at(surface, 0.0), overfull_sections: side.overfull(surface) }
 }
 
+// The tailwater to judge fish passage by. `tailwater` is never below the critical depth, which is
+// cautious in a flood, but would hide some of the drop into a steep stream. Where nothing backs the
+// water up, this lets it run at its normal depth.
+pub fn Stream.low_tailwater(self, flow: F64, units: Units) -> Tailwater {
+  tailwater = @tailwater(flow, units)
+  water = SectionFlow(@downstream[0], flow, units)
+  bed = water.ground.bed
+  slope = if @downstream.get(1) is some(next) { (bed - next.bed()) / next.distance } else { @slope }
+  if slope <= 0.0 or tailwater.level > bed + water.critical_depth * 1.001 { return tailwater }
+  Tailwater { ..tailwater, level: min(tailwater.level, bed + water.normal_depth(min(slope, 1.0))) }
+}
+
 pub fn Stream.upstream_side(self, flow: F64, units: Units) -> Side {
   stations = @upstream.map(section => Station {
     distance: section.distance,

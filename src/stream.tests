@@ -54,6 +54,18 @@ test "a steep stream's tailwater is at its critical depth" {
   expect stream.tailwater(flow, :si).level.is_near(10.0 + critical, 1e-6)
 }
 
+test "for fish, a steep stream runs at its normal depth, unless something backs it up" {
+  shallow_flow = 0.5 * (0.5 / 5.2).pow(2.0 / 3.0) / 0.03 * 0.1.sqrt()
+  steep = each(
+    Stream { ..even_stream(), slope: 0.1, downstream: [flume(0.0, 10.0)] },
+    Stream { ..even_stream(), downstream: [flume(0.0, 10.0), flume(50.0, 5.0)] },
+  )
+  expect steep.low_tailwater(shallow_flow, :si).level.is_near(10.1, 1e-6)
+
+  pool = Stream { ..steep, downstream: [flume(0.0, 10.0), flume(5.0, 9.5), flume(6.0, 10.5)] }
+  expect pool.low_tailwater(shallow_flow, :si) == pool.tailwater(shallow_flow, :si)
+}
+
 test "a backwater matches the direct step method, between sections too" {
   side = even_stream().upstream_side(flow, :si)
   depth = each(2.4, 2.1, 1.5, 1.05)
