@@ -13,6 +13,10 @@
   a greatest drop at its outlet, at each low flow that the user lists.
 - **May an option mix pipes?** Taken as no. Its pipes are alike, lie at one level, and share the flow
   equally, even a low flow.
+- **How far below the stream's bed may a pipe lie?** Pipes are often set a little low on purpose, so
+  the site is only refused if some pipe of the catalog would have its crown at or below the bed, at
+  either end. Leaving just that pipe out would turn a mistyped invert into a design with a taller
+  one. A pipe that's partly below the bed is taken to be clear of sediment, however low it lies.
 
 ## Rules that must always hold
 1. An option that fails my fish limits is never recommended.

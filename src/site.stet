@@ -2,7 +2,7 @@
 import json { Json }
 import ./fish
 import ./pipe { Pipe, Trench }
-import ./quantities { Coordinate, Distance, Flow, Name }
+import ./quantities { Coordinate, Distance, Elevation, Flow, Name }
 import ./road { Road }
 import ./stream { Stream }
 import ./units { Units }
@@ -75,5 +75,17 @@ fn Site.check_parts_agree(self) {
   bed = max(@stream.upstream[0].bed(), @stream.downstream[0].bed())
   if F64(@road.elevation) <= bed {
     fail Mistake { message: "road.elevation: must be above the stream's bed, at {bed}" }
+  }
+
+  @check_end_is_open("inlet_invert", @trench.inlet_invert, @stream.upstream[0].bed())
+  @check_end_is_open("outlet_invert", @trench.outlet_invert, @stream.downstream[0].bed())
+}
+
+// A buried pipe would be worked out as a clear one that's full of slow water, which passes fish.
+fn Site.check_end_is_open(self, name: Str, invert: Elevation, bed: F64) {
+  if @catalog.first_where(pipe => F64(invert + pipe.opening.rise()) <= bed) is some(buried) {
+    fail Mistake {
+      message: "trench.{name}: puts {buried.name} wholly below the stream's bed, at {bed}",
+    }
   }
 }
