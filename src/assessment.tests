@@ -1,5 +1,6 @@
-import ./fixtures { example_file, example_with }
+import ./fixtures { example_file, example_with, valley }
 import ./site as sites
+import ./stream { Stream }
 
 const small_concrete = Layout { pipe: 0, count: 1 }
 const one_box = Layout { pipe: 4, count: 1 }
@@ -43,4 +44,26 @@ test "one bad low flow among good ones fails the fish" {
     example_with("[3, 12]", each("[3, 0.1, 12]", "[3, 200]")),
     one_box,
   ).passes_fish
+}
+
+// A flow that runs 0.2 deep in the channel below, and 0.32 deep at its critical depth.
+const trickle = 1.486 / 0.03 * 1.2 * (1.2 / 6.4).pow(2.0 / 3.0) * 0.1.sqrt()
+const trickle_critical = ((trickle / 6.0).powi(2) / 32.174).cbrt()
+
+// The example's box lies level, and opens onto the bed of a steep channel that's just as wide.
+fn above_steep_stream(max_drop: F64) -> Assessment {
+  var site = sites.parse(example_with("99.8", "99.6"))
+  site.stream = Stream { ..site.stream, slope: 0.1, downstream: [valley(0.0, 99.6, 3.0)] }
+  site.floods = [sites.Flood { name: "trickle", flow: trickle }]
+  site.fish = fish.Limits { low_flows: [trickle], min_depth: 0.3, max_speed: 4.0, max_drop }
+  assess(site, Conditions(site), one_box)
+}
+
+test "fish meet the whole drop into a steep stream" {
+  expect above_steep_stream(0.1).low_flows[0].profile.drop.is_near(trickle_critical - 0.2, 1e-6)
+  expect not above_steep_stream(0.1).passes_fish and above_steep_stream(0.13).passes_fish
+}
+
+test "a flood gets no credit for that stream's shallowness" {
+  expect above_steep_stream(0.1).floods[0].passage.tailwater.is_near(99.6 + trickle_critical, 1e-6)
 }
