@@ -40,6 +40,29 @@ test "of equal areas, fewer pipes win, and then the catalog's order" {
     == [Layout { pipe: 1, count: 1 }, Layout { pipe: 2, count: 1 }, Layout { pipe: 0, count: 2 }]
 }
 
+test "an option that floods fewer fields ranks above a smaller one that floods more" {
+  var site = sites.parse(example_with(`"max_speed": 3`, `"max_speed": 6`))
+  site.catalog = [site.catalog[0]]
+
+  // In the 25-year flood, three pipes raise the water here to 105.06, two to 106.98 and one to
+  // 107.61.
+  site.fields = [104.0, 106.0, 107.3].map(elevation => sites.Field {
+    name: "{elevation}",
+    distance: 120.0,
+    elevation,
+  })
+
+  options = Design(site).options
+  expect options.all(option => option.passes_fish)
+  expect options.map(option => (option.layout.count, option.fields_lost))
+    == [(3, 1), (2, 2), (1, 3)]
+}
+
+test "a field that several floods reach is lost only once" {
+  options = Design(sites.parse(example_with("106.2", "103").replace("106.9", "110"))).options
+  expect options.all(option => option.fields_lost == 1)
+}
+
 type Percent = Int where 0 <= it <= 100
 
 // A site in a valley, which a test can lay out in either system of units.
