@@ -10,7 +10,22 @@ import ./stream { Side, Tailwater }
 pub data Conditions { floods: List<FloodConditions>, low_flows: List<Tailwater> }
 pub data FloodConditions { tailwater: Tailwater, upstream: Side }
 
+// Each flow has the stream at that same flow, and a low flow has the tailwater that fish meet.
+spec fn Conditions.are_for(self, site: Site) -> Bool {
+  @floods.size == site.floods.size
+    and @low_flows.size == site.fish.low_flows.size
+    and every at, flood in site.floods {
+      identical(@floods[at].tailwater, site.stream.tailwater(flood.flow, site.units))
+        and identical(@floods[at].upstream, site.stream.upstream_side(flood.flow, site.units))
+    }
+    and every at, flow in site.fish.low_flows {
+      identical(@low_flows[at], site.stream.low_tailwater(flow, site.units))
+    }
+}
+
 pub fn Conditions.new(site: Site) -> Conditions {
+  claim result.are_for(site)
+
   floods = site.floods.map(flood => FloodConditions {
     tailwater: site.stream.tailwater(flood.flow, site.units),
     upstream: site.stream.upstream_side(flood.flow, site.units),
@@ -63,8 +78,40 @@ pub spec fn spares_fields(site: Site, floods: [FloodResult]) -> Bool {
   covers(site, floods) and every field in 0..site.fields.size { stays_dry(site, floods, field) }
 }
 
+// An option's area, levels and profiles are those of its own pipe and count, at each of the site's
+// flows and with the stream at that same flow.
+pub spec fn has_own_numbers(site: Site, option: Assessment) -> Bool {
+  pipe = site.catalog.get(option.layout.pipe) else return false
+  count = option.layout.count
+  crossing = Crossing { pipe, count, trench: site.trench, road: site.road, units: site.units }
+  option.area == pipe.opening.total_area(count)
+    and covers(site, option.floods)
+    and every at, flood in site.floods {
+      tailwater = site.stream.tailwater(flood.flow, site.units)
+      upstream = site.stream.upstream_side(flood.flow, site.units)
+      is_result_of(site, crossing.pass(flood.flow, tailwater.level), upstream, option.floods[at])
+    }
+    and option.low_flows.size == site.fish.low_flows.size
+    and every at, flow in site.fish.low_flows {
+      tailwater = site.stream.low_tailwater(flow, site.units)
+      identical(option.low_flows[at], crossing.pass(flow, tailwater.level))
+    }
+}
+
+// The level at each field is that of the backwater from the headwater that governs.
+spec fn is_result_of(site: Site, passage: Passage, upstream: Side, flood: FloodResult) -> Bool {
+  surface = upstream.trace_from(passage.headwater.level)
+  identical(flood.passage, passage)
+    and flood.field_levels.size == site.fields.size
+    and every at, field in site.fields {
+      identical(flood.field_levels[at], upstream.level_at(surface, field.distance))
+    }
+}
+
 pub fn assess(site: Site, conditions: Conditions, layout: Layout) -> Assessment {
-  claim result.layout == layout
+  proved require conditions.are_for(site)
+
+  claim result.layout == layout and has_own_numbers(site, result)
   claim result.passes_fish == lets_fish_pass(site, result.low_flows)
   claim (result.fields_lost == 0) == spares_fields(site, result.floods)
 
@@ -102,6 +149,12 @@ fn flood_result(
   conditions: FloodConditions,
 ) -> FloodResult {
   claim identical(result.passage.flow, flow) and result.field_levels.size == site.fields.size
+  claim is_result_of(
+    site,
+    crossing.pass(flow, conditions.tailwater.level),
+    conditions.upstream,
+    result,
+  )
 
   passage = crossing.pass(flow, conditions.tailwater.level)
   surface = conditions.upstream.trace_from(passage.headwater.level)

@@ -50,7 +50,17 @@ pub data Passage {
 const least_share = 1e-9
 
 pub fn Crossing.pass(self, flow: F64, tailwater: F64) -> Passage {
-  claim identical(result.flow, flow)
+  claim identical(result.flow, flow) and identical(result.tailwater, tailwater)
+
+  // The levels and the profile are those of one of these pipes, carrying an equal part of the flow
+  // that the pipes are said to carry, into this tailwater.
+  spec per_pipe = result.through_pipes / F64(@count)
+  spec barrel = Barrel(@pipe, @trench, per_pipe, @units)
+  claim result.headwater.inlet
+    == F64(@trench.inlet_invert)
+      + @pipe.inlet.depth(@pipe.opening, @trench.slope(), per_pipe, @units)
+  claim result.headwater.outlet == barrel.outlet_control_level(tailwater)
+  claim identical(result.profile, barrel.profile(tailwater))
 
   // The more the pipes carry, the higher the water stands, and the more crosses the road too. So
   // there's one share for which the two add up. If none crosses, it's exactly the whole flow.

@@ -1,5 +1,7 @@
 // Ranks every option for a site, and picks the one to recommend.
-import ./assessment { Assessment, Conditions, assess, lets_fish_pass, spares_fields }
+import ./assessment {
+  Assessment, Conditions, assess, has_own_numbers, lets_fish_pass, spares_fields,
+}
 import ./layout { Layout, all_that_fit, fits }
 import ./site { Site }
 
@@ -28,6 +30,9 @@ pub fn Design.new(site: Site) -> Design {
       any option in result.options { option.layout == layout }
     }
   }
+
+  // The numbers that an option is judged by are its own.
+  claim every option in result.options { has_own_numbers(site, option) }
 
   // What's recommended never blocks fish or floods a field.
   claim if result.recommended() is some(chosen) { meets_needs(site, chosen) }
