@@ -68,7 +68,7 @@ spec fn covers(site: Site, floods: [FloodResult]) -> Bool {
 }
 
 spec fn stays_dry(site: Site, floods: [FloodResult], field: Int) -> Bool {
-  every at in 0..site.floods.size {
+  covers(site, floods) and 0 <= field < site.fields.size and every at in 0..site.floods.size {
     site.floods[at].check_only or floods[at].field_levels[field] <= site.fields[field].elevation
   }
 }
@@ -76,6 +76,11 @@ spec fn stays_dry(site: Site, floods: [FloodResult], field: Int) -> Bool {
 // In every design flood, the water is no higher than any field.
 pub spec fn spares_fields(site: Site, floods: [FloodResult]) -> Bool {
   covers(site, floods) and every field in 0..site.fields.size { stays_dry(site, floods, field) }
+}
+
+// The positions of the fields that don't stay dry, each once.
+pub spec fn flooded_fields(site: Site, floods: [FloodResult]) -> [Int] {
+  range_list(0, site.fields.size).filter(field => not stays_dry(site, floods, field))
 }
 
 // An option's area, levels and profiles are those of its own pipe and count, at each of the site's
@@ -114,6 +119,7 @@ pub fn assess(site: Site, conditions: Conditions, layout: Layout) -> Assessment 
   claim result.layout == layout and has_own_numbers(site, result)
   claim result.passes_fish == lets_fish_pass(site, result.low_flows)
   claim (result.fields_lost == 0) == spares_fields(site, result.floods)
+  claim result.fields_lost == flooded_fields(site, result.floods).size
 
   pipe = site.catalog[layout.pipe]
   crossing = Crossing {
@@ -168,6 +174,7 @@ fn flood_result(
 // The positions of the fields that any design flood puts under water.
 pub fn lost_fields(site: Site, floods: [FloodResult]) -> List<Int> {
   claim if covers(site, floods) { result.is_empty() == spares_fields(site, floods) }
+  claim if covers(site, floods) { result == flooded_fields(site, floods) }
 
   var lost = List<Int>()
   for field in 0..site.fields.size {

@@ -1,8 +1,8 @@
 // Ranks every option for a site, and picks the one to recommend.
 import ./assessment {
-  Assessment, Conditions, assess, has_own_numbers, lets_fish_pass, spares_fields,
+  Assessment, Conditions, assess, flooded_fields, has_own_numbers, lets_fish_pass, spares_fields,
 }
-import ./layout { Layout, all_that_fit, fits }
+import ./layout { Layout, all_that_fit, fits, is_listed_before }
 import ./site { Site }
 
 // The options are in order of rank, so a recommended one is the first.
@@ -20,6 +20,22 @@ spec fn meets_needs(site: Site, option: Assessment) -> Bool {
 spec fn is_in_catalog_and_fits(site: Site, layout: Layout) -> Bool {
   layout.pipe < site.catalog.size
     and fits(site.catalog[layout.pipe], layout.count, site.trench, site.road)
+}
+
+// The first thing in which two options differ decides between them.
+spec fn outranks(a: Assessment, b: Assessment) -> Bool {
+  if a.passes_fish != b.passes_fish { return a.passes_fish }
+  if a.fields_lost != b.fields_lost { return a.fields_lost < b.fields_lost }
+  if a.area != b.area { return a.area < b.area }
+  if a.layout.count != b.layout.count { return a.layout.count < b.layout.count }
+  a.layout.pipe < b.layout.pipe
+}
+
+// Each option outranks all that follow it, so none is listed twice.
+spec fn is_ranked(options: [Assessment]) -> Bool {
+  every later in 0..options.size {
+    every earlier in 0..later { outranks(options[earlier], options[later]) }
+  }
 }
 
 pub fn Design.new(site: Site) -> Design {
@@ -44,6 +60,13 @@ pub fn Design.new(site: Site) -> Design {
     }
   }
 
+  // They're in order of rank, by verdicts that are true.
+  claim is_ranked(result.options)
+  claim every option in result.options {
+    option.passes_fish == lets_fish_pass(site, option.low_flows)
+      and option.fields_lost == flooded_fields(site, option.floods).size
+  }
+
   conditions = Conditions(site)
   layouts = all_that_fit(site.catalog, site.trench, site.road)
   var options = layouts.map(layout => assess(site, conditions, layout))
@@ -54,6 +77,14 @@ pub fn Design.new(site: Site) -> Design {
 // Options that pass fish come first, and then those that lose fewer fields, the smaller, and those
 // with fewer pipes. The sort is stable, so a tie stays in the catalog's order.
 fn rank(edit options: List<Assessment>) {
+  proved require every later in 0..options.size {
+    every earlier in 0..later {
+      is_listed_before(options[earlier].layout, options[later].layout)
+    }
+  }
+
+  claim is_ranked(options) and is_permutation(options, old options)
+
   options.sort_by(
     option => (not option.passes_fish, option.fields_lost, option.area, option.layout.count)
   )

@@ -38,6 +38,10 @@ pub fn is_too_tall(pipe: Pipe, trench: Trench, road: Road) -> Bool {
   top + trench.min_cover > road.elevation
 }
 
+pub spec fn is_listed_before(a: Layout, b: Layout) -> Bool {
+  a.pipe < b.pipe or (a.pipe == b.pipe and a.count < b.count)
+}
+
 // Lists the layouts in the catalog's order.
 pub fn all_that_fit(catalog: [Pipe], trench: Trench, road: Road) -> List<Layout> {
   claim every layout in result {
@@ -48,6 +52,10 @@ pub fn all_that_fit(catalog: [Pipe], trench: Trench, road: Road) -> List<Layout>
     if layout.pipe < catalog.size and fits(catalog[layout.pipe], layout.count, trench, road) {
       result.has(layout)
     }
+  }
+
+  claim every later in 0..result.size {
+    every earlier in 0..later { is_listed_before(result[earlier], result[later]) }
   }
 
   var layouts = List<Layout>()
