@@ -3,6 +3,7 @@ import ./crossing { Crossing, Passage }
 import ./fish
 import ./layout { Layout }
 import ./opening { Area }
+import ./quantities { Flow }
 import ./site { Site }
 import ./stream { Side, Tailwater }
 
@@ -151,7 +152,7 @@ pub fn assess(site: Site, conditions: Conditions, layout: Layout) -> Assessment 
 fn flood_result(
   site: Site,
   crossing: Crossing,
-  flow: F64,
+  flow: Flow,
   conditions: FloodConditions,
 ) -> FloodResult {
   claim identical(result.passage.flow, flow) and result.field_levels.size == site.fields.size

@@ -2,6 +2,7 @@
 // between the pipes and the road.
 import ./barrel { Barrel, Profile }
 import ./pipe { Count, Pipe, Trench }
+import ./quantities { Flow }
 import ./road { Road }
 import ./roots
 import ./units { Units }
@@ -49,7 +50,7 @@ pub data Passage {
 // When the road is so drowned that the pipes carry less than this share, they're given this much.
 const least_share = 1e-9
 
-pub fn Crossing.pass(self, flow: F64, tailwater: F64) -> Passage {
+pub fn Crossing.pass(self, flow: Flow, tailwater: F64) -> Passage {
   claim identical(result.flow, flow) and identical(result.tailwater, tailwater)
 
   // The levels and the profile are those of one of these pipes, carrying an equal part of the flow
@@ -61,6 +62,23 @@ pub fn Crossing.pass(self, flow: F64, tailwater: F64) -> Passage {
       + @pipe.inlet.depth(@pipe.opening, @trench.slope(), per_pipe, @units)
   claim result.headwater.outlet == barrel.outlet_control_level(tailwater)
   claim identical(result.profile, barrel.profile(tailwater))
+
+  // No water is lost or invented, beyond a float's rounding.
+  claim 0.0 < result.through_pipes <= flow and result.over_road >= 0.0
+  claim (result.through_pipes + result.over_road - flow).abs() <= 1e-14 * flow
+
+  // At the pipes' headwater, the road can take the rest of the flow. If the pipes carried a hair
+  // less, it couldn't.
+  claim if result.over_road > 0.0 {
+    result.through_pipes + @road.overflow(result.headwater.level, tailwater, @units) - flow >= 0.0
+  }
+
+  claim if result.through_pipes > flow * 1e-9 {
+    any less: F64 {
+      roots.is_just_below(less, result.through_pipes)
+        and less + @road.overflow(@headwater(less, tailwater).level, tailwater, @units) - flow < 0.0
+    }
+  }
 
   // The more the pipes carry, the higher the water stands, and the more crosses the road too. So
   // there's one share for which the two add up. If none crosses, it's exactly the whole flow.
