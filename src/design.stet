@@ -39,6 +39,9 @@ spec fn is_ranked(options: [Assessment]) -> Bool {
 }
 
 pub fn Design.new(site: Site) -> Design {
+  // Only a site that has been checked becomes a design.
+  proved require site.parts_agree()
+
   // The options are exactly the layouts that fit.
   claim every option in result.options { is_in_catalog_and_fits(site, option.layout) }
   claim every layout: Layout {

@@ -79,8 +79,12 @@ pub fn Ground.new(section: Section, units: Units) -> Ground {
 
 // The lowest elevation that can hold water. A crack with no width can't.
 pub fn Section.bed(self) -> F64 {
+  claim not result.is_nan()
+
   var lowest = F64.infinity()
   for i in 1..@points.size {
+    invariant not lowest.is_nan()
+
     (from, to) = (@points[i - 1], @points[i])
     if to.0 - from.0 > 1e-9 { lowest = min(lowest, min(from.1, to.1)) }
   }

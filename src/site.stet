@@ -45,7 +45,26 @@ Site is Json
 // Says where the mistake in a site file is, and what it is.
 pub data Mistake { message: Text }
 
+// Every field is within the survey. At both ends of the pipes, the road and the crown of every pipe
+// are above the stream's bed.
+pub spec fn Site.parts_agree(self) -> Bool {
+  surveyed = @stream.upstream[@stream.upstream.size - 1].distance
+  every field in @fields { field.distance <= surveyed }
+    and @is_clear_of(@stream.upstream[0].bed(), @trench.inlet_invert)
+    and @is_clear_of(@stream.downstream[0].bed(), @trench.outlet_invert)
+}
+
+spec fn Site.is_clear_of(self, bed: F64, invert: Elevation) -> Bool {
+  F64(@road.elevation) > bed and @crowns_are_above(bed, invert)
+}
+
+spec fn Site.crowns_are_above(self, bed: F64, invert: Elevation) -> Bool {
+  every pipe in @catalog { F64(invert + pipe.opening.rise()) > bed }
+}
+
 pub fn parse(source: [u8]) -> Site {
+  claim if succeeds { result.parts_agree() }
+
   site = json.decode_strict<Site>(source, accepts_non_finite: false) catch e {
     fail Mistake { message: describe(e, source) }
   }
@@ -64,6 +83,8 @@ fn describe(error: json.Error, source: [u8]) -> Text {
 }
 
 fn Site.check_parts_agree(self) {
+  claim succeeds == @parts_agree()
+
   surveyed = @stream.upstream[@stream.upstream.size - 1].distance
   if @fields.find_where(field => field.distance > surveyed) is some(at) {
     fail Mistake {
@@ -83,6 +104,8 @@ fn Site.check_parts_agree(self) {
 
 // A buried pipe would be worked out as a clear one that's full of slow water, which passes fish.
 fn Site.check_end_is_open(self, name: Str, invert: Elevation, bed: F64) {
+  claim if not bed.is_nan() { succeeds == @crowns_are_above(bed, invert) }
+
   if @catalog.first_where(pipe => F64(invert + pipe.opening.rise()) <= bed) is some(buried) {
     fail Mistake {
       message: "trench.{name}: puts {buried.name} wholly below the stream's bed, at {bed}",
