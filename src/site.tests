@@ -37,11 +37,78 @@ test "a value that's out of range is pointed out" {
     == "line 49: trench.max_pipes: must be a whole number"
 }
 
+// Each case has a name in the example and its value there, the ends of its range, and a value
+// that's just past each end.
+test "each kind of number is accepted to the ends of its range, and refused beyond them" {
+  (name, original, ends, beyond) = each(
+    ("slope", "0.004", ["0.000001", "1"], ["0.0000009", "1.01"]),
+    ("roughness", "0.04", ["0.001", "1"], ["0.0009", "1.01"]),
+    ("roughness", "0.06", ["0.001", "1"], ["0.0009", "1.01"]),
+    ("roughness", "0.012", ["0.001", "1"], ["0.0009", "1.01"]),
+    ("overflow_length", "60", ["0.01", "10000"], ["0.009", "10001"]),
+    ("spacing", "2", ["0", "10000"], ["-0.000001", "10001"]),
+    ("min_cover", "1", ["0", "10000"], ["-0.000001", "10001"]),
+    ("wall", "0.33", ["0", "10000"], ["-0.000001", "10001"]),
+    ("flow", "110", ["0.000001", "1e7"], ["0.0000009", "1.1e7"]),
+    ("elevation", "107", ["100.200001", "100000"], ["100.2", "100001"]),
+    ("elevation", "106.2", ["-1e7", "1e7"], ["-1.1e7", "1.1e7"]),
+    ("distance", "120", ["0", "700"], ["-0.001", "700.001"]),
+    ("min_depth", "0.5", ["0", "1e7"], ["-0.001", "1.1e7"]),
+    ("form", "1", ["1", "2"], ["0", "3"]),
+    ("k", "0.0098", ["1e-9", "5"], ["0", "5.01"]),
+    ("entrance_loss", "0.5", ["0", "5"], ["-0.001", "5.01"]),
+  )
+  for value in ends {
+    expect mistake_with("\"{name}\": {original}", "\"{name}\": {value}") == "accepted"
+  }
+
+  for value in beyond {
+    expect mistake_with("\"{name}\": {original}", "\"{name}\": {value}").contains(".{name}: ")
+  }
+}
+
+test "a weir coefficient has a range too" {
+  expect mistake_with("60}", "60, \"weir_coefficient\": {each(0.1, 5.0)}}") == "accepted"
+  expect mistake_with("60}", "60, \"weir_coefficient\": {each(0.09, 5.01)}}")
+    == "line 41: road.weir_coefficient: must be from 0.1 to 5"
+}
+
+test "a name that's blank, breaks its line or repeats is pointed out" {
+  expect mistake_with("North orchard", each("", " ")) == "line 58: fields[1].name: can't be blank"
+  expect mistake_with("North orchard", each(`a\nb`, `a\tb`))
+    == "line 58: fields[1].name: can't have control characters"
+  expect mistake_with("North orchard", "Miller's hayfield")
+    == "line 56: fields: two fields have the same name"
+  expect mistake_with("60 in concrete", "36 in concrete")
+    == "line 61: catalog: two pipes have the same name"
+}
+
+test "a value that's given twice is pointed out" {
+  expect mistake_with(`"flow": 160`, `"flow": 160, "flow": 16`)
+    == "line 53: floods[1].flow: appears twice"
+}
+
+test "banks are in order, and may be at the very ends of their section" {
+  banks = `"left_bank": 70, "right_bank": 84`
+  expect mistake_with(banks, `"left_bank": 0, "right_bank": 160`) == "accepted"
+  expect mistake_with(banks, `"left_bank": 84, "right_bank": 70`)
+    == "line 11: stream.downstream[0].flood_plain: left_bank must be less than right_bank"
+}
+
+test "the road must be above the bed downstream too" {
+  high_bed = example_with("[74, 100], [80, 100]", "[74, 101], [80, 101]")
+  expect parse(high_bed.replace(`"elevation": 107`, `"elevation": 101`)) fails Mistake {
+    message: "road.elevation: must be above the stream's bed, at 101",
+  }
+}
+
 test "values that disagree with each other are pointed out" {
   expect mistake_with(`"25-year"`, `"10-year"`) == "line 51: floods: two floods have the same name"
   expect mistake_with(`"inlet_invert": 99.8`, `"inlet_invert": 1001`)
     == "line 42: trench: the inverts must differ by less than the length"
   expect mistake_with(`"distance": 300`, `"distance": 800`)
+    == "line 20: stream.upstream: the distances must increase"
+  expect mistake_with(`"distance": 300`, `"distance": 700`)
     == "line 20: stream.upstream: the distances must increase"
   expect mistake_with(`"distance": 0`, `"distance": 5`)
     == "line 6: stream.downstream: must begin with a section at distance 0"
@@ -79,5 +146,12 @@ test "there must be a design flood" {
     .replace(`"flow": 160`, `"flow": 160, "check_only": true`)
   expect parse(checks) fails Mistake {
     message: "line 51: floods: needs a flood that isn't check_only",
+  }
+}
+
+test "there must be a pipe" {
+  (before, _) = example_file.cut_text(`"catalog"`)
+  expect parse(before + `"catalog": []}`) fails Mistake {
+    message: "line 61: catalog: needs at least one pipe",
   }
 }
