@@ -10,6 +10,11 @@ test "a free overflow follows the weir formula" {
   expect Road { ..lane, weir_coefficient: 3.0 }.overflow(101.0, 90.0, :us).is_near(150.0, 1e-9)
 }
 
+test "the usual weir coefficient is the same in meters" {
+  metric = Road { ..lane, overflow_length: 15.24 }.overflow(100.3048, 90.0, :si)
+  expect (metric / 0.3048.powi(3)).is_near(2.6 * 50.0, 0.05)
+}
+
 test "a tailwater over the road holds the overflow back" {
   expect lane.overflow(104.0, 101.0, :us).is_near(1040.0 * 0.875.pow(0.385), 1e-9)
 }

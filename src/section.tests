@@ -26,6 +26,12 @@ test "walls stand on the ends of the survey" {
   expect flat.wetted(2.0).conveyance.is_near(manning(8.0, 8.0, 0.03), 1e-9)
 }
 
+test "each wall starts at the height of its own end" {
+  lopsided = ground(each("[[0, 4], [4, 0]]", "[[0, 0], [4, 4]]"))
+  expect lopsided.brim == 0.0 and lopsided.peak == 4.0
+  expect lopsided.wetted(3.0).conveyance.is_near(manning(4.5, 3.0 + 18.0.sqrt(), 0.03), 1e-9)
+}
+
 test "a crack with no width isn't the bed" {
   expect ground("[[0, 5], [2, 4], [2, 0], [2, 4], [4, 5]]").bed == 4.0
 }

@@ -66,6 +66,30 @@ test "for fish, a steep stream runs at its normal depth, unless something backs 
   expect pool.low_tailwater(shallow_flow, :si) == pool.tailwater(shallow_flow, :si)
 }
 
+test "for fish, even a slight backwater on a steep stream counts" {
+  // The water stands about a third above its critical depth.
+  stream = Stream {
+    ..even_stream(),
+    slope: 0.006,
+    downstream: [flume(0.0, 10.0), flume(0.1, 9.99)],
+  }
+
+  expect 10.6 < stream.tailwater(flow, :si).level < 10.75
+  expect stream.low_tailwater(flow, :si) == stream.tailwater(flow, :si)
+}
+
+test "for fish, a narrows on a gentle slope isn't raised to its normal depth" {
+  stream = Stream { ..even_stream(), downstream: [flume(0.0, 10.0, 1.0), flume(1.0, 9.999, 100.0)] }
+  expect stream.low_tailwater(1.0, :si).level.is_near(10.0 + (1.0 / 9.80665).cbrt(), 1e-6)
+}
+
+test "between the sections of a steep stream, the critical depth changes evenly" {
+  stream = Stream { ..even_stream(), upstream: [flume(0.0, 10.0, 2.0), flume(100.0, 30.0, 8.0)] }
+  side = stream.upstream_side(4.0, :si)
+  depth = 0.75 * (4.0 / 9.80665).cbrt() + 0.25 * (0.25 / 9.80665).cbrt()
+  expect side.level_at(side.trace_from(10.0), 25.0).is_near(15.0 + depth, 1e-6)
+}
+
 test "a backwater matches the direct step method, between sections too" {
   side = even_stream().upstream_side(flow, :si)
   depth = each(2.4, 2.1, 1.5, 1.05)
