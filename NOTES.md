@@ -38,6 +38,8 @@
 - If the inlet and outlet levels are equal, the inlet governs.
 - Where a steep pipe's backwater dies out before the inlet, the outlet level counts friction at the
   critical depth for the rest of the way. So there's always an outlet level to compare.
+- A long, rough pipe carries its most just before it fills, and then needs far more head for any more.
+  If the road takes the rest of a flood first, the outlet level is the road's level for that rest.
 - A pipe needs its cover at the higher of its two ends.
 - Water above an end of a surveyed section is held by an assumed wall, and the report warns of it.
 - The road's, the trench's and the pipes' dimensions and elevations have at most 6 decimal places.

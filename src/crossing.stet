@@ -50,33 +50,40 @@ pub data Passage {
 // When the road is so drowned that the pipes carry less than this share, they're given this much.
 const least_share = 1e-9
 
+// How much more than the flow would get past, if the pipes carried this much.
+spec fn Crossing.surplus(self, flow: F64, through_pipes: F64, tailwater: F64) -> F64 {
+  through_pipes
+    + @road.overflow(@headwater(through_pipes, tailwater).level, tailwater, @units)
+    - flow
+}
+
 pub fn Crossing.pass(self, flow: Flow, tailwater: F64) -> Passage {
   claim identical(result.flow, flow) and identical(result.tailwater, tailwater)
 
   // The levels and the profile are those of one of these pipes, carrying an equal part of the flow
-  // that the pipes are said to carry, into this tailwater.
+  // that the pipes are said to carry, into this tailwater. The outlet's level only gives way to the
+  // one at which the road takes all the rest.
   spec per_pipe = result.through_pipes / F64(@count)
   spec barrel = Barrel(@pipe, @trench, per_pipe, @units)
   claim result.headwater.inlet
     == F64(@trench.inlet_invert)
       + @pipe.inlet.depth(@pipe.opening, @trench.slope(), per_pipe, @units)
-  claim result.headwater.outlet == barrel.outlet_control_level(tailwater)
+  claim result.headwater.outlet == min(
+    barrel.outlet_control_level(tailwater),
+    @road.level_for(result.over_road, tailwater, @units),
+  )
   claim identical(result.profile, barrel.profile(tailwater))
 
   // No water is lost or invented, beyond a float's rounding.
   claim 0.0 < result.through_pipes <= flow and result.over_road >= 0.0
   claim (result.through_pipes + result.over_road - flow).abs() <= 1e-14 * flow
 
-  // At the pipes' headwater, the road can take the rest of the flow. If the pipes carried a hair
-  // less, it couldn't.
-  claim if result.over_road > 0.0 {
-    result.through_pipes + @road.overflow(result.headwater.level, tailwater, @units) - flow >= 0.0
-  }
-
+  // At the headwater that the pipes need, the road can take the rest of the flow. If they carried a
+  // hair less, it couldn't.
+  claim if result.over_road > 0.0 { @surplus(flow, result.through_pipes, tailwater) >= 0.0 }
   claim if result.through_pipes > flow * 1e-9 {
     any less: F64 {
-      roots.is_just_below(less, result.through_pipes)
-        and less + @road.overflow(@headwater(less, tailwater).level, tailwater, @units) - flow < 0.0
+      roots.is_just_below(less, result.through_pipes) and @surplus(flow, less, tailwater) < 0.0
     }
   }
 
@@ -86,12 +93,18 @@ pub fn Crossing.pass(self, flow: Flow, tailwater: F64) -> Passage {
     trial + @road.overflow(@headwater(trial, tailwater).level, tailwater, @units) - flow
   })
 
+  // A pipe carries the most just before it fills. In a long, rough one, the outlet's level leaps at
+  // that flow, as more and more of the pipe runs full. Within the leap, the road sets the level.
+  over_road = flow - through_pipes
+  needed = @headwater(through_pipes, tailwater)
+  outlet = min(needed.outlet, @road.level_for(over_road, tailwater, @units))
+
   Passage {
     flow,
     through_pipes,
-    over_road: flow - through_pipes,
+    over_road,
     tailwater,
-    headwater: @headwater(through_pipes, tailwater),
+    headwater: Headwater(needed.inlet, outlet),
     profile: @barrel(through_pipes).profile(tailwater),
   }
 }

@@ -1,5 +1,6 @@
 import ./fixtures { box_pipe, round_pipe, trench_from }
-import ./quantities { Elevation }
+import ./inlet { Inlet }
+import ./quantities { Dimension, Elevation }
 
 const lane = Road { elevation: 103, overflow_length: 20, weir_coefficient: 1.5 }
 
@@ -66,4 +67,65 @@ test "no water is lost, and the pipes and the road share one level" (
 
   // A larger flood never stands lower.
   expect crossing.pass(flow * 1.05, tailwater).headwater.level >= level - 1e-4
+}
+
+// Any of these may meet on one site.
+data Odd {
+  is_box: Bool,
+  is_rough: Bool,
+  is_long: Bool,
+  is_form_2: Bool,
+  is_mitered: Bool,
+  is_in_feet: Bool,
+  slope: Percent,
+  tailwater: Percent,
+}
+
+fn Odd.crossing(self) -> Crossing {
+  var pipe = if @is_box { box_pipe(2, 1) } else { round_pipe(1) }
+  if @is_rough { pipe.roughness = 0.035 }
+  if @is_form_2 {
+    pipe.inlet = Inlet { ..pipe.inlet, form: 2, k: 0.495, m: 0.667 }
+  }
+
+  pipe.inlet.mitered = @is_mitered
+  length = if @is_long { 300 } else { 10 }
+  inlet_invert = Elevation.units(100_000_000 + length * (@slope * @slope * 10 - 1000))
+  Crossing {
+    pipe,
+    count: 1,
+    trench: Trench { ..trench_from(inlet_invert), length: Dimension.units(length * 1_000_000) },
+    road: Road { ..lane, elevation: max(inlet_invert, 100) + 1.1 },
+    units: if @is_in_feet { :us } else { :si },
+  }
+}
+
+test "the road's own level is the pipes' headwater, as a flood rises over it" (odd: Odd) {
+  crossing = odd.crossing()
+  tailwater = 99.5 + F64(odd.tailwater) / 40.0
+  for step in 0..16 {
+    passage = crossing.pass(0.5 * 1.35.powi(step), tailwater)
+    level = passage.headwater.level
+    expect crossing.road.overflow(level - 1e-3, tailwater, crossing.units) <= passage.over_road
+    expect crossing.road.overflow(level + 1e-3, tailwater, crossing.units) >= passage.over_road
+  }
+
+  expect crossing.pass(100.0, tailwater).over_road > 0.0
+}
+
+test "while a long, rough box fills, it carries its most and the road sets the level" {
+  // On a fall of 4.032 in 300, that's Manning's flow just below where the roof starts to drag.
+  most = 1.96 * (1.96 / 3.96).pow(2.0 / 3.0) / 0.035 * 0.01344.sqrt()
+  crossing = Crossing {
+    pipe: Pipe { ..box_pipe(2, 1), roughness: 0.035 },
+    count: 1,
+    trench: Trench { ..trench_from(104.032), length: 300 },
+    road: Road { ..lane, elevation: 105.132 },
+    units: :si,
+  }
+
+  flow = each(7.4468725439326215, 10.0, 13.5, 18.0)
+  passage = crossing.pass(flow, 99.5)
+  expect passage.through_pipes.is_near(most, 1e-6) and passage.headwater.control == :outlet
+  expect passage.headwater.level.is_near(105.132 + ((flow - most) / 30.0).pow(2.0 / 3.0), 1e-6)
 }

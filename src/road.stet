@@ -1,6 +1,7 @@
 // The road, which is a broad weir once the water is higher than it.
 import json { Json }
 import ./quantities { Dimension, Elevation }
+import ./roots
 import ./units { Units }
 
 pub data Road {
@@ -21,4 +22,14 @@ pub fn Road.overflow(self, headwater: F64, tailwater: F64, units: Units) -> F64 
 
   free_flow = (@weir_coefficient else units.weir) * F64(@overflow_length) * head.pow(1.5)
   free_flow * (1.0 - (tail / head).pow(1.5)).pow(0.385)
+}
+
+// The headwater that sends this flow over the road. For no flow, it's the highest that sends none.
+pub fn Road.level_for(self, flow: F64, tailwater: F64, units: Units) -> F64 {
+  brink = max(F64(@elevation), tailwater)
+  if flow == 0.0 { return brink }
+
+  brink + roots.solve_rising(1.0, 0.0, F64.infinity(), head => {
+    @overflow(brink + head, tailwater, units) - flow
+  })
 }

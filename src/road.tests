@@ -18,3 +18,10 @@ test "the usual weir coefficient is the same in meters" {
 test "a tailwater over the road holds the overflow back" {
   expect lane.overflow(104.0, 101.0, :us).is_near(1040.0 * 0.875.pow(0.385), 1e-9)
 }
+
+test "the level for a flow is the one that sends that flow over" {
+  (tailwater, head) = (each(90.0, 100.0, 100.5, 130.0), each(0.001, 0.3, 1.0, 250.0))
+  level = max(tailwater, 100.0) + head
+  expect lane.level_for(lane.overflow(level, tailwater, :us), tailwater, :us).is_near(level, 1e-7)
+  expect lane.level_for(0.0, tailwater, :us) == max(tailwater, 100.0)
+}
