@@ -37,7 +37,8 @@
   and a pipe that exactly fits is kept. Levels are compared before they're rounded for the report.
 - If the inlet and outlet levels are equal, the inlet governs.
 - Where a steep pipe's backwater dies out before the inlet, the outlet level counts friction at the
-  critical depth for the rest of the way. So there's always an outlet level to compare.
+  critical depth for the rest of the way. So there's always an outlet level to compare. In a
+  pipe that's only just steep, that level can sink a little as the flow rises.
 - A long, rough pipe carries its most just before it fills, and then needs far more head for any more.
   If the road takes the rest of a flood first, the outlet level is the road's level for that rest.
 - A pipe needs its cover at the higher of its two ends.

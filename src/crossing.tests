@@ -1,3 +1,4 @@
+import ./barrel { Regime }
 import ./fixtures { box_pipe, round_pipe, trench_from }
 import ./inlet { Inlet }
 import ./quantities { Dimension, Elevation }
@@ -65,8 +66,25 @@ test "no water is lost, and the pipes and the road share one level" (
   expect lane.overflow(level - 1e-3, tailwater, :si) <= passage.over_road
   expect lane.overflow(level + 1e-3, tailwater, :si) >= passage.over_road
 
-  // A larger flood never stands lower.
-  expect crossing.pass(flow * 1.05, tailwater).headwater.level >= level - 1e-4
+  // A larger flood never stands lower, unless the outlet governs a pipe that has turned steep.
+  larger = crossing.pass(flow * 1.05, tailwater)
+  if passage.headwater.control is :outlet and larger.profile.regime is :supercritical | :jump {
+    expect larger.headwater.level >= max(passage.headwater.inlet, level - 0.01)
+  } else {
+    expect larger.headwater.level >= level - 1e-4
+  }
+}
+
+// Friction is then counted at the critical depth, where a larger trickle has less of it.
+test "as a pipe turns steep, its outlet level sinks a little before the inlet takes over" {
+  (crossing, tailwater, regime) = each(
+    (crossing_of(round_pipe(1.9, 0.02), 1, 100.35), 99.0, Regime.supercritical),
+    (crossing_of(round_pipe(1.1, 0.02), 2, 100.39), 100.15, Regime.jump),
+  )
+  (smaller, larger) = (crossing.pass(0.02, tailwater), crossing.pass(0.021, tailwater))
+  expect smaller.headwater.control == :outlet and larger.profile.regime == regime
+  expect smaller.headwater.level - 2e-4 < larger.headwater.level < smaller.headwater.level
+  expect crossing.pass(0.05, tailwater).headwater.control == :inlet
 }
 
 // Any of these may meet on one site.
