@@ -29,5 +29,10 @@ expect_text out 'No recommendation: every option blocks fish.'
 expect_exit 2 "$PROGRAM" missing
 expect_text err 'no such file or folder'
 
+if [ -c /dev/full ]; then
+  expect_exit 3 sh -c '"$PROGRAM" "$1" > /dev/full' sh "$examples/miller-lane.json"
+  expect_text err 'the report is incomplete'
+fi
+
 expect_exit 0 "$PROGRAM" --help
 expect_text out usage

@@ -1,0 +1,115 @@
+import ./fixtures { example_file, example_with }
+import ./pipe { Pipe, Trench }
+import ./quantities { Elevation }
+import ./site as sites
+
+// The words of each row of the table whose heading starts with this text.
+fn rows_under(heading: Str, text: Str) -> List<List<Text>> {
+  (_, some(rest)) = text.cut_text("\n{heading}") else panic("the report has that table")
+  (table_text, _) = rest.cut_text("\n\n")
+  table_text.lines()[1..].map(line => line.words().map(word => Text(word)))
+}
+
+fn value_of(word: Str) -> F64 { word.to_float() else panic("the word is a number") }
+
+fn summary_of(file: Str) -> Text {
+  site = sites.parse(file)
+  summary(site, Design(site))
+}
+
+test "the ranking has each option's worst flood, whichever is listed first" {
+  var site = sites.parse(example_file)
+  smallest_first = ranking(site, Design(site))
+  site.floods = site.floods.reversed()
+  expect ranking(site, Design(site)) == smallest_first
+}
+
+test "the ranking names just the fields that are flooded" {
+  (high_field, name) = each(("106.9", "Miller's hayfield"), ("106.2", "North orchard"))
+  expect summary_of(example_with(high_field, "110")).contains("dry         pass     {name}\n")
+}
+
+test "a perched outlet's drop is printed, and named as the barrier" {
+  // The outlet is at 101, the critical depth in the box is 0.20, and the tailwater is at 100.40.
+  site = sites.parse(example_with("99.8", "101").replace("99.6", "101"))
+  option = Design(site).options
+      .first_where(option => option.layout.pipe == 4 and option.layout.count == 1)
+    else panic("one box fits")
+  expect fish_table(site, option).contains("0.80  too shallow, drop too high\n")
+}
+
+test "each low section is named once, in order, and on its own side" {
+  low = example_with("[0, 108]", "[0, 102]")
+    .replace("[0, 107]", "[0, 101]")
+    .replace("[0, 111]", "[0, 105]")
+  report = summary_of(low)
+  expect report.contains("survey at 0, 150 ft downstream.")
+  expect report.contains("survey at 300 ft upstream.")
+}
+
+test "a low flow that's above the survey gets a warning too" {
+  report = summary_of(example_with("[0, 107]", "[0, 104]").replace("[3, 12]", "[3, 1000]"))
+  expect report.contains("survey at 150 ft downstream.") and not report.contains("upstream.")
+}
+
+test "a number that rounds to zero has no sign" { expect number(-0.001) == "0.00" }
+
+type Tenths = Int where 0 <= it <= 20
+
+// Changes to the example, which between them give every verdict.
+data Variation { perch: Tenths, tilt: Tenths, road: Tenths, field: Tenths, speed: Tenths }
+
+// Its names are single words, and it has one field and one design flood.
+fn Variation.site(self) -> Site {
+  var site = sites.parse(example_file)
+  outlet_invert = Elevation.units(99_400_000 + @perch * 40_000)
+  inlet_invert = outlet_invert + Elevation.units(@tilt * 40_000)
+  site.trench = Trench { ..site.trench, inlet_invert, outlet_invert, max_pipes: 2 }
+  site.road.elevation = inlet_invert + Elevation.units(5_600_000 + @road * 100_000)
+  site.floods = [site.floods[1], site.floods[2]]
+  site.fields = [sites.Field { name: "hay", distance: 120.0, elevation: 104.0 + F64(@field) / 5.0 }]
+  site.fish.max_speed = 2.0 + F64(@speed) / 4.0
+  site.catalog = [
+    Pipe { ..site.catalog[4], name: "box" },
+    Pipe { ..site.catalog[0], name: "round" },
+  ]
+  site
+}
+
+// This reads nothing but the report's text.
+test "the printed report keeps the rules, and agrees with itself" (variation: Variation) {
+  site = variation.site()
+  design = Design(site)
+  front = summary(site, design)
+  ranked = rows_under("Rank", front)
+  expect ranked.size == 4
+
+  for at, row in ranked {
+    [rank, count, _, name, _, headwater, speed, road, fish, flooded] =
+      row else panic("a row has ten words")
+    page = details(site, design.options[at], at + 1)
+    expect page.starts_with("\n{rank}. {count} x {name}\n")
+
+    flows =
+      rows_under("Flow", page).map(words => if words[0] == "low" { copy words[1..] } else { words })
+    for words in flows {
+      expect (value_of(words[2]) + value_of(words[3])).is_near(value_of(words[1]), 0.0011)
+      (inlet, outlet) = (value_of(words[5]), value_of(words[6]))
+      expect inlet == outlet or words[7] == if inlet > outlet { "inlet" } else { "outlet" }
+    }
+
+    flood = flows[0]
+    expect value_of(headwater) == max(value_of(flood[5]), value_of(flood[6]))
+    expect speed == flood[flood.size - 1]
+    expect value_of(flood[3]) == 0.0 or road == "overtopped"
+    expect (fish == "pass") == rows_under("Low flow", page).all(words => words[4] == "pass")
+    expect (flooded == "hay") == (rows_under("Field", page)[0].get(3) == "flooded")
+  }
+
+  will_do = ranked.filter(row => row[8] == "pass" and row[9] == "none")
+  if will_do.min_by(row => value_of(row[4])) is some(smallest) {
+    expect front.contains("\nRecommended: {smallest[1]} x {smallest[3]}\n")
+  } else {
+    expect front.contains("\nNo recommendation: ") and not front.contains("Recommended")
+  }
+}
