@@ -34,7 +34,7 @@ Everything is required unless it's marked optional, and a name that isn't listed
 | `stream.downstream`, `stream.upstream` | Cross-sections, going away from the culvert. Each has a `distance` from that end of the pipes (the first is at 0), `points` as `[offset, elevation]` from left to right, and Manning's n as `roughness`. The optional `flood_plain` has the offsets `left_bank` and `right_bank`, and the `roughness` beyond them. Give it wherever water leaves the channel. |
 | `stream.slope` | The stream's slope past the farthest section downstream. |
 | `road` | Its `elevation`, and the `overflow_length` that water can cross. The optional `weir_coefficient` is 2.6 in feet and 1.435 in meters unless you give it. |
-| `trench` | The pipes' `length`, `inlet_invert` and `outlet_invert`. The `width` that they must fit in, the `spacing` between their walls, and the `min_cover` above them. The optional `max_pipes`. |
+| `trench` | The pipes' `length`, `inlet_invert` and `outlet_invert`, which must leave every pipe's crown above the stream's bed. The `width` that they must fit in, the `spacing` between their walls, and the `min_cover` above them. The optional `max_pipes`. |
 | `floods` | Each has a `name` and a `flow`. One with `"check_only": true` is reported, but the fields needn't be spared in it. The others are the design floods. |
 | `fields` | Each has a `name`, a `distance` upstream that's within the sections, and the `elevation` of its lowest ground. |
 | `fish` | The `low_flows` to check, the `min_depth` and `max_speed` anywhere in a pipe, and the `max_drop` from its outlet to the stream. |
@@ -58,16 +58,41 @@ Everything is required unless it's marked optional, and a name that isn't listed
 
 ## What's proved, and what's tested
 
-Proved for every site, given the levels, depths, speeds and areas that the program works out:
-- The recommended option meets the fish limits at every low flow, and no design flood puts the water
-  above a field.
-- If any option does both, one is recommended, and no option that does both has less area.
-- The headwater is the higher of the inlet and outlet levels, and the control that's recorded is the
-  one with that level.
-- Every option is a whole number of one catalog pipe that fits the trench's width and has its cover
-  under the road, and every such number up to `max_pipes` is an option.
+The proofs are about which numbers are used and what's decided from them. That the formulas give the
+true levels, depths, speeds and areas is only tested.
 
-Working out those numbers is only tested: against exact solutions, hand calculations and plain
-models, and on generated sites, for the balance between the pipes and the road and for the same
-answer in feet and meters. It hasn't been compared with HY-8, HEC-RAS or a real culvert. The rest of
-the ranking's order and the report's text are only tested too. The site file is checked as it's read.
+**Proved,** for every run that ends with a design. The rules are numbered as in [NOTES.md](NOTES.md).
+- The recommended option meets the fish limits at every low flow, at each point of its profile, and
+  no design flood puts the water above a field (rules 1 and 2).
+- If any option does both, one is recommended, and no option that does both has less area (rule 3).
+- An option's area, levels and profiles come from its own pipe and count, at each of the site's
+  flows, with the tailwater of that same flow. A low flow has the tailwater that's meant for fish. A
+  field's level is the backwater from that flood's headwater, at that field's distance.
+- The ranking goes by fish, then the number of flooded fields, area, the number of pipes and the
+  catalog's order.
+- The headwater is the higher of the inlet and outlet levels, and the control that's recorded is the
+  one with that level (rule 4).
+- Every option is a whole number of one catalog pipe that fits the trench's width and has its cover
+  under the road, and every such number up to `max_pipes` is an option, once (rule 5).
+- The flows through the pipes and over the road are never negative, and add up to the whole but for
+  rounding. At the headwater that the pipes need, the road can take its part, and it couldn't take the
+  rest if they carried up to a ten-billionth less. That last part leaves out a road so drowned that
+  the pipes get their least share, a billionth (rule 6).
+- A site is never designed if a field is beyond the survey, or if the road or any pipe's crown is at
+  or below the stream's bed at either end. That check refuses no other site (rule 7).
+
+The proofs don't show that every run ends, or that none stops with a panic.
+
+**Checked as the site file is read:** its form, each number's range, the names and the order of the
+sections. A mistyped number that still describes a possible site can't be noticed, such as a field
+that's too high or a pipe that's partly below the bed.
+
+**Only tested:**
+- The formulas for the stream, its bed, the pipes, their areas and the road: against exact solutions,
+  hand calculations and plain models, and on generated sites, for the same answer in feet and meters.
+  They haven't been compared with HY-8, HEC-RAS or a real culvert.
+- That a profile's points include the shallowest and the fastest water in the pipe.
+- That the reported headwater is the level that the road's flow needs, to 0.001, on generated
+  crossings.
+- The report's text and the exit codes. On generated sites, the printed report is read back and
+  checked against rules 1 to 4, and its flows are added up.
