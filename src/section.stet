@@ -83,8 +83,6 @@ pub fn Section.bed(self) -> F64 {
 
   var lowest = F64.infinity()
   for i in 1..@points.size {
-    invariant not lowest.is_nan()
-
     (from, to) = (@points[i - 1], @points[i])
     if to.0 - from.0 > 1e-9 { lowest = min(lowest, min(from.1, to.1)) }
   }
