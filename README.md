@@ -75,9 +75,9 @@ true levels, depths, speeds and areas is only tested.
 - Every option is a whole number of one catalog pipe that fits the trench's width and has its cover
   under the road, and every such number up to `max_pipes` is an option, once (rule 5).
 - The flows through the pipes and over the road are never negative, and add up to the whole but for
-  rounding. At the headwater that the pipes need, the road can take its part, and it couldn't take the
-  rest if they carried up to a ten-billionth less. That last part leaves out a road so drowned that
-  the pipes get their least share, a billionth (rule 6).
+  rounding. At the headwater that the pipes need, the road can take its part. With a hair less in
+  the pipes, within a ten-billionth, it couldn't take the rest, unless the road is so drowned that the
+  pipes get their least share, a billionth (rule 6).
 - A site is never designed if a field is beyond the survey, or if the road or any pipe's crown is at
   or below the stream's bed at either end. That check refuses no other site (rule 7).
 
