@@ -2,6 +2,7 @@ import ./fixtures { box_pipe, example_file, example_with, round_pipe, valley }
 import ./pipe { Trench }
 import ./quantities { Measure }
 import ./road { Road }
+import ./section { Section }
 import ./site as sites
 import ./stream { Stream }
 import ./units { Units }
@@ -61,6 +62,31 @@ test "an option that floods fewer fields ranks above a smaller one that floods m
 test "a field that several floods reach is lost only once" {
   options = Design(sites.parse(example_with("106.2", "103").replace("106.9", "110"))).options
   expect options.all(option => option.fields_lost == 1)
+}
+
+test "a pipe that's perched above a low flow isn't saved by a level bar beside the water" {
+  // This flow runs 0.86 deep in a channel that's 2 wide, beside a bar that's 1 high.
+  var site = sites.parse(
+    example_with("99.8", "100.8")
+      .replace("99.6", "100.8")
+      .replace("106.2", "108")
+      .replace("106.9", "108")
+      .replace("[3, 12]", "[1.2]")
+      .replace(`"min_depth": 0.5`, `"min_depth": 0.2`)
+      .replace(`"max_drop": 0.25`, `"max_drop": 0.1`)
+  )
+  bar = Section {
+    distance: 0.0,
+    points: [(0.0, 103.0), (2.0, 101.0), (22.0, 101.0), (22.0, 100.0), (24.0, 100.0)],
+    roughness: 0.04,
+    flood_plain: none,
+  }
+
+  site.stream = Stream { ..site.stream, slope: 0.001, downstream: [bar] }
+
+  design = Design(site)
+  expect design.recommended()?.layout is none
+  expect design.conditions.low_flows[0].level.is_near(100.86, 0.01)
 }
 
 type Percent = Int where 0 <= it <= 100
