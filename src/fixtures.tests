@@ -59,6 +59,32 @@ pub fn valley(distance: F64, bed: F64, scale: F64 = 1.0) -> Section {
   }
 }
 
+type Tenths = Int where 0 <= it <= 20
+
+// A piece of ground: how far it runs, and the height that it ends at. It may be level or upright.
+pub data Stretch { run: Tenths, height: Tenths, is_level: Bool }
+type Stretches = List<Stretch> where it.size <= 6
+
+// Any ground beside a channel that's 1 wide, with the bank at any of its points or at none.
+pub data Terrain { stretches: Stretches, bank: Tenths }
+
+pub fn Terrain.section(self) -> Section {
+  var points: List<(Coordinate, Coordinate)> = [(0.0, 0.0), (1.0, 0.0), (1.0, 0.5)]
+  for stretch in @stretches {
+    (offset, height) = points[points.size - 1]
+    points.push(
+      (
+        offset + F64(stretch.run * stretch.run) / 4.0,
+        if stretch.is_level { height } else { F64(stretch.height) / 10.0 },
+      )
+    )
+  }
+
+  flood_plain = points[1..].get(@bank)
+    .map(bank => FloodPlain { left_bank: 0.0, right_bank: bank.0, roughness: 0.06 })
+  Section { distance: 0.0, points, roughness: 0.03, flood_plain }
+}
+
 pub const example_file: Str = embed "../examples/miller-lane.json"
 
 // The example site's file, with one piece of its text replaced.

@@ -1,3 +1,5 @@
+import ./fixtures { Terrain }
+
 fn ground(points: Str, more: Str = "") -> Ground {
   text = "\{\"distance\": 0, \"roughness\": 0.03, \"points\": {points}{more}}"
   Ground(json.decode_strict<Section>(text), :si)
@@ -51,6 +53,16 @@ test "a bank between two points cuts the ground there" {
   cut = ground("[[0, 4], [4, 0]]", banks).wetted(3.5)
   surveyed = ground("[[0, 4], [1, 3], [3, 1], [4, 0]]", banks).wetted(3.5)
   expect cut.conveyance.is_near(surveyed.conveyance, 1e-9)
+}
+
+test "deeper water never carries less" (terrain: Terrain) {
+  drawn = Ground(terrain.section(), :si)
+  var previous = 0.0
+  for i in 1..=500 {
+    conveyance = drawn.wetted(F64(i) / 200.0).conveyance
+    expect conveyance >= previous * (1.0 - 1e-12)
+    previous = conveyance
+  }
 }
 
 test "a section that makes no sense is refused" {

@@ -1,4 +1,5 @@
-import ./fixtures { valley }
+import ./fixtures { Terrain, valley }
+import ./section { Ground }
 
 // A rectangle whose walls are 3 high.
 fn flume(distance: F64, bed: F64, width: F64 = 5.0) -> Section {
@@ -81,6 +82,22 @@ test "for fish, even a slight backwater on a steep stream counts" {
 test "for fish, a narrows on a gentle slope isn't raised to its normal depth" {
   stream = Stream { ..even_stream(), downstream: [flume(0.0, 10.0, 1.0), flume(1.0, 9.999, 100.0)] }
   expect stream.low_tailwater(1.0, :si).level.is_near(10.0 + (1.0 / 9.80665).cbrt(), 1e-6)
+}
+
+type Gentleness = Int where 1 <= it <= 50
+
+test "fish never get a higher tailwater than one that would carry their flow" (
+  terrain: Terrain,
+  gentleness: Gentleness,
+) {
+  (section, slope) = (terrain.section(), 0.01 / F64(gentleness))
+  stream = Stream { ..even_stream(), slope, downstream: [section] }
+  ground = Ground(section, :si)
+  for i in 1..=12 {
+    depth = F64(i) * 0.11
+    carried = ground.wetted(depth).conveyance * slope.sqrt()
+    expect stream.low_tailwater(0.999 * carried, :si).level < depth
+  }
 }
 
 test "between the sections of a steep stream, the critical depth changes evenly" {
