@@ -34,7 +34,10 @@ pub type Ground {
 
 // The channel and each side's flood plain carry water separately. Taken as one, shallow water on a
 // field would seem to slow the whole stream.
-data Zone { roughness: F64, strips: List<Strip> }
+data Zone { roughness: F64, strips: List<Strip>, ledges: List<Ledge> = [] }
+
+// A height at which the water reaches more ground, and the most that its zone carries up to there.
+data Ledge { height: F64, conveyance: F64 }
 
 // A straight piece of ground, with the heights of its ends above the bed.
 data Strip { width: F64, low: F64, high: F64 }
@@ -73,6 +76,8 @@ pub fn Ground.new(section: Section, units: Units) -> Ground {
     zones[plain.zone_at((from.0 + to.0) / 2.0)].strips.push(Strip(from, to, bed))
   }
 
+  for edit zone in zones { zone.ledges = zone.find_ledges(units) }
+
   peak = section.points.map(point => point.1).max() else panic("there are points")
   Ground { bed, brim: min(left_top, right_top), peak, zones, units }
 }
@@ -103,7 +108,8 @@ pub fn Ground.wetted(self, depth: F64) -> Wetted {
   for zone in @zones {
     (zone_area, perimeter) = zone.area_and_perimeter(depth)
     if zone_area > 0.0 {
-      zone_conveyance = @units.conveyance(zone_area, perimeter, zone.roughness)
+      zone_conveyance =
+        max(@units.conveyance(zone_area, perimeter, zone.roughness), zone.most_carried_below(depth))
       area += zone_area
       conveyance += zone_conveyance
       energy_flux += zone_conveyance * (zone_conveyance / zone_area).powi(2)
@@ -111,6 +117,28 @@ pub fn Ground.wetted(self, depth: F64) -> Wetted {
   }
 
   Wetted { area, conveyance, energy_factor: energy_flux / conveyance * (area / conveyance).powi(2) }
+}
+
+// As water spreads over a bar or a terrace, its perimeter grows faster than its area, and Manning's
+// formula says that it carries less. Then one flow would have several depths. So a zone always
+// carries at least what it did at any lower depth. The formula can only peak at a ledge.
+fn Zone.most_carried_below(self, depth: F64) -> F64 {
+  reached = @ledges.partition_point(ledge => ledge.height < depth)
+  if reached == 0 { 0.0 } else { @ledges[reached - 1].conveyance }
+}
+
+fn Zone.find_ledges(self, units: Units) -> List<Ledge> {
+  var ledges = List<Ledge>(), most = 0.0
+  for height in @strips.map(strip => strip.low).sorted_by(low => low) {
+    (area, perimeter) = @area_and_perimeter(height)
+    if area > 0.0 {
+      most = max(most, units.conveyance(area, perimeter, @roughness))
+    }
+
+    ledges.push(Ledge { height, conveyance: most })
+  }
+
+  ledges
 }
 
 fn Zone.area_and_perimeter(self, depth: F64) -> (F64, F64) {
