@@ -89,6 +89,22 @@ test "a pipe that's perched above a low flow isn't saved by a level bar beside t
   expect design.conditions.low_flows[0].level.is_near(100.86, 0.01)
 }
 
+test "a field beside the pond behind the road is flooded, though the stream narrows above it" {
+  var site = sites.parse(example_file)
+  cut = Section {
+    distance: 100.0,
+    points: [(0.0, 100.6), (6.0, 100.6)],
+    roughness: 0.04,
+    flood_plain: none,
+  }
+
+  site.stream = Stream { ..site.stream, upstream: [site.stream.upstream[0], cut] }
+  site.fields = [sites.Field { name: "hay", distance: 50.0, elevation: 104.95 }]
+
+  // In the 25-year flood, three concrete pipes raise the pond to 105.02, and one box to 104.61.
+  expect choice(site) == Layout { pipe: 4, count: 1 }
+}
+
 type Percent = Int where 0 <= it <= 100
 
 // A site in a valley, which a test can lay out in either system of units.
