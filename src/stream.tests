@@ -126,6 +126,46 @@ test "water that speeds up into a narrows is lower there, by its velocity head" 
   expect side.level_at(side.trace_from(12.0), 0.001).is_near(12.0 + 0.5 / 9.80665, 1e-4)
 }
 
+type Tenths = Int where 1 <= it <= 9
+type Breadth = Int where 1 <= it <= 30
+
+// A trapezoid, as its bed's width and how far each side leans out for a unit of height.
+data Trough { width: Breadth, lean: Tenths }
+
+fn Trough.area(self, depth: F64) -> F64 { depth * (F64(@width) + F64(@lean - 1) * depth) }
+
+fn Trough.section(self, distance: F64, bed: F64) -> Section {
+  (width, side) = (F64(@width), F64(@lean - 1) * 9.0)
+  Section {
+    ..flume(distance, bed),
+    points: [(-side, bed + 9.0), (0.0, bed), (width, bed), (width + side, bed + 9.0)],
+  }
+}
+
+// The reach is too short for friction to count. A flood may choke at its narrow end, which can only
+// raise the water.
+test "between unlike sections, the water has the speed of the shape that's there" (
+  lower: Trough,
+  upper: Trough,
+  step: Tenths,
+  flood: Breadth,
+) {
+  (rise, spill) = (F64(step - 5) / 10.0, F64(flood) / 2.0)
+  upstream = [lower.section(0.0, 0.0), upper.section(0.001, rise)]
+  side = Stream { ..even_stream(), upstream }.upstream_side(spill, :si)
+  surface = side.trace_from(3.0)
+  energy = 3.0 + (spill / lower.area(3.0)).powi(2) / (2.0 * 9.80665)
+  is_calm = side.stations.all(station => station.water.critical_depth < 1.5)
+  for tenth in 1..10 {
+    share = F64(tenth) / 10.0
+    level = side.level_at(surface, 0.001 * share)
+    depth = level - rise * share
+    area = (1.0 - share) * lower.area(depth) + share * upper.area(depth)
+    surplus = level + (spill / area).powi(2) / (2.0 * 9.80665) - energy
+    expect surplus > -0.001 and (surplus < 0.001 or not is_calm)
+  }
+}
+
 test "water above the ends of a survey is noticed" {
   side = even_stream().upstream_side(flow, :si)
   expect side.overfull(side.trace_from(13.2)) == [0.0]
