@@ -48,6 +48,7 @@ Everything is required unless it's marked optional, and a name that isn't listed
   the normal depth far downstream to find the tailwater, and at the headwater to reach the fields.
   In a flood it's never taken to be below its critical depth, which is cautious for the fields. For
   fish, a steep stream below the outlet runs at its shallower normal depth, so no drop is hidden.
+  A field between two sections gets a section of its own, whose shape is partway between theirs.
   Water that spreads over a bar or a terrace is taken to carry at least what it did below it.
 - **Inlet control** follows the equations of HDS-5.
 - **Outlet control** traces the backwater through the pipe, open or full, and adds the losses at the

@@ -47,7 +47,7 @@ low flow    3.000    3.000  0.000     100.40  100.09  100.42  outlet   subcritic
 low flow   12.000   12.000  0.000     100.92  100.57  100.99  outlet   subcritical          1.52
 
 Field              Ground  10-year  25-year  100-year
-Miller's hayfield  106.20  103.98   104.70   107.15 flooded
+Miller's hayfield  106.20  103.98   104.70   107.16 flooded
 North orchard      106.90  105.45   105.91   107.25 flooded
 
 Low flow  Least depth  Top speed  Drop  Fish
@@ -79,8 +79,8 @@ low flow    3.000    3.000  0.000     100.40  100.17  100.43  outlet   subcritic
 low flow   12.000   12.000  0.000     100.92  100.57  100.98  outlet   subcritical          1.11
 
 Field              Ground  10-year  25-year  100-year
-Miller's hayfield  106.20  103.79   104.34   105.76
-North orchard      106.90  105.43   105.90   106.46
+Miller's hayfield  106.20  103.79   104.35   105.76
+North orchard      106.90  105.43   105.90   106.47
 
 Low flow  Least depth  Top speed  Drop  Fish
    3.000         0.61       0.82  0.00  pass
@@ -95,8 +95,8 @@ low flow    3.000    3.000  0.000     100.40  100.23  100.43  outlet   subcritic
 low flow   12.000   12.000  0.000     100.92  100.69  100.99  outlet   subcritical          1.45
 
 Field              Ground  10-year  25-year  100-year
-Miller's hayfield  106.20  103.81   104.35   105.43
-North orchard      106.90  105.43   105.90   106.45
+Miller's hayfield  106.20  103.81   104.36   105.43
+North orchard      106.90  105.44   105.90   106.46
 
 Low flow  Least depth  Top speed  Drop  Fish
    3.000         0.60       1.13  0.00  pass
@@ -111,7 +111,7 @@ low flow    3.000    3.000  0.000     100.40   99.98  100.40  outlet   subcritic
 low flow   12.000   12.000  0.000     100.92  100.28  100.94  outlet   subcritical          0.76
 
 Field              Ground  10-year  25-year  100-year
-Miller's hayfield  106.20  103.71   104.23   104.92
+Miller's hayfield  106.20  103.71   104.23   104.93
 North orchard      106.90  105.43   105.90   106.45
 
 Low flow  Least depth  Top speed  Drop  Fish
@@ -143,7 +143,7 @@ low flow    3.000    3.000   0.000     100.40  100.42  100.51  outlet   subcriti
 low flow   12.000   12.000   0.000     100.92  101.07  101.22  outlet   subcritical          2.90
 
 Field              Ground  10-year  25-year  100-year
-Miller's hayfield  106.20  104.65   106.00   107.55 flooded
+Miller's hayfield  106.20  104.65   106.00   107.56 flooded
 North orchard      106.90  105.51   106.20   107.61 flooded
 
 Low flow  Least depth  Top speed  Drop  Fish

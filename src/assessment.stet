@@ -5,11 +5,11 @@ import ./layout { Layout }
 import ./opening { Area }
 import ./quantities { Flow }
 import ./site { Site }
-import ./stream { Side, Tailwater }
+import ./stream { Place, Side, Tailwater }
 
 // What the stream does at each of a site's flows. That's the same for every option.
 pub data Conditions { floods: List<FloodConditions>, low_flows: List<Tailwater> }
-pub data FloodConditions { tailwater: Tailwater, upstream: Side }
+pub data FloodConditions { tailwater: Tailwater, upstream: Side, fields: List<Place> }
 
 // Each flow has the stream at that same flow, and a low flow has the tailwater that fish meet.
 spec fn Conditions.are_for(self, site: Site) -> Bool {
@@ -18,18 +18,26 @@ spec fn Conditions.are_for(self, site: Site) -> Bool {
     and every at, flood in site.floods {
       identical(@floods[at].tailwater, site.stream.tailwater(flood.flow, site.units))
         and identical(@floods[at].upstream, site.stream.upstream_side(flood.flow, site.units))
+        and @floods[at].has_places_of(site)
     }
     and every at, flow in site.fish.low_flows {
       identical(@low_flows[at], site.stream.low_tailwater(flow, site.units))
     }
 }
 
+spec fn FloodConditions.has_places_of(self, site: Site) -> Bool {
+  @fields.size == site.fields.size and every at, field in site.fields {
+    identical(@fields[at], @upstream.place_at(field.distance))
+  }
+}
+
 pub fn Conditions.new(site: Site) -> Conditions {
   claim result.are_for(site)
 
-  floods = site.floods.map(flood => FloodConditions {
-    tailwater: site.stream.tailwater(flood.flow, site.units),
-    upstream: site.stream.upstream_side(flood.flow, site.units),
+  floods = site.floods.map(flood => {
+    upstream = site.stream.upstream_side(flood.flow, site.units)
+    fields = site.fields.map(field => upstream.place_at(field.distance))
+    FloodConditions { tailwater: site.stream.tailwater(flood.flow, site.units), upstream, fields }
   })
 
   Conditions {
@@ -110,7 +118,10 @@ spec fn is_result_of(site: Site, passage: Passage, upstream: Side, flood: FloodR
   identical(flood.passage, passage)
     and flood.field_levels.size == site.fields.size
     and every at, field in site.fields {
-      identical(flood.field_levels[at], upstream.level_at(surface, field.distance))
+      identical(
+        flood.field_levels[at],
+        upstream.level_at(surface, upstream.place_at(field.distance)),
+      )
     }
 }
 
@@ -155,6 +166,8 @@ fn flood_result(
   flow: Flow,
   conditions: FloodConditions,
 ) -> FloodResult {
+  proved require conditions.has_places_of(site)
+
   claim identical(result.passage.flow, flow) and result.field_levels.size == site.fields.size
   claim is_result_of(
     site,
@@ -167,7 +180,7 @@ fn flood_result(
   surface = conditions.upstream.trace_from(passage.headwater.level)
   FloodResult {
     passage,
-    field_levels: site.fields.map(field => conditions.upstream.level_at(surface, field.distance)),
+    field_levels: conditions.fields.map(place => conditions.upstream.level_at(surface, place)),
     overfull_sections: conditions.upstream.overfull(surface),
   }
 }

@@ -39,8 +39,9 @@ data Zone { roughness: F64, strips: List<Strip>, ledges: List<Ledge> = [] }
 // A height at which the water reaches more ground, and the most that its zone carries up to there.
 data Ledge { height: F64, conveyance: F64 }
 
-// A straight piece of ground, with the heights of its ends above the bed.
-data Strip { width: F64, low: F64, high: F64 }
+// A straight piece of ground, with the heights of its ends above the bed. Between two sections, the
+// strips of each count for only a part, which is their `weight`.
+data Strip { width: F64, low: F64, high: F64, weight: F64 = 1.0 }
 
 // The water in a section. `energy_factor` corrects the velocity head for the zones' unequal speeds.
 pub data Wetted { area: F64, conveyance: F64, energy_factor: F64 }
@@ -80,6 +81,27 @@ pub fn Ground.new(section: Section, units: Units) -> Ground {
 
   peak = section.points.map(point => point.1).max() else panic("there are points")
   Ground { bed, brim: min(left_top, right_top), peak, zones, units }
+}
+
+// The ground that's this share of the way to the next section. At any depth, each zone's area and
+// perimeter change evenly from the one into the other.
+pub fn Ground.toward(self, next: Ground, share: F64) -> Ground {
+  var zones = List.filled_by(@zones.size, at => Zone {
+    roughness: blend(@zones[at].roughness, next.zones[at].roughness, share),
+    strips: @zones[at].weighted(1.0 - share) + next.zones[at].weighted(share),
+  })
+
+  for edit zone in zones { zone.ledges = zone.find_ledges(@units) }
+
+  bed = blend(@bed, next.bed, share)
+  peak = bed + max(@peak - @bed, next.peak - next.bed)
+  Ground { bed, brim: blend(@brim, next.brim, share), peak, zones, units: @units }
+}
+
+pub fn blend(from: F64, to: F64, share: F64) -> F64 { from * (1.0 - share) + to * share }
+
+fn Zone.weighted(self, weight: F64) -> List<Strip> {
+  @strips.map(strip => Strip { ..strip, weight: strip.weight * weight })
 }
 
 // The lowest elevation that can hold water. A crack with no width can't.
@@ -152,8 +174,8 @@ fn Zone.area_and_perimeter(self, depth: F64) -> (F64, F64) {
       strip.width
     }
 
-    area += width * (depth - strip.low - rise / 2.0)
-    perimeter += (width * width + rise * rise).sqrt()
+    area += strip.weight * width * (depth - strip.low - rise / 2.0)
+    perimeter += strip.weight * (width * width + rise * rise).sqrt()
   }
 
   (area, perimeter)

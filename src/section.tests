@@ -55,6 +55,29 @@ test "a bank between two points cuts the ground there" {
   expect cut.conveyance.is_near(surveyed.conveyance, 1e-9)
 }
 
+test "between two rectangles, the bed, the width and the roughness change evenly" {
+  rough = Section {
+    distance: 0.0,
+    points: [(0.0, 9.0), (10.0, 9.0)],
+    roughness: 0.07,
+    flood_plain: none,
+  }
+
+  between = ground("[[0, 5], [2, 5]]").toward(Ground(rough, :si), 0.25)
+  expect between.bed == 6.0
+  expect between.wetted(1.0).conveyance.is_near(manning(4.0, 6.0, 0.04), 1e-9)
+}
+
+test "a section is the same all the way to one that's just like it" (terrain: Terrain) {
+  drawn = Ground(terrain.section(), :si)
+  between = drawn.toward(drawn, 0.3)
+  for i in 1..=50 {
+    (expected, wetted) = (drawn.wetted(F64(i) / 20.0), between.wetted(F64(i) / 20.0))
+    expect wetted.conveyance.is_near(expected.conveyance, 1e-6)
+    expect wetted.energy_factor.is_near(expected.energy_factor, 1e-6)
+  }
+}
+
 test "deeper water never carries less" (terrain: Terrain) {
   drawn = Ground(terrain.section(), :si)
   var previous = 0.0

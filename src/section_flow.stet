@@ -17,14 +17,16 @@ pub type SectionFlow {
 data Dip { depth: F64, energy: F64 }
 
 pub fn SectionFlow.new(section: Section, flow: F64, units: Units) -> SectionFlow {
-  var water = SectionFlow {
-    ground: Ground(section, units),
-    critical_depth: 0.0,
-    dips: [],
-    flow,
-    units,
-  }
+  flow_over(Ground(section, units), flow, units)
+}
 
+// The same flow, this share of the way to the next section.
+pub fn SectionFlow.toward(self, next: SectionFlow, share: F64) -> SectionFlow {
+  flow_over(@ground.toward(next.ground, share), @flow, @units)
+}
+
+fn flow_over(take ground: Ground, flow: F64, units: Units) -> SectionFlow {
+  var water = SectionFlow { ground, critical_depth: 0.0, dips: [], flow, units }
   water.dips = water.find_dips()
   water.critical_depth = water.dips[water.dips.size - 1].depth
   water

@@ -2,7 +2,7 @@
 // the stream carries the culvert's backwater up to the fields.
 import json { Json }
 import ./profile { Hydraulics, Point, Waterway }
-import ./section { Section }
+import ./section { Section, blend }
 import ./section_flow { SectionFlow }
 import ./units { Units }
 
@@ -26,6 +26,10 @@ pub type Side { stations: List<Station> }
 // Here a distance increases upstream, so below the road it's negative.
 data Station { distance: F64, water: SectionFlow }
 
+// Somewhere on a side, with the stream's own shape there. `below` is the section that it's at or
+// next above.
+pub type Place { below: Size, station: Station }
+
 // A water surface along one side, as the depth at each of its sections.
 pub type Surface { depths: List<F64> }
 
@@ -41,7 +45,10 @@ pub fn Stream.tailwater(self, flow: F64, units: Units) -> Tailwater {
   side = Side { stations }
   farthest = side.stations[0].water
   surface = side.trace_from(farthest.ground.bed + farthest.normal_depth(@slope))
-  Tailwater { level: side.level_at(surface, 0.0), overfull_sections: side.overfull(surface) }
+  Tailwater {
+    level: side.level_of(side.stations.size - 1, surface),
+    overfull_sections: side.overfull(surface),
+  }
 }
 
 // The tailwater to judge fish passage by. `tailwater` is never below the critical depth, which is
@@ -71,18 +78,27 @@ pub fn Side.trace_from(self, level: F64) -> Surface {
   first = @stations[0].water
   var depths: List<F64> = [max(level - first.ground.bed, first.critical_depth)]
   for i in 1..@stations.size {
-    depths.push(@depth_above(i - 1, depths[i - 1], @stations[i].distance))
+    depths.push(@stations[i].depth_from(@stations[i - 1], depths[i - 1]))
   }
 
   Surface { depths }
 }
 
-// The water level at a distance that's within the sections.
-pub fn Side.level_at(self, surface: Surface, distance: F64) -> F64 {
+// The place at a distance that's within the sections.
+pub fn Side.place_at(self, distance: F64) -> Place {
   below = @stations.find_last_where(station => station.distance <= distance)
     else panic("the distance is within the sections")
-  if @stations[below].distance == distance { return @level_of(below, surface) }
-  @reach(below).bed(distance) + @depth_above(below, surface.depths[below], distance)
+  lower = @stations[below]
+  if lower.distance == distance { return Place { below, station: lower } }
+
+  upper = @stations[below + 1]
+  water = lower.water.toward(upper.water, Reach { lower, upper }.share(distance))
+  Place { below, station: Station { distance, water } }
+}
+
+pub fn Side.level_at(self, surface: Surface, place: Place) -> F64 {
+  place.station.water.ground.bed
+    + place.station.depth_from(@stations[place.below], surface.depths[place.below])
 }
 
 // The distances from the road of the sections where the water is above an end of the survey.
@@ -99,21 +115,24 @@ fn Side.level_of(self, station: Int, surface: Surface) -> F64 {
   @stations[station].water.ground.bed + surface.depths[station]
 }
 
-fn Side.depth_above(self, station: Int, depth: F64, distance: F64) -> F64 {
-  start = Point { distance: @stations[station].distance, depth }
-  profile.trace_to(@reach(station), start, distance).depth
+// The depth here, when the water has this depth at a station below.
+fn Station.depth_from(self, lower: Station, depth: F64) -> F64 {
+  if lower.distance == @distance { return depth }
+  start = Point { distance: lower.distance, depth }
+  profile.trace_to(Reach { lower, upper: self }, start, @distance).depth
 }
 
-fn Side.reach(self, below: Int) -> Reach {
-  Reach { lower: @stations[below], upper: @stations[below + 1] }
-}
-
-// The stream between two sections, which changes evenly from one into the other.
+// The stream between two stations, which changes evenly from one into the other. It carries the
+// water's energy from end to end, but its depths along the way are too low where the stream
+// narrows. So a level is only ever read at a station.
 data Reach { lower: read Station, upper: read Station }
 
+fn Reach.share(self, distance: F64) -> F64 {
+  (distance - @lower.distance) / (@upper.distance - @lower.distance)
+}
+
 fn Reach.blend(self, distance: F64, lower: F64, upper: F64) -> F64 {
-  share = (distance - @lower.distance) / (@upper.distance - @lower.distance)
-  lower * (1.0 - share) + upper * share
+  blend(lower, upper, @share(distance))
 }
 
 Reach is Waterway {

@@ -21,6 +21,10 @@ fn even_stream() -> Stream {
   }
 }
 
+fn Side.level_by_distance(self, surface: Surface, distance: F64) -> F64 {
+  @level_at(surface, @place_at(distance))
+}
+
 // The flow that runs 1 deep in that stream.
 const flow = 5.0 * (5.0 / 7.0).pow(2.0 / 3.0) / 0.03 * 0.002.sqrt()
 
@@ -100,30 +104,30 @@ test "fish never get a higher tailwater than one that would carry their flow" (
   }
 }
 
-test "between the sections of a steep stream, the critical depth changes evenly" {
+test "between the sections of a steep stream, the critical depth is that of the width there" {
   stream = Stream { ..even_stream(), upstream: [flume(0.0, 10.0, 2.0), flume(100.0, 30.0, 8.0)] }
   side = stream.upstream_side(4.0, :si)
-  depth = 0.75 * (4.0 / 9.80665).cbrt() + 0.25 * (0.25 / 9.80665).cbrt()
-  expect side.level_at(side.trace_from(10.0), 25.0).is_near(15.0 + depth, 1e-6)
+  depth = ((4.0 / 3.5).powi(2) / 9.80665).cbrt()
+  expect side.level_by_distance(side.trace_from(10.0), 25.0).is_near(15.0 + depth, 1e-6)
 }
 
 test "a backwater matches the direct step method, between sections too" {
   side = even_stream().upstream_side(flow, :si)
   depth = each(2.4, 2.1, 1.5, 1.05)
   distance = distance_between_depths(2.5, depth)
-  level = side.level_at(side.trace_from(12.5), distance)
+  level = side.level_by_distance(side.trace_from(12.5), distance)
   expect level.is_near(10.0 + 0.002 * distance + depth, 0.001)
 }
 
 test "far upstream, the culvert makes no difference" {
   side = even_stream().upstream_side(flow, :si)
-  expect side.level_at(side.trace_from(each(0.0, 11.0, 12.5)), 5000.0).is_near(21.0, 0.001)
+  expect side.level_by_distance(side.trace_from(each(0.0, 11.0, 12.5)), 5000.0).is_near(21.0, 0.001)
 }
 
 test "water that speeds up into a narrows is lower there, by its velocity head" {
   stream = Stream { ..even_stream(), upstream: [flume(0.0, 10.0, 2.0), flume(0.001, 10.0, 1e4)] }
   side = stream.upstream_side(4.0, :si)
-  expect side.level_at(side.trace_from(12.0), 0.001).is_near(12.0 + 0.5 / 9.80665, 1e-4)
+  expect side.level_by_distance(side.trace_from(12.0), 0.001).is_near(12.0 + 0.5 / 9.80665, 1e-4)
 }
 
 type Tenths = Int where 1 <= it <= 9
@@ -158,7 +162,7 @@ test "between unlike sections, the water has the speed of the shape that's there
   is_calm = side.stations.all(station => station.water.critical_depth < 1.5)
   for tenth in 1..10 {
     share = F64(tenth) / 10.0
-    level = side.level_at(surface, 0.001 * share)
+    level = side.level_by_distance(surface, 0.001 * share)
     depth = level - rise * share
     area = (1.0 - share) * lower.area(depth) + share * upper.area(depth)
     surplus = level + (spill / area).powi(2) / (2.0 * 9.80665) - energy
@@ -181,7 +185,7 @@ test "water just over the banks settles at one depth, whatever the culvert does"
   for headwater in [1.0, 1.5, 2.0] {
     surface = side.trace_from(headwater)
     for distance in [700.0, 810.0, 1000.0] {
-      expect side.level_at(surface, distance).is_near(slope * distance + settled, 0.001)
+      expect side.level_by_distance(surface, distance).is_near(slope * distance + settled, 0.001)
     }
   }
 }
