@@ -17,6 +17,19 @@
   the site is only refused if some pipe of the catalog would have its crown at or below the bed, at
   either end. Leaving just that pipe out would turn a mistyped invert into a design with a taller
   one. A pipe that's partly below the bed is taken to be clear of sediment, however low it lies.
+  That favors smaller pipes: with the example's inverts typed 2 ft too low, one 60 in pipe is
+  recommended, with no warning, though nearly half its height is below the bed. A limit on the depth
+  would refuse that, and counting the buried part as filled would judge it cautiously.
+- **Is a fall into the inlet a barrier to fish?** Taken as no, since `max_drop` is for the outlet. If
+  the example's stream is 2 ft higher above the road, the water falls about 2 ft into the pipes, and
+  they still pass. `max_drop` could apply at both ends.
+- **Does low ground behind a bank or a levee carry water?** Taken as yes, as soon as the water is
+  higher than it, even if the bank is higher still. That lowers the levels, so a section should end
+  at the top of a bank that holds. Such ground could stay dry until its bank is topped.
+- **Which level floods a field where the stream is fast?** Taken as the water's surface, which dips
+  at a narrows and can be below the pond at the road. The energy level would be more cautious.
+- **Should the weir coefficient's range depend on the units?** Taken as no. So the 2.6 that suits
+  feet is accepted in meters, where it sends 80% too much over the road and lowers the headwater.
 
 ## Rules that must always hold
 1. An option that fails my fish limits is never recommended.
@@ -38,7 +51,7 @@
 - If the inlet and outlet levels are equal, the inlet governs.
 - Where a steep pipe's backwater dies out before the inlet, the outlet level counts friction at the
   critical depth for the rest of the way. So there's always an outlet level to compare. In a
-  pipe that's only just steep, that level can sink a little as the flow rises.
+  pipe that's only just steep, that level can sink by a few centimeters as the flow rises.
 - A long, rough pipe carries its most just before it fills, and then needs far more head for any more.
   If the road takes the rest of a flood first, the outlet level is the road's level for that rest.
 - A pipe needs its cover at the higher of its two ends.

@@ -9,7 +9,8 @@ flood and low flow, and ranks the options.
     tmp/culvert --profiles examples/miller-lane.json    # also prints the water along each pipe
 
 It exits with 0 if it recommends an option, 1 if none will do, 2 for a mistake in the site file or
-the command line, and 3 if the report couldn't be written. Give `-` to read standard input.
+the command line, and 3 if the report couldn't be written (141 if its reader went away). Give `-` to
+read standard input.
 
 [The example's report](examples/miller-lane.txt) has the recommendation, the ranking, and then each
 option at every flow:
@@ -31,7 +32,7 @@ Everything is required unless it's marked optional, and a name that isn't listed
 |-|-|
 | `name` | The report's title. |
 | `units` | `us` for feet and cfs, or `si` for meters and m³/s. Pipe sizes are in feet or meters too. |
-| `stream.downstream`, `stream.upstream` | Cross-sections, going away from the culvert. Each has a `distance` from that end of the pipes (the first is at 0), `points` as `[offset, elevation]` from left to right, and Manning's n as `roughness`. The optional `flood_plain` has the offsets `left_bank` and `right_bank`, and the `roughness` beyond them. Give it wherever water leaves the channel. |
+| `stream.downstream`, `stream.upstream` | Cross-sections, going away from the culvert. Each has a `distance` from that end of the pipes (the first is at 0), `points` as `[offset, elevation]` from left to right, and Manning's n as `roughness`. The optional `flood_plain` has the offsets `left_bank` and `right_bank`, and the `roughness` beyond them. Give it wherever water leaves the channel, even for a bar, or the level just above that ground is overstated. |
 | `stream.slope` | The stream's slope past the farthest section downstream. |
 | `road` | Its `elevation`, and the `overflow_length` that water can cross. The optional `weir_coefficient` is 2.6 in feet and 1.435 in meters unless you give it. |
 | `trench` | The pipes' `length`, `inlet_invert` and `outlet_invert`, which must leave every pipe's crown above the stream's bed. The `width` that they must fit in, the `spacing` between their walls, and the `min_cover` above them. The optional `max_pipes`. |
@@ -50,11 +51,13 @@ Everything is required unless it's marked optional, and a name that isn't listed
   fish, a steep stream below the outlet runs at its shallower normal depth, so no drop is hidden.
   A field between two sections gets a section of its own, whose shape is partway between theirs.
   Water that spreads over a bar or a terrace is taken to carry at least what it did below it.
+  Friction is only approximate between very unlike sections, so survey closely at a narrows.
 - **Inlet control** follows the equations of HDS-5.
 - **Outlet control** traces the backwater through the pipe, open or full, and adds the losses at the
   exit and the entrance. The stream's own speed earns no credit at either end.
 - **In a steep pipe,** fast water is traced down from the inlet, and a jump stands where the momentum
-  balances. The contraction just inside a submerged entrance isn't modeled.
+  balances. The contraction just inside a submerged entrance isn't modeled, so a short pipe that's
+  under a high headwater can have a faster outlet than is reported.
 - **The road** is a level weir, which a high tailwater holds back by Villemonte's formula. A flood is
   divided so that the pipes and the road have the same headwater.
 
