@@ -15,6 +15,37 @@ test "the example's report, from a file or from standard input" with scenarios {
   })
 }
 
+// Other sites, each with the report that it should get.
+const cases = embed "../cases/"
+
+fn case_file(name: Str) -> Text {
+  (_, contents) = cases.first_where(file => file.0 == name) else panic("there's such a case")
+  contents.utf8_lossy()
+}
+
+fn expect_report(name: Str, exit_code: u8 = 0) {
+  expect run_command("-", input: case_file("{name}.json"))
+    == CommandResult { exit_code, stdout: case_file("{name}.txt") }
+}
+
+test "inverts that are typed 2 ft too low are refused" with scenarios {
+  low_outlet = example_with("99.6", "97.6")
+  (site, name, bed) = each(
+    (low_outlet.replace("99.8", "97.8"), "inlet_invert", "100.2"),
+    (low_outlet, "outlet_invert", "100"),
+  )
+  with_tool(() => {
+    expect run_command("-", input: site) == CommandResult {
+      exit_code: 2,
+      stderr: "culvert: trench.{name}: puts every pipe too deep below the stream's bed, at {bed}\n",
+    }
+  })
+}
+
+test "pipes that are too deep are left out, and one that's a fifth below is kept" with scenarios {
+  with_tool(() => expect_report("deep-pipes"))
+}
+
 test "with no recommendation, it says why and exits with 1" with scenarios {
   no_fish = example_with(`"min_depth": 0.5`, `"min_depth": 2`)
   low_box = example_with(`"max_pipes": 3`, `"max_pipes": 1`).replace(`"rise": 4`, `"rise": 2`)
