@@ -22,6 +22,14 @@ spec fn is_in_catalog_and_fits(site: Site, layout: Layout) -> Bool {
     and fits(site.catalog[layout.pipe], layout.count, site.trench, site.road)
 }
 
+// At neither end is more than a fifth of the pipe's rise below the bed, beyond a float's rounding.
+spec fn is_mostly_above_bed(site: Site, layout: Layout) -> Bool {
+  pipe = site.catalog.get(layout.pipe) else return false
+  most = F64(pipe.opening.rise()) / 5.0 + 1e-9
+  site.stream.upstream[0].bed() <= F64(site.trench.inlet_invert) + most
+    and site.stream.downstream[0].bed() <= F64(site.trench.outlet_invert) + most
+}
+
 // The first thing in which two options differ decides between them.
 spec fn outranks(a: Assessment, b: Assessment) -> Bool {
   if a.passes_fish != b.passes_fish { return a.passes_fish }
@@ -49,6 +57,9 @@ pub fn Design.new(site: Site) -> Design {
       any option in result.options { option.layout == layout }
     }
   }
+
+  // No option is half buried.
+  claim every option in result.options { is_mostly_above_bed(site, option.layout) }
 
   // The numbers that an option is judged by are its own.
   claim every option in result.options { has_own_numbers(site, option) }

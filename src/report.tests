@@ -1,7 +1,9 @@
-import ./fixtures { example_file, example_with }
+import json
+import ./fixtures { box_pipe, example_file, example_with, round_pipe, valley }
 import ./pipe { Pipe, Trench }
-import ./quantities { Elevation }
+import ./quantities { Elevation, Measure }
 import ./site as sites
+import ./stream { Stream }
 
 // The words of each row of the table whose heading starts with this text.
 fn rows_under(heading: Str, text: Str) -> List<List<Text>> {
@@ -111,5 +113,61 @@ test "the printed report keeps the rules, and agrees with itself" (variation: Va
     expect front.contains("\nRecommended: {smallest[1]} x {smallest[3]}\n")
   } else {
     expect front.contains("\nNo recommendation: ") and not front.contains("Recommended")
+  }
+}
+
+type Few = Int where 0 <= it <= 6
+type Hair = Int where -1 <= it <= 1
+
+// One end of the pipes. A depth is often just a fifth of a rise, or a millionth to either side.
+data End { bed: Few, depth: Few, hair: Hair }
+
+fn End.bed_above(self, datum: Measure) -> Measure { datum + Measure.units(@bed * 70_000) }
+
+fn End.burial(self) -> Measure { Measure.units((@depth - 1) * 100_000 + @hair) }
+
+test "a pipe is an option unless more than a fifth of it is below the bed, at any datum" (
+  datum: i16,
+  inlet: End,
+  outlet: End,
+  first: Few,
+  second: Few,
+) {
+  base = Measure.units(Int(datum) * 130_000)
+  (inlet_bed, outlet_bed) = (inlet.bed_above(base), outlet.bed_above(base))
+  rises = [first, second].map(size => Measure.units((size + 1) * 500_000))
+  var drawn = sites.parse(example_file)
+  drawn.stream = Stream {
+    slope: 0.004,
+    upstream: [valley(0.0, F64(inlet_bed))],
+    downstream: [valley(0.0, F64(outlet_bed))],
+  }
+
+  drawn.trench = Trench {
+    ..drawn.trench,
+    inlet_invert: inlet_bed - inlet.burial(),
+    outlet_invert: outlet_bed - outlet.burial(),
+    max_pipes: 1,
+  }
+
+  drawn.road.elevation = base + 7
+  drawn.floods = [drawn.floods[0]]
+  drawn.fields = []
+  drawn.catalog = [round_pipe(rises[0]), box_pipe(4, rises[1])]
+
+  file = json.encode(drawn)
+  is_deep = rises.map(rise => max(inlet.burial(), outlet.burial()) * 5 > rise)
+  if is_deep.all(deep => deep) {
+    end = if rises.all(rise => inlet.burial() * 5 > rise) { "inlet" } else { "outlet" }
+    refusal = summary_of(file) catch mistake { mistake.message }
+    expect refusal.starts_with("trench.{end}_invert: ")
+    return
+  }
+
+  front = summary_of(file)
+  for at, pipe in drawn.catalog {
+    expect front.contains("1 x {pipe.name} ") != is_deep[at]
+    expect front.contains("Left out: {pipe.name} is too deep below the stream's bed.\n")
+      == is_deep[at]
   }
 }
