@@ -13,13 +13,6 @@
   a greatest drop at its outlet, at each low flow that the user lists.
 - **May an option mix pipes?** Taken as no. Its pipes are alike, lie at one level, and share the flow
   equally, even a low flow.
-- **How far below the stream's bed may a pipe lie?** Pipes are often set a little low on purpose, so
-  the site is only refused if some pipe of the catalog would have its crown at or below the bed, at
-  either end. Leaving just that pipe out would turn a mistyped invert into a design with a taller
-  one. A pipe that's partly below the bed is taken to be clear of sediment, however low it lies.
-  That favors smaller pipes: with the example's inverts typed 2 ft too low, one 60 in pipe is
-  recommended, with no warning, though nearly half its height is below the bed. A limit on the depth
-  would refuse that, and counting the buried part as filled would judge it cautiously.
 - **Is a fall into the inlet a barrier to fish?** Taken as no, since `max_drop` is for the outlet. If
   the example's stream is 2 ft higher above the road, the water falls about 2 ft into the pipes, and
   they still pass. `max_drop` could apply at both ends.
@@ -38,10 +31,12 @@
    option exists.
 4. At each flow, the higher of the inlet and outlet water levels governs, and the report says which.
 5. Every option is a whole number of catalog pipes that fit under my road, and none that fits is
-   left out.
+   left out unless it's too deep.
 6. No water is lost or invented: what goes through the pipes and over the road adds up to the flow,
    and both are driven by the same water level.
 7. A mistake in my site file is refused and pointed out, and never turned into a design.
+8. No option has more than a fifth of its rise below the bed, and no pipe is left out as too deep
+   unless it is.
 
 ## Other rules
 - Options that pass fish rank above all that don't. Next comes the number of fields that are flooded
@@ -55,6 +50,10 @@
 - A long, rough pipe carries its most just before it fills, and then needs far more head for any more.
   If the road takes the rest of a flood first, the outlet level is the road's level for that rest.
 - A pipe needs its cover at the higher of its two ends.
+- A pipe that's left out gets one reason: too tall, or else too wide, or else too deep. If that
+  leaves no option, the report says that no pipe fits under the road, whatever the reasons.
+- If every pipe of the catalog is too deep, even those that don't fit, the site is refused. That names
+  `trench.inlet_invert` if they all are at the inlet, and else `trench.outlet_invert`.
 - Water above an end of a surveyed section is held by an assumed wall, and the report warns of it.
 - The road's, the trench's and the pipes' dimensions and elevations have at most 6 decimal places.
 - Names can't be blank, have control characters, or repeat within a list.

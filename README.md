@@ -35,13 +35,17 @@ Everything is required unless it's marked optional, and a name that isn't listed
 | `stream.downstream`, `stream.upstream` | Cross-sections, going away from the culvert. Each has a `distance` from that end of the pipes (the first is at 0), `points` as `[offset, elevation]` from left to right, and Manning's n as `roughness`. The optional `flood_plain` has the offsets `left_bank` and `right_bank`, and the `roughness` beyond them. Give it wherever water leaves the channel, even for a bar, or the level just above that ground is overstated. |
 | `stream.slope` | The stream's slope past the farthest section downstream. |
 | `road` | Its `elevation`, and the `overflow_length` that water can cross. The optional `weir_coefficient` is 2.6 in feet and 1.435 in meters unless you give it. |
-| `trench` | The pipes' `length`, `inlet_invert` and `outlet_invert`, which must leave every pipe's crown above the stream's bed. The `width` that they must fit in, the `spacing` between their walls, and the `min_cover` above them. The optional `max_pipes`. |
+| `trench` | The pipes' `length`, `inlet_invert` and `outlet_invert`. The `width` that the pipes must fit in, the `spacing` between their walls, and the `min_cover` above them. The optional `max_pipes`. |
 | `floods` | Each has a `name` and a `flow`. One with `"check_only": true` is reported, but the fields needn't be spared in it. The others are the design floods. |
 | `fields` | Each has a `name`, a `distance` upstream that's within the sections, and the `elevation` of its lowest ground. |
 | `fish` | The `low_flows` to check, the `min_depth` and `max_speed` anywhere in a pipe, and the `max_drop` from its outlet to the stream. |
 | `catalog` | Each pipe has a `name`, a `wall` thickness, a `roughness`, an `opening` and an `inlet`. |
 | `opening` | `{"shape": "circle", "diameter": 3}` or `{"shape": "box", "span": 6, "rise": 4}`. |
 | `inlet` | The equation's `form` (1 or 2), `k`, `m`, `c`, `y` and `entrance_loss`, from the tables of the FHWA's HDS-5. Add `"mitered": true` for an end that's cut to the slope. |
+
+A pipe is left out as *too deep* if more than a fifth of its rise is below the stream's bed, at either
+end, and the site is refused if every pipe is. A pipe that's kept counts as clear of sediment, though
+up to a fifth of its rise may be below the bed.
 
 ## The method
 
@@ -78,19 +82,23 @@ true levels, depths, speeds and areas is only tested.
 - The headwater is the higher of the inlet and outlet levels, and the control that's recorded is the
   one with that level (rule 4).
 - Every option is a whole number of one catalog pipe that fits the trench's width and has its cover
-  under the road, and every such number up to `max_pipes` is an option, once (rule 5).
+  under the road. Every such number up to `max_pipes` is an option, once, unless the pipe is too deep
+  (rule 5).
+- No option has more than a fifth of its rise below the bed, and a pipe that fits is only left out if
+  it has, both to within a billionth of a foot or meter (rule 8). That exactly a fifth is kept, and
+  the reason that's printed, are only tested.
 - The flows through the pipes and over the road are never negative, and add up to the whole but for
   rounding. At the headwater that the pipes need, the road can take its part. With a hair less in
   the pipes, within a ten-billionth, it couldn't take the rest, unless the road is so drowned that the
   pipes get their least share, a billionth (rule 6).
-- A site is never designed if a field is beyond the survey, or if the road or any pipe's crown is at
-  or below the stream's bed at either end. That check refuses no other site (rule 7).
+- A site is never designed if a field is beyond the survey, if the road is at or below the stream's
+  bed at either end, or if every pipe is too deep. That check refuses no other site (rule 7).
 
 The proofs don't show that every run ends, or that none stops with a panic.
 
 **Checked as the site file is read:** its form, each number's range, the names and the order of the
 sections. A mistyped number that still describes a possible site can't be noticed, such as a field
-that's too high or a pipe that's partly below the bed.
+that's too high.
 
 **Only tested:**
 - The formulas for the stream, its bed, the pipes, their areas and the road: against exact solutions,

@@ -17,13 +17,18 @@ spec fn meets_needs(site: Site, option: Assessment) -> Bool {
   lets_fish_pass(site, option.low_flows) and spares_fields(site, option.floods)
 }
 
-spec fn is_in_catalog_and_fits(site: Site, layout: Layout) -> Bool {
+spec fn can_be_laid(site: Site, layout: Layout) -> Bool {
+  opaque
+
   layout.pipe < site.catalog.size
     and fits(site.catalog[layout.pipe], layout.count, site.trench, site.road)
+    and not site.is_too_deep(site.catalog[layout.pipe])
 }
 
 // At neither end is more than a fifth of the pipe's rise below the bed, beyond a float's rounding.
 spec fn is_mostly_above_bed(site: Site, layout: Layout) -> Bool {
+  opaque
+
   pipe = site.catalog.get(layout.pipe) else return false
   most = F64(pipe.opening.rise()) / 5.0 + 1e-9
   site.stream.upstream[0].bed() <= F64(site.trench.inlet_invert) + most
@@ -50,10 +55,10 @@ pub fn Design.new(site: Site) -> Design {
   // Only a site that has been checked becomes a design.
   proved require site.parts_agree()
 
-  // The options are exactly the layouts that fit.
-  claim every option in result.options { is_in_catalog_and_fits(site, option.layout) }
+  // The options are exactly the layouts that fit and aren't too deep.
+  claim every option in result.options { can_be_laid(site, option.layout) }
   claim every layout: Layout {
-    if is_in_catalog_and_fits(site, layout) {
+    if can_be_laid(site, layout) {
       any option in result.options { option.layout == layout }
     }
   }
@@ -82,10 +87,29 @@ pub fn Design.new(site: Site) -> Design {
   }
 
   conditions = Conditions(site)
-  layouts = all_that_fit(site.catalog, site.trench, site.road)
+  layouts = layouts_for(site)
   var options = layouts.map(layout => assess(site, conditions, layout))
+  prove every option in options { has_own_numbers(site, option) }
   rank(edit options)
   Design { conditions, options }
+}
+
+// In the catalog's order.
+fn layouts_for(site: Site) -> List<Layout> {
+  claim every layout in result {
+    can_be_laid(site, layout) and is_mostly_above_bed(site, layout)
+  }
+
+  claim every layout: Layout {
+    if can_be_laid(site, layout) { result.has(layout) }
+  }
+
+  claim every later in 0..result.size {
+    every earlier in 0..later { is_listed_before(result[earlier], result[later]) }
+  }
+
+  all_that_fit(site.catalog, site.trench, site.road)
+    .filter(layout => not site.is_too_deep(site.catalog[layout.pipe]))
 }
 
 // Options that pass fish come first, and then those that lose fewer fields, the smaller, and those

@@ -16,7 +16,7 @@ pub fn summary(site: Site, design: Design) -> Text {
   text.add("\n{recommendation(site, design)}")
   if not design.options.is_empty() { text.add("\n{ranking(site, design)}") }
 
-  left_out = pipes_that_do_not_fit(site)
+  left_out = pipes_left_out(site)
   if not left_out.is_empty() { text.add("\n{left_out}") }
 
   warnings = survey_warnings(site, design)
@@ -86,14 +86,17 @@ fn ranking(site: Site, design: Design) -> Text {
   "Options, each at its worst in the design floods:\n{columns(rows, "rlrrr")}"
 }
 
-fn pipes_that_do_not_fit(site: Site) -> Text {
+fn pipes_left_out(site: Site) -> Text {
   var text = ""
   for pipe in site.catalog {
-    if most_that_fit(pipe, site.trench, site.road) > 0 { continue }
     reason = if is_too_tall(pipe, site.trench, site.road) {
       "too tall to have its cover under the road"
-    } else {
+    } else if most_that_fit(pipe, site.trench, site.road) == 0 {
       "too wide for the trench"
+    } else if site.is_too_deep(pipe) {
+      "too deep below the stream's bed"
+    } else {
+      continue
     }
 
     text.add("Left out: {pipe.name} is {reason}.\n")

@@ -40,6 +40,22 @@ test "a perched outlet's drop is printed, and named as the barrier" {
   expect fish_table(site, option).contains("0.80  too shallow, drop too high\n")
 }
 
+test "too tall and too wide come before too deep" {
+  // Only a pipe of 8 ft would be high enough, and the one that's added is too tall.
+  var site = sites.parse(example_with(`"min_cover": 1`, `"min_cover": 2`))
+  site.trench = Trench { ..site.trench, inlet_invert: 98.6, width: 7 }
+  site.catalog = [site.catalog[0], site.catalog[3], site.catalog[4], round_pipe(8)]
+  expect summary(site, Design(site)).ends_with("""
+    No recommendation: no pipe in the catalog fits under the road.
+
+    Left out: 36 in concrete is too deep below the stream's bed.
+    Left out: 84 in corrugated is too tall to have its cover under the road.
+    Left out: 6 x 4 ft box is too wide for the trench.
+    Left out: round 8 is too tall to have its cover under the road.
+
+    """)
+}
+
 test "each low section is named once, in order, and on its own side" {
   low = example_with("[0, 108]", "[0, 102]")
     .replace("[0, 107]", "[0, 101]")
@@ -84,7 +100,9 @@ test "the printed report keeps the rules, and agrees with itself" (variation: Va
   design = Design(site)
   front = summary(site, design)
   ranked = rows_under("Rank", front)
-  expect ranked.size == 4
+
+  // The bed is at 100.2, so a lower inlet leaves only the box.
+  expect ranked.size == if site.trench.inlet_invert >= 99.6 { 4 } else { 2 }
 
   for at, row in ranked {
     [rank, count, _, name, _, headwater, speed, road, fish, flooded] =

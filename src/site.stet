@@ -45,21 +45,21 @@ Site is Json
 // Says where the mistake in a site file is, and what it is.
 pub data Mistake { message: Text }
 
-// Every field is within the survey. At both ends of the pipes, the road and the crown of every pipe
-// are above the stream's bed.
+// A pipe is worked out as clear of sediment, so one that's too deep would seem to be full of slow
+// water, which passes fish.
+pub fn Site.is_too_deep(self, pipe: Pipe) -> Bool {
+  pipe.is_too_deep_at(@trench.inlet_invert, @stream.upstream[0].bed())
+    or pipe.is_too_deep_at(@trench.outlet_invert, @stream.downstream[0].bed())
+}
+
+// Every field is within the survey, the road is above the stream's bed at both ends of the pipes,
+// and some pipe isn't too deep.
 pub spec fn Site.parts_agree(self) -> Bool {
   surveyed = @stream.upstream[@stream.upstream.size - 1].distance
   every field in @fields { field.distance <= surveyed }
-    and @is_clear_of(@stream.upstream[0].bed(), @trench.inlet_invert)
-    and @is_clear_of(@stream.downstream[0].bed(), @trench.outlet_invert)
-}
-
-spec fn Site.is_clear_of(self, bed: F64, invert: Elevation) -> Bool {
-  F64(@road.elevation) > bed and @crowns_are_above(bed, invert)
-}
-
-spec fn Site.crowns_are_above(self, bed: F64, invert: Elevation) -> Bool {
-  every pipe in @catalog { F64(invert + pipe.opening.rise()) > bed }
+    and F64(@road.elevation) > @stream.upstream[0].bed()
+    and F64(@road.elevation) > @stream.downstream[0].bed()
+    and any pipe in @catalog { not @is_too_deep(pipe) }
 }
 
 pub fn parse(source: [u8]) -> Site {
@@ -98,17 +98,21 @@ fn Site.check_parts_agree(self) {
     fail Mistake { message: "road.elevation: must be above the stream's bed, at {bed}" }
   }
 
-  @check_end_is_open("inlet_invert", @trench.inlet_invert, @stream.upstream[0].bed())
-  @check_end_is_open("outlet_invert", @trench.outlet_invert, @stream.downstream[0].bed())
+  @check_some_pipe_is_high_enough()
 }
 
-// A buried pipe would be worked out as a clear one that's full of slow water, which passes fish.
-fn Site.check_end_is_open(self, name: Str, invert: Elevation, bed: F64) {
-  claim if not bed.is_nan() { succeeds == @crowns_are_above(bed, invert) }
+fn Site.check_some_pipe_is_high_enough(self) {
+  claim succeeds == any pipe in @catalog { not @is_too_deep(pipe) }
 
-  if @catalog.first_where(pipe => F64(invert + pipe.opening.rise()) <= bed) is some(buried) {
-    fail Mistake {
-      message: "trench.{name}: puts {buried.name} wholly below the stream's bed, at {bed}",
-    }
+  if @catalog.any(pipe => not @is_too_deep(pipe)) { return }
+  inlet_bed = @stream.upstream[0].bed()
+  (name, bed) = if @catalog.all(pipe => pipe.is_too_deep_at(@trench.inlet_invert, inlet_bed)) {
+    ("inlet_invert", inlet_bed)
+  } else {
+    ("outlet_invert", @stream.downstream[0].bed())
+  }
+
+  fail Mistake {
+    message: "trench.{name}: puts every pipe too deep below the stream's bed, at {bed}",
   }
 }

@@ -122,23 +122,28 @@ test "values that disagree with each other are pointed out" {
 
 test "inverts that bury the pipes are pointed out, at either end" {
   expect parse(example_with("99.8", "89.8").replace("99.6", "89.6")) fails Mistake {
-    message: "trench.inlet_invert: puts 36 in concrete wholly below the stream's bed, at 100.2",
+    message: "trench.inlet_invert: puts every pipe too deep below the stream's bed, at 100.2",
   }
 
   expect mistake_with("99.6", "89.6")
-    == "trench.outlet_invert: puts 36 in concrete wholly below the stream's bed, at 100"
+    == "trench.outlet_invert: puts every pipe too deep below the stream's bed, at 100"
 }
 
-test "a pipe is buried once its crown is level with the bed at that end" {
-  expect mistake_with("99.8", "97.2").starts_with("trench.inlet_invert: puts 36 in concrete")
-  expect mistake_with("99.6", "97").starts_with("trench.outlet_invert: puts 36 in concrete")
-  expect mistake_with("99.8", "97.200001") == "accepted"
-  expect mistake_with("99.6", "97.000001") == "accepted"
+test "a site is refused once more than a fifth of its tallest pipe is below the bed at an end" {
+  expect mistake_with("99.8", "98.799999").starts_with("trench.inlet_invert: puts every pipe")
+  expect mistake_with("99.6", "98.599999").starts_with("trench.outlet_invert: puts every pipe")
+  expect mistake_with("99.8", "98.8") == "accepted"
+  expect mistake_with("99.6", "98.6") == "accepted"
 }
 
-test "one buried pipe is enough, wherever the catalog lists it" {
-  expect mistake_with(`"rise": 4`, `"rise": 0.4`)
-    == "trench.inlet_invert: puts 6 x 4 ft box wholly below the stream's bed, at 100.2"
+test "the outlet is named if only some pipes are too deep at the inlet" {
+  expect parse(example_with("99.8", "99").replace("99.6", "98")) fails Mistake {
+    message: "trench.outlet_invert: puts every pipe too deep below the stream's bed, at 100",
+  }
+}
+
+test "one buried pipe isn't a mistake" {
+  expect mistake_with(`"rise": 4`, `"rise": 0.4`) == "accepted"
 }
 
 test "there must be a design flood" {
