@@ -46,6 +46,11 @@ test "pipes that are too deep are left out, and one that's a fifth below is kept
   with_tool(() => expect_report("deep-pipes"))
 }
 
+test "a fall into the inlet is printed, and blocks fish if it's above the limit" with scenarios {
+  (name, exit_code) = each(("inlet-fall", u8(1)), ("slight-inlet-fall", u8(0)))
+  with_tool(() => expect_report(name, exit_code))
+}
+
 test "with no recommendation, it says why and exits with 1" with scenarios {
   no_fish = example_with(`"min_depth": 0.5`, `"min_depth": 2`)
   low_box = example_with(`"max_pipes": 3`, `"max_pipes": 1`).replace(`"rise": 4`, `"rise": 2`)
