@@ -4,6 +4,7 @@ import ./fish
 import ./layout { Layout }
 import ./opening { Area }
 import ./quantities { Flow }
+import ./section_flow { SectionFlow }
 import ./site { Site }
 import ./stream { Place, Side, Tailwater }
 
@@ -61,10 +62,13 @@ pub fn Assessment.is_acceptable(self) -> Bool { @passes_fish and @fields_lost ==
 // `overfull_sections` are those upstream where the water is above an end of the survey.
 pub data FloodResult { passage: Passage, field_levels: List<F64>, overfull_sections: List<F64> }
 
-// Fish get through at every one of the site's low flows.
+// Fish get through at every one of the site's low flows, and up into the stream above the road.
 pub spec fn lets_fish_pass(site: Site, low_flows: [Passage]) -> Bool {
   low_flows.size == site.fish.low_flows.size and every at, passage in low_flows {
-    passage.flow == site.fish.low_flows[at] and fish.can_pass(site.fish, passage.profile)
+    above = SectionFlow(site.stream.upstream[0], site.fish.low_flows[at], site.units)
+    passage.flow == site.fish.low_flows[at]
+      and fish.can_pass(site.fish, passage.profile)
+      and above.ground.bed + above.critical_depth - passage.headwater.level <= site.fish.max_drop
   }
 }
 

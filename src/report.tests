@@ -1,7 +1,9 @@
 import json
+import ./fish
 import ./fixtures { box_pipe, example_file, example_with, round_pipe, valley }
 import ./pipe { Pipe, Trench }
 import ./quantities { Elevation, Measure }
+import ./section { Section }
 import ./site as sites
 import ./stream { Stream }
 
@@ -187,5 +189,58 @@ test "a pipe is an option unless more than a fifth of it is below the bed, at an
     expect front.contains("1 x {pipe.name} ") != is_deep[at]
     expect front.contains("Left out: {pipe.name} is too deep below the stream's bed.\n")
       == is_deep[at]
+  }
+}
+
+// The stream above the road is a rectangle, whose critical depth has a formula.
+test "a drop at either end, at any low flow, is printed and is held to the limit" (
+  step: Few,
+  perch: Few,
+  width: Few,
+  limit: Few,
+  flows: (Tenths, Tenths),
+) {
+  var site = sites.parse(example_file)
+  invert = Elevation.units(99_800_000 + perch * 100_000)
+  (bed, span) = (F64(invert) + F64(step) / 8.0, F64(2 + 3 * width))
+  flume = Section {
+    distance: 0.0,
+    points: [(0.0, bed), (span, bed)],
+    roughness: 0.04,
+    flood_plain: none,
+  }
+
+  site.stream = Stream { ..site.stream, upstream: [flume] }
+  site.trench = Trench { ..site.trench, inlet_invert: invert, outlet_invert: invert, max_pipes: 2 }
+  site.floods = [site.floods[0]]
+  site.fields = []
+  site.catalog = [site.catalog[4]]
+  max_drop = F64(limit) / 10.0
+  site.fish = fish.Limits {
+    low_flows: [1.0 + F64(flows.0), 1.0 + F64(flows.1)],
+    min_depth: 0.0,
+    max_speed: 100.0,
+    max_drop,
+  }
+
+  design = Design(site)
+  expect design.options.size == 2
+  for option in design.options {
+    var worst = 0.0
+    for at, row in rows_under("Low flow", details(site, option, 1)) {
+      passage = option.low_flows[at]
+      brink = bed + ((passage.flow / span).powi(2) / 32.174).cbrt()
+      (inlet, outlet) = (brink - passage.headwater.level, passage.profile.drop)
+      worst = max(worst, max(inlet, outlet))
+      expect value_of(row[3]).is_near(max(inlet, outlet), 0.00501)
+      expect row[4..].join(" ") == match (outlet > max_drop, inlet > max_drop) {
+        (false, false) => "pass"
+        (true, false) => "drop too high"
+        (false, true) => "inlet drop too high"
+        (true, true) => "drop too high, inlet drop too high"
+      }
+    }
+
+    expect option.is_acceptable() == (worst <= max_drop)
   }
 }
