@@ -10,12 +10,9 @@
 - **What if no option both spares the fields and passes fish?** Nothing is recommended. The options
   are still ranked.
 - **What are the fish limits?** Taken as a least depth and a greatest speed anywhere in the pipe, and
-  a greatest drop at its outlet, at each low flow that the user lists.
+  a greatest drop at either end, at each low flow that the user lists.
 - **May an option mix pipes?** Taken as no. Its pipes are alike, lie at one level, and share the flow
   equally, even a low flow.
-- **Is a fall into the inlet a barrier to fish?** Taken as no, since `max_drop` is for the outlet. If
-  the example's stream is 2 ft higher above the road, the water falls about 2 ft into the pipes, and
-  they still pass. `max_drop` could apply at both ends.
 - **Does low ground behind a bank or a levee carry water?** Taken as yes, as soon as the water is
   higher than it, even if the bank is higher still. That lowers the levels, so a section should end
   at the top of a bank that holds. Such ground could stay dry until its bank is topped.
@@ -37,6 +34,7 @@
 7. A mistake in my site file is refused and pointed out, and never turned into a design.
 8. No option has more than a fifth of its rise below the bed, and no pipe is left out as too deep
    unless it is.
+9. An option with a drop above my limit, at either end and any low flow, is never recommended.
 
 ## Other rules
 - Options that pass fish rank above all that don't. Next comes the number of fields that are flooded
@@ -49,6 +47,8 @@
   pipe that's only just steep, that level can sink by a few centimeters as the flow rises.
 - A long, rough pipe carries its most just before it fills, and then needs far more head for any more.
   If the road takes the rest of a flood first, the outlet level is the road's level for that rest.
+- The `Drop` column has the greater of the two ends' drops. `drop too high` means the outlet's, and
+  `inlet drop too high` comes after any other reasons.
 - A pipe needs its cover at the higher of its two ends.
 - A pipe that's left out gets one reason: too tall, or else too wide, or else too deep. If that
   leaves no option, the report says that no pipe fits under the road, whatever the reasons.

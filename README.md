@@ -38,7 +38,7 @@ Everything is required unless it's marked optional, and a name that isn't listed
 | `trench` | The pipes' `length`, `inlet_invert` and `outlet_invert`. The `width` that the pipes must fit in, the `spacing` between their walls, and the `min_cover` above them. The optional `max_pipes`. |
 | `floods` | Each has a `name` and a `flow`. One with `"check_only": true` is reported, but the fields needn't be spared in it. The others are the design floods. |
 | `fields` | Each has a `name`, a `distance` upstream that's within the sections, and the `elevation` of its lowest ground. |
-| `fish` | The `low_flows` to check, the `min_depth` and `max_speed` anywhere in a pipe, and the `max_drop` from its outlet to the stream. |
+| `fish` | The `low_flows` to check, the `min_depth` and `max_speed` anywhere in a pipe, and the `max_drop` at either end of it. |
 | `catalog` | Each pipe has a `name`, a `wall` thickness, a `roughness`, an `opening` and an `inlet`. |
 | `opening` | `{"shape": "circle", "diameter": 3}` or `{"shape": "box", "span": 6, "rise": 4}`. |
 | `inlet` | The equation's `form` (1 or 2), `k`, `m`, `c`, `y` and `entrance_loss`, from the tables of the FHWA's HDS-5. Add `"mitered": true` for an end that's cut to the slope. |
@@ -62,6 +62,9 @@ up to a fifth of its rise may be below the bed.
 - **In a steep pipe,** fast water is traced down from the inlet, and a jump stands where the momentum
   balances. The contraction just inside a submerged entrance isn't modeled, so a short pipe that's
   under a high headwater can have a faster outlet than is reported.
+- **A drop** at the outlet is from the water in the pipe to the tailwater. At the inlet, it's from the
+  level of the low flow's critical depth, in the first section upstream, to the headwater. Neither is
+  ever below 0.
 - **The road** is a level weir, which a high tailwater holds back by Villemonte's formula. A flood is
   divided so that the pipes and the road have the same headwater.
 
@@ -71,8 +74,8 @@ The proofs are about which numbers are used and what's decided from them. That t
 true levels, depths, speeds and areas is only tested.
 
 **Proved,** for every run that ends with a design. The rules are numbered as in [NOTES.md](NOTES.md).
-- The recommended option meets the fish limits at every low flow, at each point of its profile, and
-  no design flood puts the water above a field (rules 1 and 2).
+- The recommended option meets the fish limits at every low flow, at each point of its profile and
+  in the drop at each end, and no design flood puts the water above a field (rules 1, 2 and 9).
 - If any option does both, one is recommended, and no option that does both has less area (rule 3).
 - An option's area, levels and profiles come from its own pipe and count, at each of the site's
   flows, with the tailwater of that same flow. A low flow has the tailwater that's meant for fish. A

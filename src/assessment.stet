@@ -4,13 +4,13 @@ import ./fish
 import ./layout { Layout }
 import ./opening { Area }
 import ./quantities { Flow }
-import ./section_flow { SectionFlow }
 import ./site { Site }
 import ./stream { Place, Side, Tailwater }
 
 // What the stream does at each of a site's flows. That's the same for every option.
-pub data Conditions { floods: List<FloodConditions>, low_flows: List<Tailwater> }
+pub data Conditions { floods: List<FloodConditions>, low_flows: List<LowFlowConditions> }
 pub data FloodConditions { tailwater: Tailwater, upstream: Side, fields: List<Place> }
+pub data LowFlowConditions { tailwater: Tailwater, brink: F64 }
 
 // Each flow has the stream at that same flow, and a low flow has the tailwater that fish meet.
 spec fn Conditions.are_for(self, site: Site) -> Bool {
@@ -22,7 +22,8 @@ spec fn Conditions.are_for(self, site: Site) -> Bool {
         and @floods[at].has_places_of(site)
     }
     and every at, flow in site.fish.low_flows {
-      identical(@low_flows[at], site.stream.low_tailwater(flow, site.units))
+      identical(@low_flows[at].tailwater, site.stream.low_tailwater(flow, site.units))
+        and identical(@low_flows[at].brink, site.stream.brink(flow, site.units))
     }
 }
 
@@ -41,10 +42,12 @@ pub fn Conditions.new(site: Site) -> Conditions {
     FloodConditions { tailwater: site.stream.tailwater(flood.flow, site.units), upstream, fields }
   })
 
-  Conditions {
-    floods,
-    low_flows: site.fish.low_flows.map(flow => site.stream.low_tailwater(flow, site.units)),
-  }
+  low_flows = site.fish.low_flows.map(flow => LowFlowConditions {
+    tailwater: site.stream.low_tailwater(flow, site.units),
+    brink: site.stream.brink(flow, site.units),
+  })
+
+  Conditions { floods, low_flows }
 }
 
 // Its lists are in the order of the site's floods, low flows and fields.
@@ -52,7 +55,7 @@ pub data Assessment {
   layout: Layout,
   area: Area,
   floods: List<FloodResult>,
-  low_flows: List<Passage>,
+  low_flows: List<LowFlowResult>,
   passes_fish: Bool,
   fields_lost: Size,  // How many are flooded in a design flood.
 }
@@ -62,13 +65,15 @@ pub fn Assessment.is_acceptable(self) -> Bool { @passes_fish and @fields_lost ==
 // `overfull_sections` are those upstream where the water is above an end of the survey.
 pub data FloodResult { passage: Passage, field_levels: List<F64>, overfull_sections: List<F64> }
 
+// `inlet_drop` is how far the stream falls to the headwater.
+pub data LowFlowResult { passage: Passage, inlet_drop: F64 }
+
 // Fish get through at every one of the site's low flows, and up into the stream above the road.
-pub spec fn lets_fish_pass(site: Site, low_flows: [Passage]) -> Bool {
-  low_flows.size == site.fish.low_flows.size and every at, passage in low_flows {
-    above = SectionFlow(site.stream.upstream[0], site.fish.low_flows[at], site.units)
-    passage.flow == site.fish.low_flows[at]
-      and fish.can_pass(site.fish, passage.profile)
-      and above.ground.bed + above.critical_depth - passage.headwater.level <= site.fish.max_drop
+pub spec fn lets_fish_pass(site: Site, low_flows: [LowFlowResult]) -> Bool {
+  low_flows.size == site.fish.low_flows.size and every at, low in low_flows {
+    fall = site.stream.brink(site.fish.low_flows[at], site.units) - low.passage.headwater.level
+    low.passage.flow == site.fish.low_flows[at]
+      and fish.can_pass(site.fish, low.passage.profile, fall)
   }
 }
 
@@ -112,7 +117,7 @@ pub spec fn has_own_numbers(site: Site, option: Assessment) -> Bool {
     and option.low_flows.size == site.fish.low_flows.size
     and every at, flow in site.fish.low_flows {
       tailwater = site.stream.low_tailwater(flow, site.units)
-      identical(option.low_flows[at], crossing.pass(flow, tailwater.level))
+      identical(option.low_flows[at].passage, crossing.pass(flow, tailwater.level))
     }
 }
 
@@ -151,13 +156,15 @@ pub fn assess(site: Site, conditions: Conditions, layout: Layout) -> Assessment 
   })
 
   low_flows = List.filled_by(site.fish.low_flows.size, at => {
-    crossing.pass(site.fish.low_flows[at], conditions.low_flows[at].level)
+    low_flow_result(crossing, site.fish.low_flows[at], conditions.low_flows[at])
   })
 
   Assessment {
     layout,
     area: pipe.opening.total_area(layout.count),
-    passes_fish: low_flows.all(passage => site.fish.barriers(passage.profile).is_empty()),
+    passes_fish: low_flows.all(
+      low => site.fish.barriers(low.passage.profile, low.inlet_drop).is_empty()
+    ),
     fields_lost: lost_fields(site, floods).size,
     floods,
     low_flows,
@@ -187,6 +194,17 @@ fn flood_result(
     field_levels: conditions.fields.map(place => conditions.upstream.level_at(surface, place)),
     overfull_sections: conditions.upstream.overfull(surface),
   }
+}
+
+fn low_flow_result(crossing: Crossing, flow: Flow, conditions: LowFlowConditions) -> LowFlowResult {
+  claim identical(result.passage, crossing.pass(flow, conditions.tailwater.level))
+  claim every limits: fish.Limits {
+    (water, fall) = (result.passage.profile, conditions.brink - result.passage.headwater.level)
+    fish.can_pass(limits, water, result.inlet_drop) == fish.can_pass(limits, water, fall)
+  }
+
+  passage = crossing.pass(flow, conditions.tailwater.level)
+  LowFlowResult { passage, inlet_drop: max(conditions.brink - passage.headwater.level, 0.0) }
 }
 
 // The positions of the fields that any design flood puts under water.

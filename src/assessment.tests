@@ -50,17 +50,21 @@ test "one bad low flow among good ones fails the fish" {
 const trickle = 1.486 / 0.03 * 1.2 * (1.2 / 6.4).pow(2.0 / 3.0) * 0.1.sqrt()
 const trickle_critical = ((trickle / 6.0).powi(2) / 32.174).cbrt()
 
-// The example's box lies level, and opens onto the bed of a steep channel that's just as wide.
+// The example's box lies level, and opens onto the bed of a steep channel that's just as wide. The
+// stream above is level with it, so nothing falls into the inlet.
 fn above_steep_stream(max_drop: F64) -> Assessment {
   var site = sites.parse(example_with("99.8", "99.6"))
-  site.stream = Stream { ..site.stream, slope: 0.1, downstream: [valley(0.0, 99.6, 3.0)] }
+  channel = valley(0.0, 99.6, 3.0)
+  site.stream = Stream { slope: 0.1, downstream: [channel], upstream: [channel] }
+  site.fields = []
   site.floods = [sites.Flood { name: "trickle", flow: trickle }]
   site.fish = fish.Limits { low_flows: [trickle], min_depth: 0.3, max_speed: 4.0, max_drop }
   assess(site, Conditions(site), one_box)
 }
 
 test "fish meet the whole drop into a steep stream" {
-  expect above_steep_stream(0.1).low_flows[0].profile.drop.is_near(trickle_critical - 0.2, 1e-6)
+  expect above_steep_stream(0.1).low_flows[0].passage.profile.drop
+    .is_near(trickle_critical - 0.2, 1e-6)
   expect not above_steep_stream(0.1).passes_fish and above_steep_stream(0.13).passes_fish
 }
 

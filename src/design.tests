@@ -86,7 +86,7 @@ test "a pipe that's perched above a low flow isn't saved by a level bar beside t
 
   design = Design(site)
   expect design.recommended()?.layout is none
-  expect design.conditions.low_flows[0].level.is_near(100.86, 0.01)
+  expect design.conditions.low_flows[0].tailwater.level.is_near(100.86, 0.01)
 }
 
 test "a field beside the pond behind the road is flooded, though the stream narrows above it" {

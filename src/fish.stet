@@ -14,21 +14,25 @@ pub table Barrier | label: Str {
   shallow         | "too shallow"
   fast            | "too fast"
   perched         | "drop too high"
+  inlet_drop      | "inlet drop too high"
 }
 
-// Nowhere in the pipe is the water too shallow or too fast, and the leap into it isn't too high.
-pub spec fn can_pass(limits: Limits, water: Profile) -> Bool {
-  water.drop <= limits.max_drop and every sample in water.samples {
-    sample.depth >= limits.min_depth and sample.speed <= limits.max_speed
-  }
+// Nowhere in the pipe is the water too shallow or too fast, and neither end's leap is too high.
+pub spec fn can_pass(limits: Limits, water: Profile, inlet_drop: F64) -> Bool {
+  water.drop <= limits.max_drop
+    and inlet_drop <= limits.max_drop
+    and every sample in water.samples {
+      sample.depth >= limits.min_depth and sample.speed <= limits.max_speed
+    }
 }
 
-pub fn Limits.barriers(self, water: Profile) -> List<Barrier> {
-  claim result.is_empty() == can_pass(self, water)
+pub fn Limits.barriers(self, water: Profile, inlet_drop: F64) -> List<Barrier> {
+  claim result.is_empty() == can_pass(self, water, inlet_drop)
 
   var barriers = List<Barrier>()
   if not water.samples.all(sample => sample.depth >= @min_depth) { barriers.push(:shallow) }
   if not water.samples.all(sample => sample.speed <= @max_speed) { barriers.push(:fast) }
   if not (water.drop <= @max_drop) { barriers.push(:perched) }
+  if not (inlet_drop <= @max_drop) { barriers.push(:inlet_drop) }
   barriers
 }

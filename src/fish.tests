@@ -9,16 +9,17 @@ fn water_with(depth: F64, speed: F64, drop: F64) -> Profile {
 }
 
 test "water that's exactly at the limits passes" {
-  expect trout.barriers(water_with(0.2, 1.0, 0.15)).is_empty()
+  expect trout.barriers(water_with(0.2, 1.0, 0.15), 0.15).is_empty()
 }
 
 test "each broken limit is named, wherever in the pipe it's broken" {
-  expect trout.barriers(water_with(0.19, 1.0, 0.0)) == [:shallow]
-  expect trout.barriers(water_with(0.2, 1.01, 0.0)) == [:fast]
-  expect trout.barriers(water_with(0.2, 1.0, 0.16)) == [:perched]
-  expect trout.barriers(water_with(0.1, 2.0, 1.0)) == [:shallow, :fast, :perched]
+  expect trout.barriers(water_with(0.19, 1.0, 0.0), 0.0) == [:shallow]
+  expect trout.barriers(water_with(0.2, 1.01, 0.0), 0.0) == [:fast]
+  expect trout.barriers(water_with(0.2, 1.0, 0.16), 0.0) == [:perched]
+  expect trout.barriers(water_with(0.2, 1.0, 0.0), 0.16) == [:inlet_drop]
+  expect trout.barriers(water_with(0.1, 2.0, 1.0), 1.0) == [:shallow, :fast, :perched, :inlet_drop]
 }
 
 test "a value that isn't a number never passes" {
-  expect trout.barriers(water_with(F64.nan(), F64.nan(), F64.nan())) == Barrier.all
+  expect trout.barriers(water_with(F64.nan(), F64.nan(), F64.nan()), F64.nan()) == Barrier.all
 }

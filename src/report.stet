@@ -109,7 +109,7 @@ fn pipes_left_out(site: Site) -> Text {
 fn survey_warnings(site: Site, design: Design) -> Text {
   var downstream = List<F64>(), upstream = List<F64>()
   for flood in design.conditions.floods { downstream.extend(flood.tailwater.overfull_sections) }
-  for tailwater in design.conditions.low_flows { downstream.extend(tailwater.overfull_sections) }
+  for low in design.conditions.low_flows { downstream.extend(low.tailwater.overfull_sections) }
   for option in design.options {
     for outcome in option.floods {
       for distance in outcome.overfull_sections { upstream.push_unique(distance) }
@@ -144,7 +144,7 @@ fn flow_table(site: Site, option: Assessment) -> Text {
     ],
   ]
   for at, flood in site.floods { rows.push(flow_row(flood.name, option.floods[at].passage)) }
-  for passage in option.low_flows { rows.push(flow_row("low flow", passage)) }
+  for low in option.low_flows { rows.push(flow_row("low flow", low.passage)) }
   columns(rows, "lrrrrrrllr")
 }
 
@@ -181,14 +181,14 @@ fn field_table(site: Site, option: Assessment) -> Text {
 
 fn fish_table(site: Site, option: Assessment) -> Text {
   var rows: List<List<Text>> = [["Low flow", "Least depth", "Top speed", "Drop", "Fish"]]
-  for passage in option.low_flows {
-    water = passage.profile
-    barriers = site.fish.barriers(water).map(barrier => barrier.label)
+  for low in option.low_flows {
+    water = low.passage.profile
+    barriers = site.fish.barriers(water, low.inlet_drop).map(barrier => barrier.label)
     rows.push([
-      flow_number(passage.flow),
+      flow_number(low.passage.flow),
       number(water.least_depth()),
       number(water.top_speed()),
-      number(water.drop),
+      number(max(water.drop, low.inlet_drop)),
       if barriers.is_empty() { "pass" } else { barriers.join(", ") },
     ])
   }
@@ -203,8 +203,8 @@ pub fn profiles(site: Site, option: Assessment) -> Text {
     text.add("\nProfile in the {flood.name} flood:\n{profile_table(option.floods[at].passage)}")
   }
 
-  for passage in option.low_flows {
-    text.add("\nProfile at a low flow of {passage.flow}:\n{profile_table(passage)}")
+  for low in option.low_flows {
+    text.add("\nProfile at a low flow of {low.passage.flow}:\n{profile_table(low.passage)}")
   }
 
   text

@@ -228,7 +228,7 @@ test "a drop at either end, at any low flow, is printed and is held to the limit
   for option in design.options {
     var worst = 0.0
     for at, row in rows_under("Low flow", details(site, option, 1)) {
-      passage = option.low_flows[at]
+      passage = option.low_flows[at].passage
       brink = bed + ((passage.flow / span).powi(2) / 32.174).cbrt()
       (inlet, outlet) = (brink - passage.headwater.level, passage.profile.drop)
       worst = max(worst, max(inlet, outlet))

@@ -63,6 +63,13 @@ pub fn Stream.low_tailwater(self, flow: F64, units: Units) -> Tailwater {
   Tailwater { ..tailwater, level: min(tailwater.level, bed + water.normal_depth(min(slope, 1.0))) }
 }
 
+// The level of the critical depth just above the road. If the headwater is lower, the stream falls
+// into it from here.
+pub fn Stream.brink(self, flow: F64, units: Units) -> F64 {
+  water = SectionFlow(@upstream[0], flow, units)
+  water.ground.bed + water.critical_depth
+}
+
 pub fn Stream.upstream_side(self, flow: F64, units: Units) -> Side {
   stations = @upstream.map(section => Station {
     distance: section.distance,
