@@ -51,6 +51,10 @@ test "a fall into the inlet is printed, and blocks fish if it's above the limit"
   with_tool(() => expect_report(name, exit_code))
 }
 
+test "a field at a narrows is flooded if it's lower than the pond behind the road" with scenarios {
+  with_tool(() => expect_report("narrows"))
+}
+
 test "with no recommendation, it says why and exits with 1" with scenarios {
   no_fish = example_with(`"min_depth": 0.5`, `"min_depth": 2`)
   low_box = example_with(`"max_pipes": 3`, `"max_pipes": 1`).replace(`"rise": 4`, `"rise": 2`)
