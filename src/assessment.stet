@@ -63,7 +63,13 @@ pub data Assessment {
 pub fn Assessment.is_acceptable(self) -> Bool { @passes_fish and @fields_lost == 0 }
 
 // `overfull_sections` are those upstream where the water is above an end of the survey.
-pub data FloodResult { passage: Passage, field_levels: List<F64>, overfull_sections: List<F64> }
+pub type FloodResult {
+  pub readonly passage: Passage,
+  pub readonly field_levels: List<F64>,
+  pub readonly overfull_sections: List<F64>,
+}
+  // In any flood, the water at a field is never lower than the pond behind the road.
+  claim every level in @field_levels { not (level < @passage.headwater.level) }
 
 // `inlet_drop` is how far the stream falls to the headwater.
 pub data LowFlowResult { passage: Passage, inlet_drop: F64 }
@@ -99,6 +105,18 @@ pub spec fn spares_fields(site: Site, floods: [FloodResult]) -> Bool {
 // The positions of the fields that don't stay dry, each once.
 pub spec fn flooded_fields(site: Site, floods: [FloodResult]) -> [Int] {
   range_list(0, site.fields.size).filter(field => not stays_dry(site, floods, field))
+}
+
+// Each field that's lower than the headwater of a design flood counts as flooded.
+pub spec fn loses_fields_below_pond(site: Site, floods: [FloodResult]) -> Bool {
+  covers(site, floods) and every at, flood in site.floods {
+    every field in 0..site.fields.size {
+      if not flood.check_only
+          and site.fields[field].elevation < floods[at].passage.headwater.level {
+        not stays_dry(site, floods, field)
+      }
+    }
+  }
 }
 
 // An option's area, levels and profiles are those of its own pipe and count, at each of the site's
@@ -141,6 +159,7 @@ pub fn assess(site: Site, conditions: Conditions, layout: Layout) -> Assessment 
   claim result.passes_fish == lets_fish_pass(site, result.low_flows)
   claim (result.fields_lost == 0) == spares_fields(site, result.floods)
   claim result.fields_lost == flooded_fields(site, result.floods).size
+  claim loses_fields_below_pond(site, result.floods)
 
   pipe = site.catalog[layout.pipe]
   crossing = Crossing {

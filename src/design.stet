@@ -1,6 +1,7 @@
 // Ranks every option for a site, and picks the one to recommend.
 import ./assessment {
-  Assessment, Conditions, assess, flooded_fields, has_own_numbers, lets_fish_pass, spares_fields,
+  Assessment, Conditions, assess, flooded_fields, has_own_numbers, lets_fish_pass,
+  loses_fields_below_pond, spares_fields,
 }
 import ./layout { Layout, all_that_fit, fits, is_listed_before }
 import ./site { Site }
@@ -71,6 +72,9 @@ pub fn Design.new(site: Site) -> Design {
 
   // What's recommended never blocks fish or floods a field.
   claim if result.recommended() is some(chosen) { meets_needs(site, chosen) }
+
+  // A field that's under the pond behind the road is never counted as spared.
+  claim every option in result.options { loses_fields_below_pond(site, option.floods) }
 
   // If any option would do, one is recommended, and it's no larger.
   claim every option in result.options {
