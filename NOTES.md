@@ -16,8 +16,6 @@
 - **Does low ground behind a bank or a levee carry water?** Taken as yes, as soon as the water is
   higher than it, even if the bank is higher still. That lowers the levels, so a section should end
   at the top of a bank that holds. Such ground could stay dry until its bank is topped.
-- **Which level floods a field where the stream is fast?** Taken as the water's surface, which dips
-  at a narrows and can be below the pond at the road. The energy level would be more cautious.
 - **Should the weir coefficient's range depend on the units?** Taken as no. So the 2.6 that suits
   feet is accepted in meters, where it sends 80% too much over the road and lowers the headwater.
 
@@ -35,6 +33,7 @@
 8. No option has more than a fifth of its rise below the bed, and no pipe is left out as too deep
    unless it is.
 9. An option with a drop above my limit, at either end and any low flow, is never recommended.
+10. A field that's lower than the headwater of a design flood is never counted as spared.
 
 ## Other rules
 - Options that pass fish rank above all that don't. Next comes the number of fields that are flooded

@@ -56,6 +56,8 @@ up to a fifth of its rise may be below the bed.
   A field between two sections gets a section of its own, whose shape is partway between theirs.
   Water that spreads over a bar or a terrace is taken to carry at least what it did below it.
   Friction is only approximate between very unlike sections, so survey closely at a narrows.
+- **A field's level** is the stream's level there or the flood's headwater, whichever is higher, in
+  check floods too. The current dips at a narrows, but the slack water on a field doesn't.
 - **Inlet control** follows the equations of HDS-5.
 - **Outlet control** traces the backwater through the pipe, open or full, and adds the losses at the
   exit and the entrance. The stream's own speed earns no credit at either end.
@@ -79,7 +81,9 @@ true levels, depths, speeds and areas is only tested.
 - If any option does both, one is recommended, and no option that does both has less area (rule 3).
 - An option's area, levels and profiles come from its own pipe and count, at each of the site's
   flows, with the tailwater of that same flow. A low flow has the tailwater that's meant for fish. A
-  field's level is the backwater from that flood's headwater, at that field's distance.
+  field's level is the backwater from that flood's headwater, at that field's distance, or that
+  headwater if it's higher.
+- A field that's lower than the headwater of a design flood is never counted as spared (rule 10).
 - The ranking goes by fish, then the number of flooded fields, area, the number of pipes and the
   catalog's order.
 - The headwater is the higher of the inlet and outlet levels, and the control that's recorded is the

@@ -139,7 +139,8 @@ pub spec fn has_own_numbers(site: Site, option: Assessment) -> Bool {
     }
 }
 
-// The level at each field is that of the backwater from the headwater that governs.
+// The level at each field is that of the backwater from the headwater that governs, or that
+// headwater if it's higher.
 spec fn is_result_of(site: Site, passage: Passage, upstream: Side, flood: FloodResult) -> Bool {
   surface = upstream.trace_from(passage.headwater.level)
   identical(flood.passage, passage)
@@ -147,7 +148,7 @@ spec fn is_result_of(site: Site, passage: Passage, upstream: Side, flood: FloodR
     and every at, field in site.fields {
       identical(
         flood.field_levels[at],
-        upstream.level_at(surface, upstream.place_at(field.distance)),
+        max(upstream.level_at(surface, upstream.place_at(field.distance)), passage.headwater.level),
       )
     }
 }
@@ -208,11 +209,13 @@ fn flood_result(
 
   passage = crossing.pass(flow, conditions.tailwater.level)
   surface = conditions.upstream.trace_from(passage.headwater.level)
-  FloodResult {
-    passage,
-    field_levels: conditions.fields.map(place => conditions.upstream.level_at(surface, place)),
-    overfull_sections: conditions.upstream.overfull(surface),
-  }
+
+  // The current dips at a narrows, but the slack water on a field doesn't.
+  field_levels = conditions.fields.map(place => {
+    max(conditions.upstream.level_at(surface, place), passage.headwater.level)
+  })
+
+  FloodResult { passage, field_levels, overfull_sections: conditions.upstream.overfull(surface) }
 }
 
 fn low_flow_result(crossing: Crossing, flow: Flow, conditions: LowFlowConditions) -> LowFlowResult {
