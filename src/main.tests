@@ -55,6 +55,17 @@ test "a field at a narrows is flooded if it's lower than the pond behind the roa
   with_tool(() => expect_report("narrows"))
 }
 
+test "in meters, a weir coefficient of 2 is used, and the one for feet is refused" with scenarios {
+  for_feet = case_file("low-lane.json").replace(`"weir_coefficient": 2`, `"weir_coefficient": 2.6`)
+  with_tool(() => {
+    expect_report("low-lane")
+    expect run_command("-", input: for_feet) == CommandResult {
+      exit_code: 2,
+      stderr: "culvert: road.weir_coefficient: must be at most 2 in meters\n",
+    }
+  })
+}
+
 test "with no recommendation, it says why and exits with 1" with scenarios {
   no_fish = example_with(`"min_depth": 0.5`, `"min_depth": 2`)
   low_box = example_with(`"max_pipes": 3`, `"max_pipes": 1`).replace(`"rise": 4`, `"rise": 2`)
