@@ -53,13 +53,14 @@ pub fn Site.is_too_deep(self, pipe: Pipe) -> Bool {
 }
 
 // Every field is within the survey, the road is above the stream's bed at both ends of the pipes,
-// and some pipe isn't too deep.
+// some pipe isn't too deep, and the weir coefficient suits the units.
 pub spec fn Site.parts_agree(self) -> Bool {
   surveyed = @stream.upstream[@stream.upstream.size - 1].distance
   every field in @fields { field.distance <= surveyed }
     and F64(@road.elevation) > @stream.upstream[0].bed()
     and F64(@road.elevation) > @stream.downstream[0].bed()
     and any pipe in @catalog { not @is_too_deep(pipe) }
+    and (@units is :us or (@road.weir_coefficient else @units.weir) <= 2.0)
 }
 
 pub fn parse(source: [u8]) -> Site {

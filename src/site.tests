@@ -73,6 +73,17 @@ test "a weir coefficient has a range too" {
     == "line 41: road.weir_coefficient: must be from 0.1 to 5"
 }
 
+fn in_meters_with_weir(coefficient: F64) -> Text {
+  example_with("60}", "60, \"weir_coefficient\": {coefficient}}").replace(`"us"`, `"si"`)
+}
+
+test "in meters, a weir coefficient's range ends at 2" {
+  expect parse(in_meters_with_weir(each(0.1, 2.0))) succeeds
+  expect parse(in_meters_with_weir(each(2.000001, 5.0))) fails Mistake {
+    message: "road.weir_coefficient: must be at most 2 in meters",
+  }
+}
+
 test "a name that's blank, breaks its line or repeats is pointed out" {
   expect mistake_with("North orchard", each("", " ")) == "line 58: fields[1].name: can't be blank"
   expect mistake_with("North orchard", each(`a\nb`, `a\tb`))
