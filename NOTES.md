@@ -16,8 +16,6 @@
 - **Does low ground behind a bank or a levee carry water?** Taken as yes, as soon as the water is
   higher than it, even if the bank is higher still. That lowers the levels, so a section should end
   at the top of a bank that holds. Such ground could stay dry until its bank is topped.
-- **Should the weir coefficient's range depend on the units?** Taken as no. So the 2.6 that suits
-  feet is accepted in meters, where it sends 80% too much over the road and lowers the headwater.
 
 ## Rules that must always hold
 1. An option that fails my fish limits is never recommended.

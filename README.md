@@ -34,7 +34,7 @@ Everything is required unless it's marked optional, and a name that isn't listed
 | `units` | `us` for feet and cfs, or `si` for meters and m³/s. Pipe sizes are in feet or meters too. |
 | `stream.downstream`, `stream.upstream` | Cross-sections, going away from the culvert. Each has a `distance` from that end of the pipes (the first is at 0), `points` as `[offset, elevation]` from left to right, and Manning's n as `roughness`. The optional `flood_plain` has the offsets `left_bank` and `right_bank`, and the `roughness` beyond them. Give it wherever water leaves the channel, even for a bar, or the level just above that ground is overstated. |
 | `stream.slope` | The stream's slope past the farthest section downstream. |
-| `road` | Its `elevation`, and the `overflow_length` that water can cross. The optional `weir_coefficient` is 2.6 in feet and 1.435 in meters unless you give it. |
+| `road` | Its `elevation`, and the `overflow_length` that water can cross. The optional `weir_coefficient` is 2.6 in feet and 1.435 in meters unless you give it. It may be from 0.1 to 5 in feet, and to 2 in meters. |
 | `trench` | The pipes' `length`, `inlet_invert` and `outlet_invert`. The `width` that the pipes must fit in, the `spacing` between their walls, and the `min_cover` above them. The optional `max_pipes`. |
 | `floods` | Each has a `name` and a `flow`. One with `"check_only": true` is reported, but the fields needn't be spared in it. The others are the design floods. |
 | `fields` | Each has a `name`, a `distance` upstream that's within the sections, and the `elevation` of its lowest ground. |
@@ -99,7 +99,8 @@ true levels, depths, speeds and areas is only tested.
   the pipes, within a ten-billionth, it couldn't take the rest, unless the road is so drowned that the
   pipes get their least share, a billionth (rule 6).
 - A site is never designed if a field is beyond the survey, if the road is at or below the stream's
-  bed at either end, or if every pipe is too deep. That check refuses no other site (rule 7).
+  bed at either end, if every pipe is too deep, or if it's in meters with a weir coefficient above 2.
+  That check refuses no other site (rule 7).
 
 The proofs don't show that every run ends, or that none stops with a panic.
 

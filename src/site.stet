@@ -99,6 +99,11 @@ fn Site.check_parts_agree(self) {
     fail Mistake { message: "road.elevation: must be above the stream's bed, at {bed}" }
   }
 
+  // A coefficient that's meant for feet would lower the headwater.
+  if @units is :si and @road.weir_coefficient is some(coefficient) and coefficient > 2.0 {
+    fail Mistake { message: "road.weir_coefficient: must be at most 2 in meters" }
+  }
+
   @check_some_pipe_is_high_enough()
 }
 
