@@ -1,21 +1,7 @@
 # Notes
 
 ## Open questions about the spec
-- **What is "smallest"?** Taken as the least total opening area. A tie goes to fewer pipes, and then
-  to the pipe that the catalog lists first. Prices aren't considered.
-- **Does water over the road rule an option out?** Taken as no, since the spec judges by fields and
-  fish alone. A low road can spare the fields by acting as a spillway, so the recommendation says
-  when water crosses it.
-- **Which floods must the fields be spared in?** Every one, unless it's marked `check_only`.
-- **What if no option both spares the fields and passes fish?** Nothing is recommended. The options
-  are still ranked.
-- **What are the fish limits?** Taken as a least depth and a greatest speed anywhere in the pipe, and
-  a greatest drop at either end, at each low flow that the user lists.
-- **May an option mix pipes?** Taken as no. Its pipes are alike, lie at one level, and share the flow
-  equally, even a low flow.
-- **Does low ground behind a bank or a levee carry water?** Taken as yes, as soon as the water is
-  higher than it, even if the bank is higher still. That lowers the levels, so a section should end
-  at the top of a bank that holds. Such ground could stay dry until its bank is topped.
+None.
 
 ## Rules that must always hold
 1. An option that fails my fish limits is never recommended.
@@ -34,14 +20,29 @@
 10. A field that's lower than the headwater of a design flood is never counted as spared.
 
 ## Other rules
+- The smallest option has the least total opening area. A tie goes to fewer pipes, and then to the
+  pipe that the catalog lists first. Prices aren't considered.
 - Options that pass fish rank above all that don't. Next comes the number of fields that are flooded
   in a design flood, and then size.
+- If no option both spares the fields and passes fish, nothing is recommended. The options are still
+  ranked.
+- An option doesn't mix pipes. Its pipes are alike, lie at one level, and share the flow equally, even
+  a low flow.
+- Water over the road rules nothing out. A low road can spare the fields by acting as a spillway, so
+  the recommendation says when water crosses it.
+- The fields must be spared in every flood that isn't marked `check_only`.
+- The fish limits are a least depth and a greatest speed anywhere in the pipe, and a greatest drop at
+  either end, at each low flow that the user lists.
+- Low ground behind a bank or a levee carries water as soon as the water is higher than it, even if
+  the bank is higher still.
+- A field that's above its survey is accepted.
 - Water that's exactly level with a field spares it, a value that's exactly at a fish limit passes,
   and a pipe that exactly fits is kept. Levels are compared before they're rounded for the report.
 - If the inlet and outlet levels are equal, the inlet governs.
-- Where a steep pipe's backwater dies out before the inlet, the outlet level counts friction at the
-  critical depth for the rest of the way. So there's always an outlet level to compare. In a
-  pipe that's only just steep, that level can sink by a few centimeters as the flow rises.
+- The higher level governs in a steep pipe too. Where its backwater dies out before the inlet, the
+  outlet level counts friction at the critical depth for the rest of the way. In a pipe that's only
+  just steep, that level can sink by a few centimeters as the flow rises.
+- The contraction just inside the entrance isn't modeled.
 - A long, rough pipe carries its most just before it fills, and then needs far more head for any more.
   If the road takes the rest of a flood first, the outlet level is the road's level for that rest.
 - The `Drop` column has the greater of the two ends' drops. `drop too high` means the outlet's, and

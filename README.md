@@ -55,6 +55,8 @@ up to a fifth of its rise may be below the bed.
   fish, a steep stream below the outlet runs at its shallower normal depth, so no drop is hidden.
   A field between two sections gets a section of its own, whose shape is partway between theirs.
   Water that spreads over a bar or a terrace is taken to carry at least what it did below it.
+  Low ground behind a bank carries water even before the bank is topped, which lowers the levels. So
+  end a section at the top of a bank that holds.
   Friction is only approximate between very unlike sections, so survey closely at a narrows.
 - **A field's level** is the stream's level there or the flood's headwater, whichever is higher, in
   check floods too. The current dips at a narrows, but the slack water on a field doesn't.
