@@ -87,6 +87,16 @@ test "as a pipe turns steep, its outlet level sinks a little before the inlet ta
   expect crossing.pass(0.05, tailwater).headwater.control == :inlet
 }
 
+test "a larger flood stands higher where the backwater dies out just short of the inlet" {
+  (crossing, flow, tailwater) = each(
+    (crossing_of(round_pipe(0.5, 0.02), 7, 100.36), 0.5, 100.5),
+    (crossing_of(round_pipe(1.3, 0.02), 6, 100.66), 6.77, 101.25),
+    (crossing_of(round_pipe(0.3, 0.02), 3, 100.41), 0.02, 100.4),
+  )
+  expect crossing.pass(flow * 1.05, tailwater).headwater.level
+    > crossing.pass(flow, tailwater).headwater.level
+}
+
 // Any of these may meet on one site.
 data Odd {
   is_box: Bool,
