@@ -129,3 +129,16 @@ test "a round pipe's outlet control matches a plain model" {
   level = Barrel(round_pipe(1.2, 0.02), trench, flow, :si).outlet_control_level(100.0 + tailwater)
   expect level.is_near(expected, 0.002)
 }
+
+// A step that's too long can't hide its error in a trace that's made a meter at a time.
+test "wherever a backwater dies out, it loses as much in one trace as in many short ones" {
+  (pipe, flow) = (round_pipe(Elevation(each(0.3, 1.2)), 0.02), each(0.002, 0.007, 0.03))
+  trench = trench_from(each(100.4, 100.8))
+  barrel = Barrel(pipe, trench, flow, :si)
+  for i in 20..=40 {
+    start = barrel.slow_start(100.0 + trench.slope() * F64(i))
+    var point = start
+    for meter in 1..=30 { point = profile.trace_to(barrel, point, F64(meter)) }
+    expect profile.trace_to(barrel, start, 30.0).friction_loss.is_near(point.friction_loss, 0.001)
+  }
+}
