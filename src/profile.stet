@@ -19,6 +19,9 @@ pub data Point { distance: F64, depth: F64, friction_loss: F64 = 0.0 }
 const absolute_tolerance = 1e-5
 const relative_tolerance = 5e-5
 
+// A step that runs into the critical depth also needs its two ends' friction to agree this closely.
+const critical_tolerance = 1e-3
+
 // A step this small, as a share of the whole way, is accepted regardless. That crosses a ledge in
 // the profile, where no step is small enough to agree with its halves.
 const smallest_step = 1e-4
@@ -57,7 +60,21 @@ type Friction = mean | far_end
 fn checked_step<W: Waterway>(waterway: W, from: Point, to: F64, friction: Friction) -> Point? {
   middle = step(waterway, from, (from.distance + to) / 2.0, friction)
   halves = step(waterway, middle, to, friction)
-  if step(waterway, from, to, friction).agrees_with(halves) { halves } else { none }
+  agrees = step(waterway, from, to, friction).agrees_with(halves)
+  if agrees and not leaps_to_critical(waterway, from, halves) { halves } else { none }
+}
+
+// A step that runs into the critical depth ends there however long it is, and so do its halves.
+// They can then agree and both be far off. The true loss lies between those of the step's two ends.
+fn leaps_to_critical<W: Waterway>(waterway: W, from: Point, to: Point) -> Bool {
+  if not is_critical(waterway, to) or is_critical(waterway, from) { return false }
+  near = waterway.hydraulics(from.distance, from.depth).friction_slope
+  far = waterway.hydraulics(to.distance, to.depth).friction_slope
+  ((to.distance - from.distance) * (far - near)).abs() > critical_tolerance
+}
+
+fn is_critical<W: Waterway>(waterway: W, point: Point) -> Bool {
+  point.depth == waterway.critical_depth(point.distance)
 }
 
 // A step by the far end's friction is only accurate if the near end's would lose as much.
