@@ -87,11 +87,12 @@ test "as a pipe turns steep, its outlet level sinks a little before the inlet ta
   expect crossing.pass(0.05, tailwater).headwater.control == :inlet
 }
 
-test "a larger flood stands higher where the backwater dies out just short of the inlet" {
+test "a larger flood stands higher where the backwater dies out, or nearly, by the inlet" {
   (crossing, flow, tailwater) = each(
     (crossing_of(round_pipe(0.5, 0.02), 7, 100.36), 0.5, 100.5),
     (crossing_of(round_pipe(1.3, 0.02), 6, 100.66), 6.77, 101.25),
     (crossing_of(round_pipe(0.3, 0.02), 3, 100.41), 0.02, 100.4),
+    (crossing_of(round_pipe(0.3, 0.02), 2, 100.56), 0.01, 100.65),
   )
   expect crossing.pass(flow * 1.05, tailwater).headwater.level
     > crossing.pass(flow, tailwater).headwater.level
