@@ -19,8 +19,8 @@ pub data Point { distance: F64, depth: F64, friction_loss: F64 = 0.0 }
 const absolute_tolerance = 1e-5
 const relative_tolerance = 5e-5
 
-// A step that runs into the critical depth also needs its two ends' friction to agree this closely.
-const critical_tolerance = 1e-3
+// An abrupt step also needs the losses by its two ends' friction to agree this closely.
+const abrupt_tolerance = 1e-3
 
 // A step this small, as a share of the whole way, is accepted regardless. That crosses a ledge in
 // the profile, where no step is small enough to agree with its halves.
@@ -61,16 +61,18 @@ fn checked_step<W: Waterway>(waterway: W, from: Point, to: F64, friction: Fricti
   middle = step(waterway, from, (from.distance + to) / 2.0, friction)
   halves = step(waterway, middle, to, friction)
   agrees = step(waterway, from, to, friction).agrees_with(halves)
-  if agrees and not leaps_to_critical(waterway, from, halves) { halves } else { none }
+  if agrees and not is_too_abrupt(waterway, from, halves) { halves } else { none }
 }
 
-// A step that runs into the critical depth ends there however long it is, and so do its halves.
-// They can then agree and both be far off. The true loss lies between those of the step's two ends.
-fn leaps_to_critical<W: Waterway>(waterway: W, from: Point, to: Point) -> Bool {
-  if not is_critical(waterway, to) or is_critical(waterway, from) { return false }
+// A step and its halves can agree and both be far off, if the friction changes severalfold along
+// it, or if it runs into the critical depth, where it ends however long it is. The true loss lies
+// between those of its two ends.
+fn is_too_abrupt<W: Waterway>(waterway: W, from: Point, to: Point) -> Bool {
   near = waterway.hydraulics(from.distance, from.depth).friction_slope
   far = waterway.hydraulics(to.distance, to.depth).friction_slope
-  ((to.distance - from.distance) * (far - near)).abs() > critical_tolerance
+  is_abrupt = max(near, far) > 4.0 * min(near, far)
+    or (is_critical(waterway, to) and not is_critical(waterway, from))
+  is_abrupt and ((to.distance - from.distance) * (far - near)).abs() > abrupt_tolerance
 }
 
 fn is_critical<W: Waterway>(waterway: W, point: Point) -> Bool {
