@@ -41,5 +41,8 @@ BEGIN {
 
 "$PROGRAM" --profiles site.json > report
 grep -q '^Recommended: ' report
-[ "$(grep -c '^[0-9]*\. [1-4] x P' report)" = 240 ]
+
+# The outlet is 0.15 below the bed, which is too deep for the 8 pipes that are under 0.75 high.
+[ "$(grep -c '^Left out: P[1-8] is too deep' report)" = 8 ]
+[ "$(grep -c '^[0-9]*\. [1-4] x P' report)" = 208 ]
 if grep -q 'NaN\|Infinity' report; then exit 1; fi
