@@ -66,10 +66,12 @@ test "no water is lost, and the pipes and the road share one level" (
   expect lane.overflow(level - 1e-3, tailwater, :si) <= passage.over_road
   expect lane.overflow(level + 1e-3, tailwater, :si) >= passage.over_road
 
-  // A larger flood never stands lower, unless the outlet governs a pipe that has turned steep.
+  // A larger flood never stands lower, unless it's a trickle and the outlet governs a pipe that has
+  // turned steep. The room for that is just over the deepest dip that these crossings have.
   larger = crossing.pass(flow * 1.05, tailwater)
   if passage.headwater.control is :outlet and larger.profile.regime is :supercritical | :jump {
-    expect larger.headwater.level >= max(passage.headwater.inlet, level - 0.01)
+    room = if flow < 0.2 { 0.0037 } else { 1e-4 }
+    expect larger.headwater.level >= max(passage.headwater.inlet, level - room)
   } else {
     expect larger.headwater.level >= level - 1e-4
   }
@@ -85,6 +87,15 @@ test "as a pipe turns steep, its outlet level sinks a little before the inlet ta
   expect smaller.headwater.control == :outlet and larger.profile.regime == regime
   expect smaller.headwater.level - 2e-4 < larger.headwater.level < smaller.headwater.level
   expect crossing.pass(0.05, tailwater).headwater.control == :inlet
+}
+
+test "the deepest of those dips is under 0.0037, and the one at the largest flow under 0.0003" {
+  (crossing, flow, tailwater, dip) = each(
+    (crossing_of(round_pipe(2.1, 0.02), 8, 100.54), 0.01, 99.0, 0.00369),
+    (crossing_of(round_pipe(2.5, 0.02), 8, 100.36), 0.17, 100.05, 0.00028),
+  )
+  (smaller, larger) = (crossing.pass(flow, tailwater), crossing.pass(flow * 1.05, tailwater))
+  expect (smaller.headwater.level - larger.headwater.level).is_near(dip, 1e-5)
 }
 
 test "a larger flood stands higher where the backwater dies out, or nearly, by the inlet" {
