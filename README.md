@@ -118,4 +118,4 @@ that's too high.
 - That the reported headwater is the level that the road's flow needs, to 0.001, on generated
   crossings.
 - The report's text and the exit codes. On generated sites, the printed report is read back and
-  checked against rules 1 to 4, and its flows are added up.
+  checked against rules 1 to 4, 8 and 9, and its flows are added up.

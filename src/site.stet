@@ -48,6 +48,13 @@ pub data Mistake { message: Text }
 // A pipe is worked out as clear of sediment, so one that's too deep would seem to be full of slow
 // water, which passes fish.
 pub fn Site.is_too_deep(self, pipe: Pipe) -> Bool {
+  // No pipe is too deep without a fifth of its rise below the bed, but for a float's rounding.
+  spec least = F64(pipe.opening.rise()) / 5.0 - 1e-9
+  claim if result {
+    @stream.upstream[0].bed() > F64(@trench.inlet_invert) + least
+      or @stream.downstream[0].bed() > F64(@trench.outlet_invert) + least
+  }
+
   pipe.is_too_deep_at(@trench.inlet_invert, @stream.upstream[0].bed())
     or pipe.is_too_deep_at(@trench.outlet_invert, @stream.downstream[0].bed())
 }
