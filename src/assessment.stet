@@ -1,4 +1,5 @@
 // Puts one option through every flood and every low flow, and judges it.
+import ./conduit { Conduit }
 import ./crossing { Crossing, Passage }
 import ./fish
 import ./layout { Layout }
@@ -124,7 +125,8 @@ pub spec fn loses_fields_below_pond(site: Site, floods: [FloodResult]) -> Bool {
 pub spec fn has_own_numbers(site: Site, option: Assessment) -> Bool {
   pipe = site.catalog.get(option.layout.pipe) else return false
   count = option.layout.count
-  crossing = Crossing { pipe, count, trench: site.trench, road: site.road, units: site.units }
+  conduit = Conduit.bare(pipe, site.trench)
+  crossing = Crossing { conduit, count, road: site.road, units: site.units }
   option.area == pipe.opening.total_area(count)
     and covers(site, option.floods)
     and every at, flood in site.floods {
@@ -163,13 +165,8 @@ pub fn assess(site: Site, conditions: Conditions, layout: Layout) -> Assessment 
   claim loses_fields_below_pond(site, result.floods)
 
   pipe = site.catalog[layout.pipe]
-  crossing = Crossing {
-    pipe,
-    count: layout.count,
-    trench: site.trench,
-    road: site.road,
-    units: site.units,
-  }
+  conduit = Conduit.bare(pipe, site.trench)
+  crossing = Crossing { conduit, count: layout.count, road: site.road, units: site.units }
 
   floods = List.filled_by(site.floods.size, at => {
     flood_result(site, crossing, site.floods[at].flow, conditions.floods[at])

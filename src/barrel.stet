@@ -1,41 +1,24 @@
 // The water inside one pipe: the level that its outlet end backs up, and its profile.
-import ./opening { Opening }
-import ./pipe { Pipe, Trench }
+import ./conduit { Conduit }
 import ./profile { Hydraulics, Point, Waterway }
 import ./roots
 import ./units { Units }
 
 // A pipe that's laid and carries a flow. A distance is measured upstream from its outlet.
-pub type Barrel {
-  opening: Opening,
-  roughness: F64,
-  entrance_loss: F64,
-  trench: Trench,
-  flow: F64,
-  critical: F64,
-  units: Units,
-}
+pub type Barrel { conduit: Conduit, flow: F64, critical: F64, units: Units }
 
-pub fn Barrel.new(pipe: Pipe, trench: Trench, flow: F64, units: Units) -> Barrel {
-  Barrel {
-    opening: pipe.opening,
-    roughness: pipe.roughness,
-    entrance_loss: pipe.inlet.entrance_loss,
-    trench,
-    flow,
-    critical: pipe.opening.critical_depth(flow, units),
-    units,
-  }
+pub fn Barrel.new(conduit: Conduit, flow: F64, units: Units) -> Barrel {
+  Barrel { conduit, flow, critical: conduit.bore.critical_depth(flow, units), units }
 }
 
 Barrel is Waterway {
-  fn bed(self, distance: F64) -> F64 { @trench.slope() * distance }
+  fn bed(self, distance: F64) -> F64 { @conduit.slope * distance }
 
   fn critical_depth(self, _distance: F64) -> F64 { @critical }
 
   fn hydraulics(self, _distance: F64, depth: F64) -> Hydraulics {
-    wetted = @opening.wetted(depth)
-    conveyance = @units.conveyance(wetted.area, wetted.perimeter, @roughness)
+    wetted = @conduit.bore.wetted(depth)
+    conveyance = @units.conveyance(wetted.area, wetted.perimeter, @conduit.wall_roughness)
     Hydraulics {
       velocity_head: @units.velocity_head(@flow / wetted.area),
       friction_slope: (@flow / conveyance).powi(2),
@@ -50,18 +33,19 @@ Barrel is Waterway {
 // critical depth, so this level sinks smoothly below the inlet's own as the pipe gets steeper.
 pub fn Barrel.outlet_control_level(self, tailwater: F64) -> F64 {
   outlet = @slow_start(tailwater)
-  inlet = profile.trace_to(self, outlet, F64(@trench.length))
-  losses = @velocity_head(outlet) + inlet.friction_loss + @entrance_loss * @velocity_head(inlet)
-  max(tailwater, F64(@trench.outlet_invert) + @critical) + losses
+  inlet = profile.trace_to(self, outlet, @conduit.length)
+  entrance_loss = @conduit.inlet.entrance_loss * @velocity_head(inlet)
+  losses = @velocity_head(outlet) + inlet.friction_loss + entrance_loss
+  max(tailwater, @conduit.outlet_floor + @critical) + losses
 }
 
 // If the tailwater is too low to reach into the pipe, the water falls out at its critical depth.
 fn Barrel.slow_start(self, tailwater: F64) -> Point {
-  Point { distance: 0.0, depth: max(tailwater - F64(@trench.outlet_invert), @critical) }
+  Point { distance: 0.0, depth: max(tailwater - @conduit.outlet_floor, @critical) }
 }
 
 fn Barrel.velocity_head(self, point: Point) -> F64 {
-  @units.velocity_head(@flow / @opening.wetted(point.depth).area)
+  @units.velocity_head(@flow / @conduit.bore.wetted(point.depth).area)
 }
 
 pub table Regime | label: Str {
@@ -72,7 +56,7 @@ pub table Regime | label: Str {
   full           | "full"
 }
 
-// The water at one place in a pipe. Its depth is at most the pipe's rise.
+// The water at one place in a pipe. Its depth is at most the bore's height.
 pub data Sample { from_inlet: F64, level: F64, depth: F64, speed: F64 }
 
 // The samples run from the inlet to the outlet, and include both sides of a hydraulic jump. Between
@@ -117,7 +101,7 @@ pub fn Barrel.profile(self, tailwater: F64) -> Profile {
 fn Barrel.slow_points(self, tailwater: F64) -> List<Point> {
   var points: List<Point> = [@slow_start(tailwater)]
   for i in 1..=intervals {
-    distance = F64(@trench.length) * (F64(i) / F64(intervals))
+    distance = @conduit.length * (F64(i) / F64(intervals))
     points.push(profile.trace_to(self, points[i - 1], distance))
   }
 
@@ -129,7 +113,7 @@ fn Barrel.slow_regime(self, points: [Point]) -> Regime {
   if full == 0 { :subcritical } else if full < points.size { :partly_full } else { :full }
 }
 
-fn Barrel.is_full(self, point: Point) -> Bool { point.depth >= F64(@opening.rise()) }
+fn Barrel.is_full(self, point: Point) -> Bool { point.depth >= @conduit.bore.height() }
 
 fn Barrel.holds_back(self, slow: Point, fast: Point) -> Bool {
   slow.depth > @critical and @force(slow) > @force(fast)
@@ -137,7 +121,7 @@ fn Barrel.holds_back(self, slow: Point, fast: Point) -> Bool {
 
 // The specific force, of momentum and pressure together, which is the same on both sides of a jump.
 fn Barrel.force(self, point: Point) -> F64 {
-  wetted = @opening.wetted(point.depth)
+  wetted = @conduit.bore.wetted(point.depth)
   @flow * @flow / (@units.gravity * wetted.area) + wetted.moment
 }
 
@@ -159,16 +143,16 @@ fn Barrel.sides_of_jump(self, fast: Point, slow: Point, run: F64) -> [Point; 2] 
 
 fn Barrel.profile_of(self, regime: Regime, points: [Point], tailwater: F64) -> Profile {
   samples = points.map(point => {
-    depth = min(point.depth, F64(@opening.rise()))
+    depth = min(point.depth, @conduit.bore.height())
     Sample {
-      from_inlet: F64(@trench.length) - point.distance,
-      level: F64(@trench.outlet_invert) + @bed(point.distance) + depth,
+      from_inlet: @conduit.length - point.distance,
+      level: @conduit.outlet_floor + @bed(point.distance) + depth,
       depth,
-      speed: @flow / @opening.wetted(depth).area,
+      speed: @flow / @conduit.bore.wetted(depth).area,
     }
   })
 
   // This compares depths and not levels, so that a drowned outlet's drop is exactly 0.
-  drop = samples[samples.size - 1].depth - (tailwater - F64(@trench.outlet_invert))
+  drop = samples[samples.size - 1].depth - (tailwater - @conduit.outlet_floor)
   Profile { regime, samples, drop: max(drop, 0.0) }
 }

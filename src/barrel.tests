@@ -6,7 +6,7 @@ const gravity = 9.80665
 
 // A box that's 2 wide and 2 high, carrying 4. Its critical depth is 0.742.
 fn box_from(inlet_invert: Elevation) -> Barrel {
-  Barrel(box_pipe(2, 2), trench_from(inlet_invert), 4.0, :si)
+  Barrel(Conduit.bare(box_pipe(2, 2), trench_from(inlet_invert)), 4.0, :si)
 }
 
 fn box_head(depth: F64) -> F64 { (2.0 / depth).powi(2) / (2.0 * gravity) }
@@ -25,7 +25,7 @@ fn run_between(from: F64, to: F64, slope: F64) -> F64 {
 }
 
 test "a full pipe loses what the full-flow formula says" {
-  barrel = Barrel(round_pipe(1, 0.024), trench_from(100.1), 2.0, :si)
+  barrel = Barrel(Conduit.bare(round_pipe(1, 0.024), trench_from(100.1)), 2.0, :si)
   speed = 2.0 / (pi / 4.0)
   friction = 2.0 * gravity * 0.024 * 0.024 * 30.0 / 0.25.pow(4.0 / 3.0)
   expected = 101.5 + (1.0 + 0.5 + friction) * speed * speed / (2.0 * gravity)
@@ -55,7 +55,7 @@ test "a steep pipe runs fast from its inlet" {
 }
 
 test "a steep box runs fast even when its entrance is choked" {
-  water = Barrel(box_pipe(1, 1), trench_from(103), 4.0, :si).profile(99.0)
+  water = Barrel(Conduit.bare(box_pipe(1, 1), trench_from(103)), 4.0, :si).profile(99.0)
   expect water.regime == :supercritical
   expect water.samples[0].depth == 1.0 and water.outlet().speed > 6.0
 }
@@ -80,7 +80,7 @@ test "water drops from a perched outlet, and not at all from a drowned one" {
 }
 
 test "a rough pipe fills toward its inlet" {
-  water = Barrel(round_pipe(1, 0.024), trench_from(100), 1.5, :si).profile(99.0)
+  water = Barrel(Conduit.bare(round_pipe(1, 0.024), trench_from(100)), 1.5, :si).profile(99.0)
   expect water.regime == :partly_full
   expect water.samples[0].depth == 1.0 and water.outlet().depth < 0.8
 }
@@ -88,9 +88,9 @@ test "a rough pipe fills toward its inlet" {
 test "more flow needs more head, with no leap as a pipe fills or turns steep" {
   (pipe, tailwater) = (each(box_pipe(1, 1), round_pipe(1)), each(99.0, 100.95, 101.2))
   trench = trench_from(each(99.9, 100.12, 100.3))
-  var previous = Barrel(pipe, trench, 0.1, :si).outlet_control_level(tailwater)
+  var previous = Barrel(Conduit.bare(pipe, trench), 0.1, :si).outlet_control_level(tailwater)
   for i in 11..400 {
-    level = Barrel(pipe, trench, F64(i) / 100.0, :si).outlet_control_level(tailwater)
+    level = Barrel(Conduit.bare(pipe, trench), F64(i) / 100.0, :si).outlet_control_level(tailwater)
     expect previous - 1e-4 <= level < previous + 0.03
     previous = level
   }
@@ -126,7 +126,8 @@ test "a round pipe's outlet control matches a plain model" {
   (inlet_invert, flow) = (Elevation(each(99.9, 100, 100.15, 100.3, 101)), each(0.2, 1.0, 2.0, 3.5))
   (trench, tailwater) = (trench_from(inlet_invert), each(-1.0, 0.7, 1.1, 1.3, 2.0))
   expected = plain_outlet_level(1.2, trench.slope(), flow, tailwater)
-  level = Barrel(round_pipe(1.2, 0.02), trench, flow, :si).outlet_control_level(100.0 + tailwater)
+  level = Barrel(Conduit.bare(round_pipe(1.2, 0.02), trench), flow, :si)
+    .outlet_control_level(100.0 + tailwater)
   expect level.is_near(expected, 0.002)
 }
 
@@ -134,7 +135,7 @@ test "a round pipe's outlet control matches a plain model" {
 test "wherever a backwater dies out, it loses as much in one trace as in many short ones" {
   (pipe, flow) = (round_pipe(Elevation(each(0.3, 1.2)), 0.02), each(0.002, 0.007, 0.03))
   trench = trench_from(each(100.4, 100.8))
-  barrel = Barrel(pipe, trench, flow, :si)
+  barrel = Barrel(Conduit.bare(pipe, trench), flow, :si)
   for i in 20..=40 {
     start = barrel.slow_start(100.0 + trench.slope() * F64(i))
     var point = start

@@ -1,13 +1,14 @@
 // One flow through the whole crossing: which end of the pipes controls it, and how it divides
 // between the pipes and the road.
 import ./barrel { Barrel, Profile }
-import ./pipe { Count, Pipe, Trench }
+import ./conduit { Conduit }
+import ./pipe { Count }
 import ./quantities { Flow }
 import ./road { Road }
 import ./roots
 import ./units { Units }
 
-pub data Crossing { pipe: Pipe, count: Count, trench: Trench, road: Road, units: Units }
+pub data Crossing { conduit: Conduit, count: Count, road: Road, units: Units }
 
 pub type Control = inlet | outlet
 
@@ -64,10 +65,9 @@ pub fn Crossing.pass(self, flow: Flow, tailwater: F64) -> Passage {
   // that the pipes are said to carry, into this tailwater. The outlet's level only gives way to the
   // one at which the road takes all the rest.
   spec per_pipe = result.through_pipes / F64(@count)
-  spec barrel = Barrel(@pipe, @trench, per_pipe, @units)
+  spec barrel = Barrel(@conduit, per_pipe, @units)
   claim result.headwater.inlet
-    == F64(@trench.inlet_invert)
-      + @pipe.inlet.depth(@pipe.opening, @trench.slope(), per_pipe, @units)
+    == @conduit.inlet_floor + @conduit.inlet.depth(@conduit.bore, @conduit.slope, per_pipe, @units)
   claim result.headwater.outlet == min(
     barrel.outlet_control_level(tailwater),
     @road.level_for(result.over_road, tailwater, @units),
@@ -110,13 +110,13 @@ pub fn Crossing.pass(self, flow: Flow, tailwater: F64) -> Passage {
 }
 
 fn Crossing.headwater(self, through_pipes: F64, tailwater: F64) -> Headwater {
-  inlet_depth = @pipe.inlet.depth(@pipe.opening, @trench.slope(), @share(through_pipes), @units)
+  inlet_level = @conduit.inlet_control_level(@share(through_pipes), @units)
   outlet_level = @barrel(through_pipes).outlet_control_level(tailwater)
-  Headwater(F64(@trench.inlet_invert) + inlet_depth, outlet_level)
+  Headwater(inlet_level, outlet_level)
 }
 
 fn Crossing.barrel(self, through_pipes: F64) -> Barrel {
-  Barrel(@pipe, @trench, @share(through_pipes), @units)
+  Barrel(@conduit, @share(through_pipes), @units)
 }
 
 fn Crossing.share(self, through_pipes: F64) -> F64 { through_pipes / F64(@count) }

@@ -1,12 +1,13 @@
 import ./barrel { Regime }
 import ./fixtures { box_pipe, round_pipe, trench_from }
 import ./inlet { Inlet }
+import ./pipe { Pipe, Trench }
 import ./quantities { Dimension, Elevation }
 
 const lane = Road { elevation: 103, overflow_length: 20, weir_coefficient: 1.5 }
 
 fn crossing_of(pipe: Pipe, count: Count, inlet_invert: Elevation) -> Crossing {
-  Crossing { pipe, count, trench: trench_from(inlet_invert), road: lane, units: :si }
+  Crossing { conduit: Conduit.bare(pipe, trench_from(inlet_invert)), count, road: lane, units: :si }
 }
 
 test "the inlet controls a steep, smooth pipe with a free outlet" {
@@ -131,10 +132,10 @@ fn Odd.crossing(self) -> Crossing {
   pipe.inlet.mitered = @is_mitered
   length = if @is_long { 300 } else { 10 }
   inlet_invert = Elevation.units(100_000_000 + length * (@slope * @slope * 10 - 1000))
+  trench = Trench { ..trench_from(inlet_invert), length: Dimension.units(length * 1_000_000) }
   Crossing {
-    pipe,
+    conduit: Conduit.bare(pipe, trench),
     count: 1,
-    trench: Trench { ..trench_from(inlet_invert), length: Dimension.units(length * 1_000_000) },
     road: Road { ..lane, elevation: max(inlet_invert, 100) + 1.1 },
     units: if @is_in_feet { :us } else { :si },
   }
@@ -156,10 +157,10 @@ test "the road's own level is the pipes' headwater, as a flood rises over it" (o
 test "while a long, rough box fills, it carries its most and the road sets the level" {
   // On a fall of 4.032 in 300, that's Manning's flow just below where the roof starts to drag.
   most = 1.96 * (1.96 / 3.96).pow(2.0 / 3.0) / 0.035 * 0.01344.sqrt()
+  pipe = Pipe { ..box_pipe(2, 1), roughness: 0.035 }
   crossing = Crossing {
-    pipe: Pipe { ..box_pipe(2, 1), roughness: 0.035 },
+    conduit: Conduit.bare(pipe, Trench { ..trench_from(104.032), length: 300 }),
     count: 1,
-    trench: Trench { ..trench_from(104.032), length: 300 },
     road: Road { ..lane, elevation: 105.132 },
     units: :si,
   }

@@ -1,7 +1,7 @@
 // Inlet control: how deep the water must stand to push a flow through a pipe's entrance. These are
 // the equations of the FHWA's Hydraulic Design of Highway Culverts (HDS-5), appendix A.
 import json { Json }
-import ./opening { Opening }
+import ./opening { Bore }
 import ./units { Units }
 
 // The coefficients have the names that they have in HDS-5's tables.
@@ -25,17 +25,17 @@ pub Inlet is Json
 const last_unsubmerged = 3.5
 const first_submerged = 4.0
 
-// The headwater's depth above the inlet's invert.
-pub fn Inlet.depth(self, opening: Opening, slope: F64, flow: F64, units: Units) -> F64 {
-  rise = F64(opening.rise())
-  flow_per_intensity = opening.full_area() * rise.sqrt() / units.inlet
+// The headwater's depth above the floor at the inlet.
+pub fn Inlet.depth(self, bore: Bore, slope: F64, flow: F64, units: Units) -> F64 {
+  height = bore.height()
+  flow_per_intensity = bore.full_area() * height.sqrt() / units.inlet
   intensity = flow / flow_per_intensity
 
   weir_intensity = min(intensity, last_unsubmerged)
   weir_flow = weir_intensity * flow_per_intensity
   var as_weir = @k * weir_intensity.pow(@m)
   if @form == 1 {
-    as_weir += critical_head(opening, weir_flow, units) / rise + @slope_term(slope)
+    as_weir += critical_head(bore, weir_flow, units) / height + @slope_term(slope)
   }
 
   // Between the two, the depth rises in a straight line. Coefficients that disagree there could
@@ -45,15 +45,15 @@ pub fn Inlet.depth(self, opening: Opening, slope: F64, flow: F64, units: Units) 
     ((intensity - last_unsubmerged) / (first_submerged - last_unsubmerged)).clamp(0.0, 1.0)
   ratio = as_weir + submergence * max(as_orifice - as_weir, 0.0)
 
-  // For a trickle in a steep pipe, the slope's term would put the water below the invert.
-  max(ratio * rise, opening.critical_depth(flow, units))
+  // For a trickle in a steep pipe, the slope's term would put the water below the floor.
+  max(ratio * height, bore.critical_depth(flow, units))
 }
 
 fn Inlet.slope_term(self, slope: F64) -> F64 {
   if @mitered { 0.7 * slope } else { -0.5 * slope }
 }
 
-fn critical_head(opening: Opening, flow: F64, units: Units) -> F64 {
-  depth = opening.critical_depth(flow, units)
-  depth + units.velocity_head(flow / opening.wetted(depth).area)
+fn critical_head(bore: Bore, flow: F64, units: Units) -> F64 {
+  depth = bore.critical_depth(flow, units)
+  depth + units.velocity_head(flow / bore.wetted(depth).area)
 }

@@ -1,7 +1,7 @@
-import ./opening { Circle, Rectangle }
+import ./opening { Circle, Opening, Rectangle }
 
 // For this box, in feet, the flow intensity is the flow divided by 40.
-const box = Opening.box(Rectangle { span: 5, rise: 4 })
+const box = Bore { opening: Opening.box(Rectangle { span: 5, rise: 4 }) }
 const wingwalls = Inlet { form: 1, k: 0.026, m: 1.0, c: 0.0347, y: 0.81, entrance_loss: 0.4 }
 const beveled = Inlet { form: 2, k: 0.495, m: 0.667, c: 0.0314, y: 0.82, entrance_loss: 0.2 }
 
@@ -24,17 +24,21 @@ test "the transition is a straight line" {
 }
 
 test "meters agree with feet" {
-  (metric, flow) = (Opening.box(Rectangle { span: 1.524, rise: 1.2192 }), each(80.0, 150.0, 200.0))
+  (metric, flow) = (
+    Bore { opening: Opening.box(Rectangle { span: 1.524, rise: 1.2192 }) },
+    each(80.0, 150.0, 200.0),
+  )
   in_meters = wingwalls.depth(metric, 0.02, flow * 0.3048.powi(3), :si)
   expect (in_meters / 0.3048).is_near(wingwalls.depth(box, 0.02, flow, :us), 0.002)
 }
 
 test "more flow never needs less depth, and the water is never below the invert" {
   inlet = each(wingwalls, beveled, Inlet { ..beveled, y: 0.1 })
-  (opening, slope) = (each(box, Opening.circle(Circle { diameter: 4 })), each(-0.01, 0.0, 0.3))
+  (bore, slope) =
+    (each(box, Bore { opening: Opening.circle(Circle { diameter: 4 }) }), each(-0.01, 0.0, 0.3))
   var previous = 0.0
   for i in 1..600 {
-    depth = inlet.depth(opening, slope, F64(i * i) / 1000.0, :us)
+    depth = inlet.depth(bore, slope, F64(i * i) / 1000.0, :us)
     expect depth > 0.0 and depth >= previous
     previous = depth
   }

@@ -25,7 +25,7 @@ pub fn Opening.rise(self) -> Dimension {
   }
 }
 
-pub fn Opening.full_area(self) -> F64 { @wetted(F64(@rise())).area }
+fn Opening.full_area(self) -> F64 { @wetted(F64(@rise())).area }
 
 pub type Area = Decimal(6)
 
@@ -43,7 +43,7 @@ pub data Wetted { area: F64, perimeter: F64, surface_width: F64, moment: F64 }
 const roof_zone = 0.02
 
 // A depth that's above the rise is the pressure head in a full pipe.
-pub fn Opening.wetted(self, depth: F64) -> Wetted {
+fn Opening.wetted(self, depth: F64) -> Wetted {
   (span, rise) = (F64(@span()), F64(@rise()))
   filled = min(depth, rise)
   match self {
@@ -68,10 +68,19 @@ fn angle_less_its_sine(angle: F64) -> F64 {
   if angle < 0.01 { angle.powi(3) / 6.0 - angle.powi(5) / 120.0 } else { angle - angle.sin() }
 }
 
-// The depth at which the flow's Froude number is 1, or the rise if that's less.
-pub fn Opening.critical_depth(self, flow: F64, units: Units) -> F64 {
-  rise = F64(@rise())
-  roots.solve_rising(rise / 2.0, 0.0, rise, depth => {
+// The part of an opening that carries water.
+pub data Bore { opening: Opening }
+
+pub fn Bore.height(self) -> F64 { F64(@opening.rise()) }
+
+pub fn Bore.full_area(self) -> F64 { @wetted(@height()).area }
+
+pub fn Bore.wetted(self, depth: F64) -> Wetted { @opening.wetted(depth) }
+
+// The depth at which the flow's Froude number is 1, or the height if that's less.
+pub fn Bore.critical_depth(self, flow: F64, units: Units) -> F64 {
+  height = @height()
+  roots.solve_rising(height / 2.0, 0.0, height, depth => {
     wetted = @wetted(depth)
     1.0 - flow * flow * wetted.surface_width / (units.gravity * wetted.area.powi(3))
   })

@@ -39,7 +39,7 @@ test "equal areas tie" {
 
 test "critical depths" {
   half_full = (9.80665 * (pi / 2.0).powi(3) / 2.0).sqrt()
-  expect round.critical_depth(half_full, :si).is_near(1.0, 1e-9)
-  expect square.critical_depth(3.0 * 32.174.sqrt(), :us).is_near(1.0, 1e-9)
-  expect square.critical_depth(1000.0, :us) == 2.0
+  expect Bore { opening: round }.critical_depth(half_full, :si).is_near(1.0, 1e-9)
+  expect Bore { opening: square }.critical_depth(3.0 * 32.174.sqrt(), :us).is_near(1.0, 1e-9)
+  expect Bore { opening: square }.critical_depth(1000.0, :us) == 2.0
 }
