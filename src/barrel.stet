@@ -18,7 +18,8 @@ Barrel is Waterway {
 
   fn hydraulics(self, _distance: F64, depth: F64) -> Hydraulics {
     wetted = @conduit.bore.wetted(depth)
-    conveyance = @units.conveyance(wetted.area, wetted.perimeter, @conduit.wall_roughness)
+    roughness = @conduit.roughness(wetted.perimeter)
+    conveyance = @units.conveyance(wetted.area, wetted.perimeter, roughness)
     Hydraulics {
       velocity_head: @units.velocity_head(@flow / wetted.area),
       friction_slope: (@flow / conveyance).powi(2),

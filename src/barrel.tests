@@ -1,5 +1,6 @@
 import math { pi }
 import ./fixtures { box_pipe, round_pipe, trench_from }
+import ./gravel { Beds }
 import ./quantities { Elevation }
 
 const gravity = 9.80665
@@ -98,15 +99,27 @@ test "more flow needs more head, with no leap as a pipe fills or turns steep" {
 
 // A plain model of the backwater in a round pipe, which shares nothing with the solver. It walks
 // upstream in tiny steps of energy, and looks each depth up in a table. Where the backwater has
-// died out, it takes the critical depth.
-fn plain_outlet_level(diameter: F64, slope: F64, flow: F64, tailwater: F64) -> F64 {
+// died out, it takes the critical depth. The wall's n is 0.02, and that of any gravel is 0.04.
+fn plain_outlet_level(
+  diameter: F64,
+  slope: F64,
+  flow: F64,
+  tailwater: F64,
+  sunk: F64 = 0.0,
+) -> F64 {
+  buried = (1.0 - 2.0 * sunk).acos()
+  gravel_area = diameter * diameter / 4.0 * (buried - buried.sin() * buried.cos())
+  gravel = diameter * buried.sin()
   var rows = List<(F64, F64, F64)>()  // Energy, velocity head and friction slope, by depth.
   for i in 1..=10_000 {
-    depth = diameter * F64(i) / 10_000.0
-    half_angle = (1.0 - 2.0 * F64(i) / 10_000.0).acos()
-    area = diameter * diameter / 4.0 * (half_angle - half_angle.sin() * half_angle.cos())
+    depth = diameter * (1.0 - sunk) * F64(i) / 10_000.0
+    half_angle = (1.0 - 2.0 * (1.0 - (1.0 - sunk) * F64(10_000 - i) / 10_000.0)).acos()
+    area =
+      diameter * diameter / 4.0 * (half_angle - half_angle.sin() * half_angle.cos()) - gravel_area
+    wall = diameter * (half_angle - buried)
+    n = ((wall * 0.02.pow(1.5) + gravel * 0.04.pow(1.5)) / (wall + gravel)).pow(2.0 / 3.0)
     head = (flow / area).powi(2) / (2.0 * gravity)
-    friction = (0.02 * flow / area).powi(2) / (area / (diameter * half_angle)).pow(4.0 / 3.0)
+    friction = (n * flow / area).powi(2) / (area / (wall + gravel)).pow(4.0 / 3.0)
     rows.push((depth + head, head, friction))
   }
 
@@ -129,6 +142,28 @@ test "a round pipe's outlet control matches a plain model" {
   level = Barrel(Conduit.bare(round_pipe(1.2, 0.02), trench), flow, :si)
     .outlet_control_level(100.0 + tailwater)
   expect level.is_near(expected, 0.002)
+}
+
+test "a sunk round pipe's outlet control matches that model too" {
+  (inlet_bed, flow) = (each(99.9, 100.3, 101.5), each(0.2, 1.0, 2.0))
+  (percent, tailwater) = (each(10, 50), each(-1.0, 0.5, 2.0))
+  beds = Beds { inlet: inlet_bed, outlet: 100.0 }
+  barrel = Barrel(Conduit.sunk(round_pipe(1.2, 0.02), percent, 0.04, 30.0, beds), flow, :si)
+  expected =
+    plain_outlet_level(1.2, (inlet_bed - 100.0) / 30.0, flow, tailwater, F64(percent) / 100.0)
+  expect barrel.outlet_control_level(100.0 + tailwater).is_near(expected, 0.002)
+}
+
+test "a sunk box runs at the normal depth of its gravel and walls together, above the gravel" {
+  // At a depth of 0.5, the water wets 2 of gravel and 1 of wall.
+  roughness = ((2.0 * 0.04.pow(1.5) + 0.012.pow(1.5)) / 3.0).pow(2.0 / 3.0)
+  flow = (1.0 / 3.0).pow(2.0 / 3.0) * 0.01.sqrt() / roughness
+  conduit = Conduit.sunk(box_pipe(2, 2), 30, 0.04, 30.0, Beds { inlet: 100.3, outlet: 100.0 })
+  water = Barrel(conduit, flow, :si).profile(100.5)
+  expect water.samples.all(
+    sample => sample.depth.is_near(0.5, 1e-6) and sample.speed.is_near(flow, 1e-6)
+  )
+  expect water.samples[0].level.is_near(100.8, 1e-6) and water.drop == 0.0
 }
 
 // A step that's too long can't hide its error in a trace that's made a meter at a time.

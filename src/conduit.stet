@@ -1,4 +1,5 @@
 // One pipe as it's laid: all that the water in it depends on.
+import ./gravel { Beds, Percent }
 import ./inlet { Inlet }
 import ./opening { Bore }
 import ./pipe { Pipe, Trench }
@@ -9,6 +10,7 @@ pub data Conduit {
   bore: Bore,
   inlet: Inlet,
   wall_roughness: F64,
+  gravel_roughness: F64?,
   length: F64,
   inlet_floor: F64,
   outlet_floor: F64,
@@ -21,11 +23,39 @@ pub fn Conduit.bare(pipe: Pipe, trench: Trench) -> Conduit {
     bore: Bore { opening: pipe.opening },
     inlet: pipe.inlet,
     wall_roughness: pipe.roughness,
+    gravel_roughness: none,
     length: F64(trench.length),
     inlet_floor: F64(trench.inlet_invert),
     outlet_floor: F64(trench.outlet_invert),
     slope: trench.slope(),
   }
+}
+
+// A pipe with this percent of its rise below the stream's bed, and gravel from bed to bed.
+pub fn Conduit.sunk(
+  pipe: Pipe,
+  percent: Percent,
+  roughness: F64,
+  length: F64,
+  beds: Beds,
+) -> Conduit {
+  Conduit {
+    bore: Bore { opening: pipe.opening, gravel_depth: F64(pipe.opening.rise() * percent) / 100.0 },
+    inlet: pipe.inlet,
+    wall_roughness: pipe.roughness,
+    gravel_roughness: roughness,
+    length,
+    inlet_floor: beds.inlet,
+    outlet_floor: beds.outlet,
+    slope: (beds.inlet - beds.outlet) / length,
+  }
+}
+
+// Manning's n for water that wets this much perimeter. With gravel, it's by Horton's formula.
+pub fn Conduit.roughness(self, perimeter: F64) -> F64 {
+  gravel = @gravel_roughness else return @wall_roughness
+  share = @bore.floor_width() / perimeter
+  (share * gravel.pow(1.5) + (1.0 - share) * @wall_roughness.pow(1.5)).pow(2.0 / 3.0)
 }
 
 // The headwater's elevation under inlet control.

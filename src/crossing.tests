@@ -1,5 +1,6 @@
 import ./barrel { Regime }
 import ./fixtures { box_pipe, round_pipe, trench_from }
+import ./gravel { Beds }
 import ./inlet { Inlet }
 import ./pipe { Pipe, Trench }
 import ./quantities { Dimension, Elevation }
@@ -25,6 +26,14 @@ test "the outlet takes control if that pipe is rough, or drowned" {
 
 test "the inlet controls a steep pipe at a low flow too" {
   expect crossing_of(round_pipe(1), 1, 100.6).pass(0.05, 100.1).headwater.control == :inlet
+}
+
+test "a sunk pipe's inlet goes by the opening above its gravel, and by the gravel's slope" {
+  // That's a half circle, which is 1 high.
+  conduit = Conduit.sunk(round_pipe(2), 50, 0.03, 30.0, Beds { inlet: 101.0, outlet: 99.2 })
+  passage = Crossing { conduit, count: 1, road: lane, units: :si }.pass(4.0, 99.0)
+  intensity = 1.811 * 4.0 / 1.570796
+  expect passage.headwater.inlet.is_near(101.0 + 0.0398 * intensity.powi(2) + 0.67 - 0.03, 1e-5)
 }
 
 test "a tie goes to the inlet" { expect Headwater(5.0, 5.0).control == :inlet }
@@ -120,6 +129,7 @@ data Odd {
   is_in_feet: Bool,
   slope: Percent,
   tailwater: Percent,
+  sunk: gravel.Percent?,
 }
 
 fn Odd.crossing(self) -> Crossing {
@@ -133,8 +143,12 @@ fn Odd.crossing(self) -> Crossing {
   length = if @is_long { 300 } else { 10 }
   inlet_invert = Elevation.units(100_000_000 + length * (@slope * @slope * 10 - 1000))
   trench = Trench { ..trench_from(inlet_invert), length: Dimension.units(length * 1_000_000) }
+  beds = Beds { inlet: F64(inlet_invert), outlet: 100.0 }
   Crossing {
-    conduit: Conduit.bare(pipe, trench),
+    conduit: match @sunk {
+      none => Conduit.bare(pipe, trench)
+      some(percent) => Conduit.sunk(pipe, percent, 0.05, F64(length), beds)
+    },
     count: 1,
     road: Road { ..lane, elevation: max(inlet_invert, 100) + 1.1 },
     units: if @is_in_feet { :us } else { :si },

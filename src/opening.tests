@@ -1,5 +1,5 @@
-const round = Opening.circle(Circle { diameter: 2 })
-const square = Opening.box(Rectangle { span: 3, rise: 2 })
+const round = Bore { opening: Opening.circle(Circle { diameter: 2 }) }
+const square = Bore { opening: Opening.box(Rectangle { span: 3, rise: 2 }) }
 
 test "a circle that's half full, and one under pressure" {
   half = round.wetted(1.0)
@@ -18,18 +18,23 @@ test "a box's roof is wetted only when it's full" {
 }
 
 test "the area and the moment are what thin slices add up to" {
-  (opening, depth) = (each(round, square), each(1e-9, 1e-4, 0.3, 1.7))
+  (bore, depth) = (each(round, square), each(1e-9, 1e-4, 0.3, 1.7))
   slice = depth / 10_000.0
   var area = 0.0, moment = 0.0
   for i in 0..10_000 {
     height = (F64(i) + 0.5) * slice
-    width = if opening is :box(_) { 3.0 } else { 2.0 * (2.0 * height - height * height).sqrt() }
+    width = if bore.opening is :box(_) {
+      3.0
+    } else {
+      2.0 * (2.0 * height - height * height).sqrt()
+    }
+
     area += width * slice
     moment += width * slice * (depth - height)
   }
 
-  expect opening.wetted(depth).area.is_near(area, 1e-5 * area)
-  expect opening.wetted(depth).moment.is_near(moment, 1e-5 * moment + 1e-20)
+  expect bore.wetted(depth).area.is_near(area, 1e-5 * area)
+  expect bore.wetted(depth).moment.is_near(moment, 1e-5 * moment + 1e-20)
 }
 
 test "equal areas tie" {
@@ -39,7 +44,47 @@ test "equal areas tie" {
 
 test "critical depths" {
   half_full = (9.80665 * (pi / 2.0).powi(3) / 2.0).sqrt()
-  expect Bore { opening: round }.critical_depth(half_full, :si).is_near(1.0, 1e-9)
-  expect Bore { opening: square }.critical_depth(3.0 * 32.174.sqrt(), :us).is_near(1.0, 1e-9)
-  expect Bore { opening: square }.critical_depth(1000.0, :us) == 2.0
+  expect round.critical_depth(half_full, :si).is_near(1.0, 1e-9)
+  expect square.critical_depth(3.0 * 32.174.sqrt(), :us).is_near(1.0, 1e-9)
+  expect square.critical_depth(1000.0, :us) == 2.0
+}
+
+test "a circle that's half full of gravel leaves a half circle" {
+  bore = Bore { ..round, gravel_depth: 1.0 }
+  full = bore.wetted(3.0)
+  expect bore.height() == 1.0 and bore.floor_width() == 2.0 and full.surface_width == 0.0
+  expect full.area.is_near(pi / 2.0, 1e-12) and full.perimeter.is_near(pi + 2.0, 1e-12)
+  expect full.moment.is_near(3.0 * pi / 2.0 - 2.0 / 3.0, 1e-12)
+}
+
+test "the water on the gravel in a circle is what thin slices add up to, even for a trickle" {
+  (gravel_depth, depth) = (each(0.2, 0.7, 1.0), each(1e-9, 1e-4, 0.3, 0.99))
+  slice = depth / 10_000.0
+  var area = 0.0, moment = 0.0, walls = 0.0
+  for i in 0..10_000 {
+    height = (F64(i) + 0.5) * slice
+    half_width = (1.0 - (gravel_depth + height - 1.0).powi(2)).sqrt()
+    area += 2.0 * half_width * slice
+    moment += 2.0 * half_width * slice * (depth - height)
+    walls += 2.0 * slice / half_width
+  }
+
+  wetted = Bore { ..round, gravel_depth }.wetted(depth)
+  floor = 2.0 * (1.0 - (gravel_depth - 1.0).powi(2)).sqrt()
+  expect wetted.area.is_near(area, 1e-5 * area) and wetted.moment.is_near(moment, 1e-5 * moment)
+  expect wetted.perimeter.is_near(floor + walls, 1e-5 * walls)
+}
+
+test "gravel in a box leaves a lower box" {
+  lower = Bore { opening: Opening.box(Rectangle { span: 3, rise: 1.5 }) }
+  depth = each(0.1, 1.48, 1.5, 4.0)
+  expect Bore { ..square, gravel_depth: 0.5 }.wetted(depth) == lower.wetted(depth)
+}
+
+test "a critical depth is measured from the gravel, and ends at the roof" {
+  // From a quarter of the way up the circle to its middle.
+  area = pi / 6.0 + 3.0.sqrt() / 4.0
+  flow = (9.80665 * area.powi(3) / 2.0).sqrt()
+  expect Bore { ..round, gravel_depth: 0.5 }.critical_depth(flow, :si).is_near(0.5, 1e-9)
+  expect Bore { ..square, gravel_depth: 0.5 }.critical_depth(1000.0, :us) == 1.5
 }
