@@ -92,3 +92,9 @@ pub fn example_with(original: Str, replacement: Str) -> Text {
   (before, some(after)) = example_file.cut_text(original) else panic("the example has that text")
   "{before}{replacement}{after}"
 }
+
+// The example site's file, with pipes sunk by 20% and 40% as well.
+pub fn example_with_gravel() -> Text {
+  gravel = `"gravel": {"percents": [40, 20], "roughness": 0.035, "max_speed": 8}`
+  example_with(`"catalog"`, "{gravel},\n\"catalog\"")
+}

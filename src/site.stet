@@ -1,6 +1,7 @@
 // The site file: all that the engineer enters. Each value is checked by its type as it's read.
 import json { Json }
 import ./fish
+import ./gravel { Beds, Gravel }
 import ./pipe { Pipe, Trench }
 import ./quantities { Coordinate, Distance, Elevation, Flow, Name }
 import ./road { Road }
@@ -17,6 +18,7 @@ pub data Site {
   fields: Fields,
   fish: fish.Limits,
   catalog: Catalog,
+  gravel: Gravel?,
 }
 
 // A flood that's `check_only` is reported, but the fields needn't be spared in it. The others are
@@ -45,6 +47,10 @@ Site is Json
 // Says where the mistake in a site file is, and what it is.
 pub data Mistake { message: Text }
 
+pub fn Site.beds(self) -> Beds {
+  Beds { inlet: @stream.upstream[0].bed(), outlet: @stream.downstream[0].bed() }
+}
+
 // A pipe is worked out as clear of sediment, so one that's too deep would seem to be full of slow
 // water, which passes fish.
 pub fn Site.is_too_deep(self, pipe: Pipe) -> Bool {
@@ -60,12 +66,14 @@ pub fn Site.is_too_deep(self, pipe: Pipe) -> Bool {
 }
 
 // Every field is within the survey, the road is above the stream's bed at both ends of the pipes,
-// some pipe isn't too deep, and the weir coefficient suits the units.
+// any gravel can run from bed to bed, some pipe isn't too deep, and the weir coefficient suits the
+// units.
 pub spec fn Site.parts_agree(self) -> Bool {
   surveyed = @stream.upstream[@stream.upstream.size - 1].distance
   every field in @fields { field.distance <= surveyed }
     and F64(@road.elevation) > @stream.upstream[0].bed()
     and F64(@road.elevation) > @stream.downstream[0].bed()
+    and (@gravel is none or @beds().differ_by_less_than(@trench.length))
     and any pipe in @catalog { not @is_too_deep(pipe) }
     and (@units is :us or (@road.weir_coefficient else @units.weir) <= 2.0)
 }
@@ -109,6 +117,12 @@ fn Site.check_parts_agree(self) {
   // A coefficient that's meant for feet would lower the headwater.
   if @units is :si and @road.weir_coefficient is some(coefficient) and coefficient > 2.0 {
     fail Mistake { message: "road.weir_coefficient: must be at most 2 in meters" }
+  }
+
+  if @gravel is not none and not @beds().differ_by_less_than(@trench.length) {
+    fail Mistake {
+      message: "trench.length: with gravel, the beds at the two ends must differ by less than this",
+    }
   }
 
   @check_some_pipe_is_high_enough()

@@ -1,4 +1,4 @@
-import ./fixtures { example_file, example_with }
+import ./fixtures { example_file, example_with, example_with_gravel }
 
 fn mistake_with(original: Str, replacement: Str) -> Text {
   _ = parse(example_with(original, replacement)) catch mistake { return mistake.message }
@@ -170,4 +170,63 @@ test "there must be a pipe" {
   expect parse(before + `"catalog": []}`) fails Mistake {
     message: "line 61: catalog: needs at least one pipe",
   }
+}
+
+fn gravel_mistake_with(original: Str, replacement: Str) -> Text {
+  _ = parse(example_with_gravel().replace(original, replacement)) catch mistake {
+    return mistake.message
+  }
+
+  "accepted"
+}
+
+test "gravel is optional, and isn't required unless it says so" {
+  expect parse(example_file).gravel is none
+  expect parse(example_with_gravel()).gravel
+    == Gravel { percents: [40, 20], roughness: 0.035, max_speed: 8.0, required: false }
+}
+
+test "gravel's numbers are accepted to the ends of their ranges" {
+  expect gravel_mistake_with("[40, 20]", each("[10]", "[50, 10, 11]")) == "accepted"
+  expect gravel_mistake_with("0.035", each("0.001", "1")) == "accepted"
+  expect gravel_mistake_with(": 8}", each(": 0}", ": 1e7}")) == "accepted"
+}
+
+test "a mistake in the gravel is pointed out" {
+  (original, replacement, message) = each(
+    ("[40, 20]", "[]", "percents: needs at least one percent"),
+    ("[40, 20]", "[20, 40, 20]", "percents: two percents are the same"),
+    ("[40, 20]", "[9]", "percents[0]: must be from 10 to 50"),
+    ("[40, 20]", "[20, 51]", "percents[1]: must be from 10 to 50"),
+    ("[40, 20]", "[20.5]", "percents[0]: must be a whole number"),
+    ("0.035", "0.0009", "roughness: must be a Manning's n, from 0.001 to 1"),
+    ("0.035", "1.01", "roughness: must be a Manning's n, from 0.001 to 1"),
+    (": 8}", ": -0.001}", "max_speed: must be from 0 to 10000000"),
+    (": 8}", ": 1.1e7}", "max_speed: must be from 0 to 10000000"),
+    (`, "max_speed": 8`, " ", "max_speed: is needed"),
+    (": 8}", `: 8, "required": 1}`, "required: must be true or false"),
+  )
+  expect gravel_mistake_with(original, replacement) == "line 61: gravel.{message}"
+  expect gravel_mistake_with("percents", "percent").starts_with("gravel.percent: ")
+}
+
+// The example's pipes lie level, and its bed is at 100.2 at the inlet.
+fn with_beds_apart(file: Str, outlet_bed: F64, length: F64) -> Text {
+  file
+    .replace("[74, 100], [80, 100]", "[74, {outlet_bed}], [80, {outlet_bed}]")
+    .replace("99.6", "99.8")
+    .replace(`"length": 44`, "\"length\": {length}")
+}
+
+test "with gravel, beds that differ by the length or more are refused, whichever is higher" {
+  // Subtracting floats would make some of these falls too small, and others too large.
+  (outlet_bed, fall) = each((100.0, 0.2), (100.3, 0.1), (100.6, 0.4), (99.9, 0.3), (99.8, 0.4))
+  expect parse(with_beds_apart(example_with_gravel(), outlet_bed, each(fall, 0.05))) fails Mistake {
+    message: "trench.length: with gravel, the beds at the two ends must differ by less than this",
+  }
+
+  expect parse(
+    with_beds_apart(example_with_gravel(), outlet_bed, (fall + 1e-6).round_to(6))
+  ) succeeds
+  expect parse(with_beds_apart(example_file, outlet_bed, fall)) succeeds
 }
