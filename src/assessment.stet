@@ -1,5 +1,4 @@
 // Puts one option through every flood and every low flow, and judges it.
-import ./conduit { Conduit }
 import ./crossing { Crossing, Passage }
 import ./fish
 import ./layout { Layout }
@@ -120,12 +119,12 @@ pub spec fn loses_fields_below_pond(site: Site, floods: [FloodResult]) -> Bool {
   }
 }
 
-// An option's area, levels and profiles are those of its own pipe and count, at each of the site's
-// flows and with the stream at that same flow.
+// An option's area, levels and profiles are those of its own pipe, count and sinking, at each of
+// the site's flows and with the stream at that same flow.
 pub spec fn has_own_numbers(site: Site, option: Assessment) -> Bool {
   pipe = site.catalog.get(option.layout.pipe) else return false
   count = option.layout.count
-  conduit = Conduit.bare(pipe, site.trench)
+  conduit = option.layout.conduit(site)
   crossing = Crossing { conduit, count, road: site.road, units: site.units }
   option.area == pipe.opening.total_area(count)
     and covers(site, option.floods)
@@ -165,7 +164,7 @@ pub fn assess(site: Site, conditions: Conditions, layout: Layout) -> Assessment 
   claim loses_fields_below_pond(site, result.floods)
 
   pipe = site.catalog[layout.pipe]
-  conduit = Conduit.bare(pipe, site.trench)
+  conduit = layout.conduit(site)
   crossing = Crossing { conduit, count: layout.count, road: site.road, units: site.units }
 
   floods = List.filled_by(site.floods.size, at => {

@@ -3,7 +3,7 @@ import ./assessment {
   Assessment, Conditions, assess, flooded_fields, has_own_numbers, lets_fish_pass,
   loses_fields_below_pond, spares_fields,
 }
-import ./layout { Layout, all_that_fit, fits, is_listed_before }
+import ./layout { Layout, all_that_fit, is_listed_before, is_tried_and_fits }
 import ./site { Site }
 
 // The options are in order of rank, so a recommended one is the first.
@@ -21,15 +21,16 @@ spec fn meets_needs(site: Site, option: Assessment) -> Bool {
 spec fn can_be_laid(site: Site, layout: Layout) -> Bool {
   opaque
 
-  layout.pipe < site.catalog.size
-    and fits(site.catalog[layout.pipe], layout.count, site.trench, site.road)
-    and not site.is_too_deep(site.catalog[layout.pipe])
+  is_tried_and_fits(site, layout)
+    and (layout.sunk is not none or not site.is_too_deep(site.catalog[layout.pipe]))
 }
 
-// At neither end is more than a fifth of the pipe's rise below the bed, beyond a float's rounding.
-spec fn is_mostly_above_bed(site: Site, layout: Layout) -> Bool {
+// At neither end is more than a fifth of a bare pipe's rise below the bed, beyond a float's
+// rounding.
+spec fn is_sunk_or_mostly_above_bed(site: Site, layout: Layout) -> Bool {
   opaque
 
+  if layout.sunk is not none { return true }
   pipe = site.catalog.get(layout.pipe) else return false
   most = F64(pipe.opening.rise()) / 5.0 + 1e-9
   site.stream.upstream[0].bed() <= F64(site.trench.inlet_invert) + most
@@ -42,7 +43,8 @@ spec fn outranks(a: Assessment, b: Assessment) -> Bool {
   if a.fields_lost != b.fields_lost { return a.fields_lost < b.fields_lost }
   if a.area != b.area { return a.area < b.area }
   if a.layout.count != b.layout.count { return a.layout.count < b.layout.count }
-  a.layout.pipe < b.layout.pipe
+  if a.layout.pipe != b.layout.pipe { return a.layout.pipe < b.layout.pipe }
+  (a.layout.sunk else 0) < (b.layout.sunk else 0)
 }
 
 // Each option outranks all that follow it, so none is listed twice.
@@ -56,7 +58,8 @@ pub fn Design.new(site: Site) -> Design {
   // Only a site that has been checked becomes a design.
   proved require site.parts_agree()
 
-  // The options are exactly the layouts that fit and aren't too deep.
+  // The options are exactly the layouts that are tried and fit, but for bare ones that are too
+  // deep.
   claim every option in result.options { can_be_laid(site, option.layout) }
   claim every layout: Layout {
     if can_be_laid(site, layout) {
@@ -64,8 +67,8 @@ pub fn Design.new(site: Site) -> Design {
     }
   }
 
-  // No option is half buried.
-  claim every option in result.options { is_mostly_above_bed(site, option.layout) }
+  // No bare option is half buried.
+  claim every option in result.options { is_sunk_or_mostly_above_bed(site, option.layout) }
 
   // The numbers that an option is judged by are its own.
   claim every option in result.options { has_own_numbers(site, option) }
@@ -101,7 +104,7 @@ pub fn Design.new(site: Site) -> Design {
 // In the catalog's order.
 fn layouts_for(site: Site) -> List<Layout> {
   claim every layout in result {
-    can_be_laid(site, layout) and is_mostly_above_bed(site, layout)
+    can_be_laid(site, layout) and is_sunk_or_mostly_above_bed(site, layout)
   }
 
   claim every layout: Layout {
@@ -112,12 +115,13 @@ fn layouts_for(site: Site) -> List<Layout> {
     every earlier in 0..later { is_listed_before(result[earlier], result[later]) }
   }
 
-  all_that_fit(site.catalog, site.trench, site.road)
-    .filter(layout => not site.is_too_deep(site.catalog[layout.pipe]))
+  all_that_fit(site)
+    .filter(layout => layout.sunk is not none or not site.is_too_deep(site.catalog[layout.pipe]))
 }
 
 // Options that pass fish come first, and then those that lose fewer fields, the smaller, and those
-// with fewer pipes. The sort is stable, so a tie stays in the catalog's order.
+// with fewer pipes. The sort is stable, so a tie stays in the catalog's order, bare first and then
+// by rising percent.
 fn rank(edit options: List<Assessment>) {
   proved require every later in 0..options.size {
     every earlier in 0..later {

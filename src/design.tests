@@ -1,4 +1,5 @@
 import ./fixtures { box_pipe, example_file, example_with, round_pipe, valley }
+import ./gravel { Gravel }
 import ./pipe { Trench }
 import ./quantities { Measure }
 import ./road { Road }
@@ -39,6 +40,17 @@ test "of equal areas, fewer pipes win, and then the catalog's order" {
   site.catalog = [box_pipe(3, 4), box_pipe(6, 4), box_pipe(8, 3)]
   expect Design(site).options.first_items(3).map(option => option.layout)
     == [Layout { pipe: 1, count: 1 }, Layout { pipe: 2, count: 1 }, Layout { pipe: 0, count: 2 }]
+}
+
+test "only after those does a tie go to bare, and then to the lower percent" {
+  var site = sites.parse(example_with(`"max_speed": 3`, `"max_speed": 100`))
+  site.fish.min_depth = 0.0
+  site.fields = []
+  site.gravel = Gravel { percents: [30, 10], roughness: 0.04, max_speed: 100.0 }
+  site.catalog = [box_pipe(3, 4), box_pipe(6, 4), box_pipe(8, 3)]
+  tied = Design(site).options.filter(option => option.area == 24).map(option => option.layout)
+  expect tied.map(layout => layout.pipe) == [1, 1, 1, 2, 2, 2, 0, 0, 0]
+  expect tied.map(layout => layout.sunk else 0) == [0, 10, 30, 0, 10, 30, 0, 10, 30]
 }
 
 test "an option that floods fewer fields ranks above a smaller one that floods more" {

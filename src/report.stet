@@ -1,9 +1,12 @@
 // The report's text.
 import unicode { Align }
 import ./assessment { Assessment, lost_fields }
+import ./conduit { Conduit }
 import ./crossing { Passage }
 import ./design { Design }
-import ./layout { is_too_tall, most_that_fit }
+import ./gravel { Percent }
+import ./layout { is_too_tall, most_that_fit, sinkings }
+import ./pipe { Pipe }
 import ./site { Site }
 
 // The recommendation and the ranking.
@@ -89,17 +92,19 @@ fn ranking(site: Site, design: Design) -> Text {
 fn pipes_left_out(site: Site) -> Text {
   var text = ""
   for pipe in site.catalog {
-    reason = if is_too_tall(pipe, site.trench, site.road) {
-      "too tall to have its cover under the road"
-    } else if most_that_fit(pipe, site.trench, site.road) == 0 {
-      "too wide for the trench"
-    } else if site.is_too_deep(pipe) {
-      "too deep below the stream's bed"
-    } else {
-      continue
-    }
+    for sunk in sinkings(site) {
+      reason = if is_too_tall(site, pipe, sunk) {
+        "too tall to have its cover under the road"
+      } else if most_that_fit(site, pipe, sunk) == 0 {
+        "too wide for the trench"
+      } else if sunk is none and site.is_too_deep(pipe) {
+        "too deep below the stream's bed"
+      } else {
+        continue
+      }
 
-    text.add("Left out: {pipe.name} is {reason}.\n")
+      text.add("Left out: {pipe_name(pipe, sunk)} is {reason}.\n")
+    }
   }
 
   text
@@ -130,10 +135,18 @@ fn survey_warning(side: Str, take distances: List<F64>, site: Site) -> Text {
 
 // One option at every flow. `rank` counts from 1.
 pub fn details(site: Site, option: Assessment, rank: Int) -> Text {
-  var text = "\n{rank}. {title(site, option)}\n{flow_table(site, option)}"
+  var text = "\n{rank}. {title(site, option)}\n"
+  if option.layout.sunk is not none { text.add(inverts(option.layout.conduit(site))) }
+  text.add(flow_table(site, option))
   if not site.fields.is_empty() { text.add("\n{field_table(site, option)}") }
   text.add("\n{fish_table(site, option)}")
   text
+}
+
+fn inverts(conduit: Conduit) -> Text {
+  depth = conduit.bore.gravel_depth
+  (inlet, outlet) = (number(conduit.inlet_floor - depth), number(conduit.outlet_floor - depth))
+  "Inverts are {inlet} at the inlet and {outlet} at the outlet, under {number(depth)} of gravel.\n"
 }
 
 fn flow_table(site: Site, option: Assessment) -> Text {
@@ -222,7 +235,11 @@ fn profile_table(passage: Passage) -> Text {
 }
 
 fn title(site: Site, option: Assessment) -> Text {
-  "{option.layout.count} x {site.catalog[option.layout.pipe].name}"
+  "{option.layout.count} x {pipe_name(site.catalog[option.layout.pipe], option.layout.sunk)}"
+}
+
+fn pipe_name(pipe: Pipe, sunk: Percent?) -> Text {
+  if sunk is some(percent) { "{pipe.name} sunk {percent}%" } else { pipe.name }
 }
 
 // Rounding first keeps a tiny negative number from printing as -0.00.

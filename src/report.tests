@@ -1,7 +1,7 @@
 import json
 import ./fish
-import ./fixtures { box_pipe, example_file, example_with, round_pipe, valley }
-import ./pipe { Pipe, Trench }
+import ./fixtures { box_pipe, example_file, example_with, example_with_gravel, round_pipe, valley }
+import ./pipe { Trench }
 import ./quantities { Elevation, Measure }
 import ./section { Section }
 import ./site as sites
@@ -56,6 +56,32 @@ test "too tall and too wide come before too deep" {
     Left out: round 8 is too tall to have its cover under the road.
 
     """)
+}
+
+test "a sunk pipe is left out on a line of its own, and never as too deep" {
+  file = example_with_gravel().replace("99.8", "99.1").replace(`"width": 20`, `"width": 7.15`)
+  bare = [
+    "Left out: 36 in concrete is too deep below the stream's bed.",
+    "Left out: 48 in corrugated is too deep below the stream's bed.",
+    "Left out: 60 in concrete is too deep below the stream's bed.",
+    "Left out: 84 in corrugated is too tall to have its cover under the road.",
+    "Left out: 6 x 4 ft box is too wide for the trench.",
+  ].join("\n")
+  sunk = [
+    "Left out: 6 x 4 ft box sunk 20% is too wide for the trench.",
+    "Left out: 6 x 4 ft box sunk 40% is too wide for the trench.",
+  ].join("\n")
+  expect pipes_left_out(sites.parse(file)) == "{bare}\n{sunk}\n"
+  expect pipes_left_out(sites.parse(file.replace(": 8}", `: 8, "required": true}`))) == "{sunk}\n"
+}
+
+test "a sunk option's details begin with its inverts, which the trench's don't move" {
+  site = sites.parse(example_with_gravel().replace("99.8", each("99.8", "101")))
+  option = Design(site).options
+      .first_where(option => title(site, option) == "2 x 36 in concrete sunk 40%")
+    else panic("two fit")
+  expect details(site, option, 1).lines()[2]
+    == "Inverts are 99.00 at the inlet and 98.80 at the outlet, under 1.20 of gravel."
 }
 
 test "each low section is named once, in order, and on its own side" {

@@ -51,8 +51,10 @@ pub fn Site.beds(self) -> Beds {
   Beds { inlet: @stream.upstream[0].bed(), outlet: @stream.downstream[0].bed() }
 }
 
-// A pipe is worked out as clear of sediment, so one that's too deep would seem to be full of slow
-// water, which passes fish.
+pub fn Site.requires_gravel(self) -> Bool { @gravel is some(gravel) and gravel.required }
+
+// A bare pipe is worked out as clear of sediment, so one that's too deep would seem to be full of
+// slow water, which passes fish.
 pub fn Site.is_too_deep(self, pipe: Pipe) -> Bool {
   // No pipe is too deep without a fifth of its rise below the bed, but for a float's rounding.
   spec least = F64(pipe.opening.rise()) / 5.0 - 1e-9
@@ -66,15 +68,15 @@ pub fn Site.is_too_deep(self, pipe: Pipe) -> Bool {
 }
 
 // Every field is within the survey, the road is above the stream's bed at both ends of the pipes,
-// any gravel can run from bed to bed, some pipe isn't too deep, and the weir coefficient suits the
-// units.
+// any gravel can run from bed to bed, some pipe isn't too deep unless gravel is required, and the
+// weir coefficient suits the units.
 pub spec fn Site.parts_agree(self) -> Bool {
   surveyed = @stream.upstream[@stream.upstream.size - 1].distance
   every field in @fields { field.distance <= surveyed }
     and F64(@road.elevation) > @stream.upstream[0].bed()
     and F64(@road.elevation) > @stream.downstream[0].bed()
     and (@gravel is none or @beds().differ_by_less_than(@trench.length))
-    and any pipe in @catalog { not @is_too_deep(pipe) }
+    and (@requires_gravel() or any pipe in @catalog { not @is_too_deep(pipe) })
     and (@units is :us or (@road.weir_coefficient else @units.weir) <= 2.0)
 }
 
@@ -125,7 +127,7 @@ fn Site.check_parts_agree(self) {
     }
   }
 
-  @check_some_pipe_is_high_enough()
+  if not @requires_gravel() { @check_some_pipe_is_high_enough() }
 }
 
 fn Site.check_some_pipe_is_high_enough(self) {

@@ -230,3 +230,11 @@ test "with gravel, beds that differ by the length or more are refused, whichever
   ) succeeds
   expect parse(with_beds_apart(example_file, outlet_bed, fall)) succeeds
 }
+
+test "inverts that bury every bare pipe are refused, unless gravel is required" {
+  buried = example_with_gravel().replace("99.8", "89.8").replace("99.6", "89.6")
+  expect parse(buried.replace(": 8}", `: 8, "required": true}`)) succeeds
+  expect parse(buried) fails Mistake {
+    message: "trench.inlet_invert: puts every pipe too deep below the stream's bed, at 100.2",
+  }
+}
