@@ -57,10 +57,13 @@ pub data Assessment {
   floods: List<FloodResult>,
   low_flows: List<LowFlowResult>,
   passes_fish: Bool,
-  fields_lost: Size,  // How many are flooded in a design flood.
+  loses_gravel: Bool,  // Whether it washes out in a design flood.
+  fields_lost: Size,   // How many are flooded in a design flood.
 }
 
-pub fn Assessment.is_acceptable(self) -> Bool { @passes_fish and @fields_lost == 0 }
+pub fn Assessment.is_acceptable(self) -> Bool {
+  @passes_fish and not @loses_gravel and @fields_lost == 0
+}
 
 // `overfull_sections` are those upstream where the water is above an end of the survey.
 pub type FloodResult {
@@ -80,6 +83,16 @@ pub spec fn lets_fish_pass(site: Site, low_flows: [LowFlowResult]) -> Bool {
     fall = site.stream.brink(site.fish.low_flows[at], site.units) - low.passage.headwater.level
     low.passage.flow == site.fish.low_flows[at]
       and fish.can_pass(site.fish, low.passage.profile, fall)
+  }
+}
+
+// In no design flood is the water anywhere in a sunk pipe faster than its gravel can stand.
+pub spec fn keeps_gravel(site: Site, layout: Layout, floods: [FloodResult]) -> Bool {
+  if layout.sunk is none { return true }
+  gravel = site.gravel else return false
+  covers(site, floods) and every at, flood in site.floods {
+    flood.check_only
+      or every sample in floods[at].passage.profile.samples { sample.speed <= gravel.max_speed }
   }
 }
 
@@ -159,6 +172,7 @@ pub fn assess(site: Site, conditions: Conditions, layout: Layout) -> Assessment 
 
   claim result.layout == layout and has_own_numbers(site, result)
   claim result.passes_fish == lets_fish_pass(site, result.low_flows)
+  claim result.loses_gravel != keeps_gravel(site, layout, result.floods)
   claim (result.fields_lost == 0) == spares_fields(site, result.floods)
   claim result.fields_lost == flooded_fields(site, result.floods).size
   claim loses_fields_below_pond(site, result.floods)
@@ -181,6 +195,7 @@ pub fn assess(site: Site, conditions: Conditions, layout: Layout) -> Assessment 
     passes_fish: low_flows.all(
       low => site.fish.barriers(low.passage.profile, low.inlet_drop).is_empty()
     ),
+    loses_gravel: loses_gravel(site, layout, floods),
     fields_lost: lost_fields(site, floods).size,
     floods,
     low_flows,
@@ -223,6 +238,23 @@ fn low_flow_result(crossing: Crossing, flow: Flow, conditions: LowFlowConditions
 
   passage = crossing.pass(flow, conditions.tailwater.level)
   LowFlowResult { passage, inlet_drop: max(conditions.brink - passage.headwater.level, 0.0) }
+}
+
+// Whether this flood washes the gravel out of these pipes. Bare ones have none to lose.
+pub fn FloodResult.washes_out(self, site: Site, layout: Layout) -> Bool {
+  if layout.sunk is none { return false }
+  max_speed = site.sunk_gravel().max_speed
+  not @passage.profile.samples.all(sample => sample.speed <= max_speed)
+}
+
+fn loses_gravel(site: Site, layout: Layout, floods: [FloodResult]) -> Bool {
+  claim if covers(site, floods) { result != keeps_gravel(site, layout, floods) }
+
+  for at, flood in site.floods {
+    if not flood.check_only and floods[at].washes_out(site, layout) { return true }
+  }
+
+  false
 }
 
 // The positions of the fields that any design flood puts under water.

@@ -1,4 +1,5 @@
-import ./fixtures { example_file, example_with, valley }
+import ./fixtures { example_file, example_with, example_with_gravel, valley }
+import ./gravel { Gravel }
 import ./site as sites
 import ./stream { Stream }
 
@@ -44,6 +45,40 @@ test "one bad low flow among good ones fails the fish" {
     example_with("[3, 12]", each("[3, 0.1, 12]", "[3, 200]")),
     one_box,
   ).passes_fish
+}
+
+const two_sunk_boxes = Layout { pipe: 4, count: 2, sunk: 20 }
+
+fn with_gravel_limit(max_speed: F64, layout: Layout = two_sunk_boxes) -> Assessment {
+  var site = sites.parse(example_with_gravel())
+  site.gravel = Gravel { ..site.sunk_gravel(), max_speed }
+  assess(site, Conditions(site), layout)
+}
+
+test "gravel stays at exactly its limit, and a faster check flood doesn't count against it" {
+  speeds = with_gravel_limit(8.0).floods.map(flood => flood.passage.profile.top_speed())
+  expect speeds[0] < speeds[1] < speeds[2]
+  expect not with_gravel_limit(speeds[1]).loses_gravel
+  expect with_gravel_limit(speeds[1] - 1e-9).loses_gravel
+}
+
+test "a bare pipe has no gravel to lose" { expect with_gravel_limit(0.0, one_box).is_acceptable() }
+
+test "gravel washes out ahead of a jump, though the water is slow at both ends" {
+  var site = sites.parse(example_with_gravel())
+  site.stream = Stream {
+    slope: 0.0001,
+    downstream: [valley(0.0, 100.0, 3.0)],
+    upstream: [valley(0.0, 104.0, 3.0)],
+  }
+
+  site.fields = []
+  site.floods = [sites.Flood { name: "flood", flow: 40.0 }]
+  site.gravel = Gravel { ..site.sunk_gravel(), max_speed: 6.0 }
+  option = assess(site, Conditions(site), two_sunk_boxes)
+  water = option.floods[0].passage.profile
+  expect water.regime == :jump and water.samples[0].speed < 6.0 and water.outlet().speed < 6.0
+  expect option.loses_gravel
 }
 
 // A flow that runs 0.2 deep in the channel below, and 0.32 deep at its critical depth.

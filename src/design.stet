@@ -1,6 +1,6 @@
 // Ranks every option for a site, and picks the one to recommend.
 import ./assessment {
-  Assessment, Conditions, assess, flooded_fields, has_own_numbers, lets_fish_pass,
+  Assessment, Conditions, assess, flooded_fields, has_own_numbers, keeps_gravel, lets_fish_pass,
   loses_fields_below_pond, spares_fields,
 }
 import ./layout { Layout, all_that_fit, is_listed_before, is_tried_and_fits }
@@ -15,7 +15,9 @@ pub fn Design.recommended(self) -> read Assessment? {
 }
 
 spec fn meets_needs(site: Site, option: Assessment) -> Bool {
-  lets_fish_pass(site, option.low_flows) and spares_fields(site, option.floods)
+  lets_fish_pass(site, option.low_flows)
+    and spares_fields(site, option.floods)
+    and keeps_gravel(site, option.layout, option.floods)
 }
 
 spec fn can_be_laid(site: Site, layout: Layout) -> Bool {
@@ -40,6 +42,7 @@ spec fn is_sunk_or_mostly_above_bed(site: Site, layout: Layout) -> Bool {
 // The first thing in which two options differ decides between them.
 spec fn outranks(a: Assessment, b: Assessment) -> Bool {
   if a.passes_fish != b.passes_fish { return a.passes_fish }
+  if a.loses_gravel != b.loses_gravel { return b.loses_gravel }
   if a.fields_lost != b.fields_lost { return a.fields_lost < b.fields_lost }
   if a.area != b.area { return a.area < b.area }
   if a.layout.count != b.layout.count { return a.layout.count < b.layout.count }
@@ -73,7 +76,7 @@ pub fn Design.new(site: Site) -> Design {
   // The numbers that an option is judged by are its own.
   claim every option in result.options { has_own_numbers(site, option) }
 
-  // What's recommended never blocks fish or floods a field.
+  // What's recommended never blocks fish, floods a field or loses its gravel.
   claim if result.recommended() is some(chosen) { meets_needs(site, chosen) }
 
   // A field that's under the pond behind the road is never counted as spared.
@@ -90,6 +93,7 @@ pub fn Design.new(site: Site) -> Design {
   claim is_ranked(result.options)
   claim every option in result.options {
     option.passes_fish == lets_fish_pass(site, option.low_flows)
+      and option.loses_gravel != keeps_gravel(site, option.layout, option.floods)
       and option.fields_lost == flooded_fields(site, option.floods).size
   }
 
@@ -119,9 +123,9 @@ fn layouts_for(site: Site) -> List<Layout> {
     .filter(layout => layout.sunk is not none or not site.is_too_deep(site.catalog[layout.pipe]))
 }
 
-// Options that pass fish come first, and then those that lose fewer fields, the smaller, and those
-// with fewer pipes. The sort is stable, so a tie stays in the catalog's order, bare first and then
-// by rising percent.
+// Options that pass fish come first, and then those that lose no gravel, those that lose fewer
+// fields, the smaller, and those with fewer pipes. The sort is stable, so a tie stays in the
+// catalog's order, bare first and then by rising percent.
 fn rank(edit options: List<Assessment>) {
   proved require every later in 0..options.size {
     every earlier in 0..later {
@@ -132,6 +136,12 @@ fn rank(edit options: List<Assessment>) {
   claim is_ranked(options) and is_permutation(options, old options)
 
   options.sort_by(
-    option => (not option.passes_fish, option.fields_lost, option.area, option.layout.count)
+    option => (
+      not option.passes_fish,
+      option.loses_gravel,
+      option.fields_lost,
+      option.area,
+      option.layout.count,
+    )
   )
 }

@@ -71,6 +71,34 @@ test "an option that floods fewer fields ranks above a smaller one that floods m
     == [(3, 1), (2, 2), (1, 3)]
 }
 
+test "a larger option is recommended if the smallest loses its gravel, and none if all do" {
+  var site = sites.parse(example_with("[3, 12]", "[12]"))
+  site.catalog = [site.catalog[4]]
+  site.fish.min_depth = 0.1
+  (max_speed, count) = each((9.0, 1), (6.0, 2), (3.0, 0))
+  site.gravel = Gravel { percents: [10], roughness: 0.04, max_speed, required: true }
+  expect (choice(site)?.count else 0) == count
+}
+
+test "losing gravel ranks below flooding fields, and above blocking fish" {
+  var site = sites.parse(example_with(`"min_depth": 0.5`, `"min_depth": 0.3`))
+  site.gravel = Gravel { percents: [10], roughness: 0.04, max_speed: 0.0 }
+  var verdicts = Design(site).options.map(option => {
+    if not option.passes_fish {
+      "fish"
+    } else if option.loses_gravel {
+      "gravel"
+    } else if option.fields_lost > 0 {
+      "fields"
+    } else {
+      "fine"
+    }
+  })
+
+  verdicts.dedup()
+  expect verdicts == ["fine", "fields", "gravel", "fish"]
+}
+
 test "a field that several floods reach is lost only once" {
   options = Design(sites.parse(example_with("106.2", "103").replace("106.9", "110"))).options
   expect options.all(option => option.fields_lost == 1)

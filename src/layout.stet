@@ -13,8 +13,7 @@ pub data Layout { pipe: Size, count: Count, sunk: Percent? = none }
 pub fn Layout.conduit(self, site: Site) -> Conduit {
   pipe = site.catalog[@pipe]
   percent = @sunk else return Conduit.bare(pipe, site.trench)
-  gravel = site.gravel else panic("pipes are only sunk at a site with gravel")
-  Conduit.sunk(pipe, percent, gravel.roughness, F64(site.trench.length), site.beds())
+  Conduit.sunk(pipe, percent, site.sunk_gravel().roughness, F64(site.trench.length), site.beds())
 }
 
 // A pipe is tried sunk by each of the gravel's percents, and bare unless gravel is required.

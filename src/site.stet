@@ -51,6 +51,11 @@ pub fn Site.beds(self) -> Beds {
   Beds { inlet: @stream.upstream[0].bed(), outlet: @stream.downstream[0].bed() }
 }
 
+// The gravel that's in a sunk pipe.
+pub fn Site.sunk_gravel(self) -> read Gravel {
+  @gravel else panic("pipes are only sunk at a site with gravel")
+}
+
 pub fn Site.requires_gravel(self) -> Bool { @gravel is some(gravel) and gravel.required }
 
 // A bare pipe is worked out as clear of sediment, so one that's too deep would seem to be full of
