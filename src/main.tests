@@ -66,6 +66,64 @@ test "in meters, a weir coefficient of 2 is used, and the one for feet is refuse
   })
 }
 
+test "a sunk pipe passes fish on a steep stream, and a check flood's washout is told"
+    with scenarios {
+  with_tool(() => expect_report("steep-brook"))
+}
+
+test "if gravel is required, bare pipes aren't listed and buried inverts are accepted"
+    with scenarios {
+  optional = case_file("mill-race.json").replace(`, "required": true`, "")
+  with_tool(() => {
+    expect_report("mill-race")
+    expect run_command("-", input: optional) == CommandResult {
+      exit_code: 2,
+      stderr: "culvert: trench.inlet_invert: puts every pipe too deep below the stream's bed, at 100.24\n",
+    }
+  })
+}
+
+test "a sunk pipe that exactly fits is kept, and each that doesn't fit is named" with scenarios {
+  with_tool(() => expect_report("sunk-under-low-lane"))
+}
+
+test "if only washing out prevents a recommendation, that's the reason" with scenarios {
+  with_tool(() => expect_report("alder-beck", 1))
+}
+
+test "a bare pipe wins a tie, and one that's too deep is still tried sunk" with scenarios {
+  with_tool(() => expect_report("flat-drain"))
+}
+
+test "a percent above 50 is refused, and so is a pipe that's shorter than the bed's fall"
+    with scenarios {
+  site = case_file("steep-brook.json")
+  short = site
+    .replace(`"length": 40`, `"length": 0.4`)
+    .replace(`"inlet_invert": 100.6`, `"inlet_invert": 100`)
+  (file, name) =
+    each((site.replace("[40, 20]", "[20, 51]"), "gravel.percents"), (short, "trench.length"))
+  with_tool(() => {
+    run = run_command("-", input: file)
+    expect run.exit_code == 2 and run.stdout == "" and run.stderr.contains(name)
+  })
+}
+
+test "--profiles follows a sunk option's gravel, and measures depths from it" with scenarios {
+  // The box is full, with 2.1 above a bed that's at 100.08.
+  full_box = """
+    100-year       2.98  stays
+
+    Profile in the 10-year flood:
+    From inlet   Level  Depth  Speed
+          0.00  102.18   2.10   3.82
+    """
+  with_tool(() => {
+    expect run_command("--profiles -", input: case_file("sunk-under-low-lane.json")).stdout
+      .contains(full_box)
+  })
+}
+
 test "with no recommendation, it says why and exits with 1" with scenarios {
   no_fish = example_with(`"min_depth": 0.5`, `"min_depth": 2`)
   low_box = example_with(`"max_pipes": 3`, `"max_pipes": 1`).replace(`"rise": 4`, `"rise": 2`)

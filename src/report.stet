@@ -30,7 +30,14 @@ pub fn summary(site: Site, design: Design) -> Text {
 fn recommendation(site: Site, design: Design) -> Text {
   chosen = design.recommended() else return "No recommendation: {why_none(design)}.\n"
   var text = "Recommended: {title(site, chosen)}\n"
-  text.add("It's the smallest option that spares the fields and lets fish pass.\n")
+  text.add(
+    if site.gravel is none {
+      "It's the smallest option that spares the fields and lets fish pass.\n"
+    } else {
+      "It's the smallest option that spares the fields, lets fish pass and loses no gravel.\n"
+    }
+  )
+
   for at, flood in site.floods {
     outcome = chosen.floods[at]
     if outcome.passage.over_road > 0.0 {
@@ -42,6 +49,10 @@ fn recommendation(site: Site, design: Design) -> Text {
         text.add("In the {flood.name} flood, which is only a check, {field.name} is flooded.\n")
       }
     }
+
+    if outcome.washes_out(site, chosen.layout) {
+      text.add("In the {flood.name} flood, which is only a check, the gravel washes out.\n")
+    }
   }
 
   text
@@ -49,6 +60,10 @@ fn recommendation(site: Site, design: Design) -> Text {
 
 fn why_none(design: Design) -> Str {
   if design.options.is_empty() { return "no pipe in the catalog fits under the road" }
+  if design.options.any(option => option.passes_fish and option.fields_lost == 0) {
+    return "every option that spares the fields and lets fish pass loses its gravel"
+  }
+
   match (
     design.options.any(option => option.passes_fish),
     design.options.any(option => option.fields_lost == 0),
@@ -62,7 +77,10 @@ fn why_none(design: Design) -> Str {
 
 fn ranking(site: Site, design: Design) -> Text {
   var rows: List<List<Text>> = [
-    ["Rank", "Option", "Area", "Headwater", "Outlet speed", "Road", "Fish", "Flooded fields"],
+    [
+      "Rank", "Option", "Area", "Headwater", "Outlet speed", "Road", "Fish", "Gravel",
+      "Flooded fields",
+    ],
   ]
   for at, option in design.options {
     var headwater = -F64.infinity(), speed = 0.0, is_overtopped = false
@@ -82,8 +100,14 @@ fn ranking(site: Site, design: Design) -> Text {
       number(speed),
       if is_overtopped { "overtopped" } else { "dry" },
       if option.passes_fish { "pass" } else { "blocked" },
+      if option.layout.sunk is none { "none" } else { gravel_verdict(option.loses_gravel) },
       if lost.is_empty() { "none" } else { lost.join(", ") },
     ])
+  }
+
+  if site.gravel is none {
+    column = rows[0].find("Gravel") else panic("the heading has that column")
+    for edit row in rows { _ = row.remove(column) }
   }
 
   "Options, each at its worst in the design floods:\n{columns(rows, "rlrrr")}"
@@ -140,6 +164,7 @@ pub fn details(site: Site, option: Assessment, rank: Int) -> Text {
   text.add(flow_table(site, option))
   if not site.fields.is_empty() { text.add("\n{field_table(site, option)}") }
   text.add("\n{fish_table(site, option)}")
+  if option.layout.sunk is not none { text.add("\n{gravel_table(site, option)}") }
   text
 }
 
@@ -207,6 +232,23 @@ fn fish_table(site: Site, option: Assessment) -> Text {
   }
 
   columns(rows, "rrrr")
+}
+
+fn gravel_table(site: Site, option: Assessment) -> Text {
+  var rows: List<List<Text>> = [["Flood", "Top speed", "Gravel"]]
+  for at, outcome in option.floods {
+    rows.push([
+      site.floods[at].name,
+      number(outcome.passage.profile.top_speed()),
+      gravel_verdict(outcome.washes_out(site, option.layout)),
+    ])
+  }
+
+  columns(rows, "lrl")
+}
+
+fn gravel_verdict(washes_out: Bool) -> Text {
+  if washes_out { "washes out" } else { "stays" }
 }
 
 // The water along each of an option's pipes, at every flow.
