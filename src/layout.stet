@@ -110,10 +110,33 @@ pub fn all_that_fit(site: Site) -> List<Layout> {
   }
 
   var layouts = List<Layout>()
-  for at, pipe in site.catalog {
-    for sunk in sinkings(site) {
-      layouts.append(counts_of(at, sunk, most_that_fit(site, pipe, sunk)))
+  for pipe in 0..site.catalog.size { layouts.append(layouts_of(site, pipe)) }
+  layouts
+}
+
+fn layouts_of(site: Site, pipe: Size) -> List<Layout> {
+  require pipe < site.catalog.size
+
+  claim every layout in result { layout.pipe == pipe and is_tried_and_fits(site, layout) }
+  claim every layout: Layout {
+    if layout.pipe == pipe and is_tried_and_fits(site, layout) { result.has(layout) }
+  }
+
+  claim every later in 0..result.size {
+    every earlier in 0..later { is_listed_before(result[earlier], result[later]) }
+  }
+
+  var layouts = List<Layout>()
+  tried = sinkings(site)
+  for at, sunk in tried {
+    invariant every layout in layouts { tried[..at].has(layout.sunk) }
+    invariant every layout: Layout {
+      if layout.pipe == pipe and tried[..at].has(layout.sunk) and is_tried_and_fits(site, layout) {
+        layouts.has(layout)
+      }
     }
+
+    layouts.append(counts_of(pipe, sunk, most_that_fit(site, site.catalog[pipe], sunk)))
   }
 
   layouts
