@@ -79,6 +79,11 @@ pub fn Design.new(site: Site) -> Design {
   // What's recommended never blocks fish, floods a field or loses its gravel.
   claim if result.recommended() is some(chosen) { meets_needs(site, chosen) }
 
+  // Without gravel no pipe is sunk, and if it's required none is bare.
+  claim every option in result.options {
+    if option.layout.sunk is none { not site.requires_gravel() } else { site.gravel is not none }
+  }
+
   // A field that's under the pond behind the road is never counted as spared.
   claim every option in result.options { loses_fields_below_pond(site, option.floods) }
 
@@ -109,6 +114,10 @@ pub fn Design.new(site: Site) -> Design {
 fn layouts_for(site: Site) -> List<Layout> {
   claim every layout in result {
     can_be_laid(site, layout) and is_sunk_or_mostly_above_bed(site, layout)
+  }
+
+  claim every layout in result {
+    if layout.sunk is none { not site.requires_gravel() } else { site.gravel is not none }
   }
 
   claim every layout: Layout {

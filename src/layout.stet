@@ -11,6 +11,25 @@ pub data Layout { pipe: Size, count: Count, sunk: Percent? = none }
 
 // One of its pipes, as that's laid.
 pub fn Layout.conduit(self, site: Site) -> Conduit {
+  // The water in a bare pipe runs on the trench's inverts, and in a sunk one on the stream's bed.
+  claim if @sunk is none {
+    result.inlet_floor == F64(site.trench.inlet_invert)
+      and result.outlet_floor == F64(site.trench.outlet_invert)
+      and identical(result.slope, site.trench.slope())
+      and result.bore.gravel_depth == 0.0
+      and result.gravel_roughness is none
+  } else {
+    result.inlet_floor == site.stream.upstream[0].bed()
+      and result.outlet_floor == site.stream.downstream[0].bed()
+      and result.gravel_roughness == site.gravel?.roughness
+  }
+
+  // Whichever it is, it's that pipe of the catalog, at the trench's length.
+  claim result.bore.opening == site.catalog[@pipe].opening
+    and identical(result.inlet, site.catalog[@pipe].inlet)
+    and result.wall_roughness == site.catalog[@pipe].roughness
+    and result.length == F64(site.trench.length)
+
   pipe = site.catalog[@pipe]
   percent = @sunk else return Conduit.bare(pipe, site.trench)
   Conduit.sunk(pipe, percent, site.sunk_gravel().roughness, F64(site.trench.length), site.beds())
