@@ -221,6 +221,20 @@ test "a site has the same water in feet and in meters" (sketch: Sketch) {
   }
 }
 
+test "sunk pipes have the same water in feet and in meters" (
+  sketch: Sketch,
+  percent: gravel.Percent,
+) {
+  required = Gravel { percents: [percent], roughness: 0.04, max_speed: 5.0, required: true }
+  feet = levels_by_count(Site { ..sketch.site(:us, 1), gravel: required })
+  meters = levels_by_count(Site { ..sketch.site(:si, 0.3048), gravel: required })
+  for option in 0..3 {
+    for place in 0..3 {
+      expect (meters[option][place] / 0.3048).is_near(feet[option][place], 0.01)
+    }
+  }
+}
+
 test "a file with one byte changed is refused, or else solved" (position: u16, byte: u8) {
   var source = copy example_file.bytes
   source[Int(position) % source.size] = if byte < 128 { byte } else { '0' + byte % 10 }

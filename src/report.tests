@@ -1,6 +1,7 @@
 import json
 import ./fish
 import ./fixtures { box_pipe, example_file, example_with, example_with_gravel, round_pipe, valley }
+import ./gravel { Gravel }
 import ./pipe { Trench }
 import ./quantities { Elevation, Measure }
 import ./section { Section }
@@ -157,6 +158,51 @@ test "the printed report keeps the rules, and agrees with itself" (variation: Va
   will_do = ranked.filter(row => row[8] == "pass" and row[9] == "none")
   if will_do.min_by(row => value_of(row[4])) is some(smallest) {
     expect front.contains("\nRecommended: {smallest[1]} x {smallest[3]}\n")
+  } else {
+    expect front.contains("\nNo recommendation: ") and not front.contains("Recommended")
+  }
+}
+
+// This too reads nothing but the report's text.
+test "gravel that washes out in a design flood is never recommended, and the smallest that will do is" (
+  variation: Variation,
+  percent: Percent,
+  limit: Tenths,
+  required: Bool,
+) {
+  var site = variation.site()
+  max_speed = 3.0 + F64(limit) / 3.0
+  site.gravel = Gravel { percents: [percent], roughness: 0.04, max_speed, required }
+  site.fish.min_depth = 0.2
+  design = Design(site)
+  front = summary(site, design)
+
+  var will_do = List<(F64, Text)>()
+  for at, row in rows_under("Rank", front.replace("washes out", "washes")) {
+    (name, verdicts) = (row[1..row.size - 7].join(" "), row[row.size - 3..])
+    if verdicts[0] == "pass" and verdicts[1] != "washes" and verdicts[2] == "none" {
+      will_do.push((value_of(row[row.size - 7]), name))
+    }
+
+    if not name.ends_with(" sunk {percent}%") {
+      expect verdicts[1] == "none" and not required
+      continue
+    }
+
+    floods = rows_under("Flood", details(site, design.options[at], at + 1))
+    expect verdicts[1] == floods[0][2]
+    for flood in floods {
+      excess = value_of(flood[1]) - max_speed
+      expect excess.abs() <= 0.005 or (flood[2] == "washes") == (excess > 0.0)
+    }
+
+    if front.contains("\nRecommended: {name}\n") {
+      expect front.contains("only a check, the gravel washes out.") == (floods[1][2] == "washes")
+    }
+  }
+
+  if will_do.min_by(option => option.0) is some((_, smallest)) {
+    expect front.contains("\nRecommended: {smallest}\n")
   } else {
     expect front.contains("\nNo recommendation: ") and not front.contains("Recommended")
   }

@@ -1,6 +1,6 @@
 #!/bin/sh
 # Runs a site that's far larger than a real one through the built program, $PROGRAM: 40 sections of
-# 101 points, 8 floods, 20 fields, and 60 pipes in up to 4 barrels each.
+# 101 points, 8 floods, 20 fields, and 60 pipes in up to 4 barrels each, and then with gravel too.
 set -eu
 
 awk '
@@ -45,4 +45,13 @@ grep -q '^Recommended: ' report
 # The outlet is 0.15 below the bed, which is too deep for the 8 pipes that are under 0.75 high.
 [ "$(grep -c '^Left out: P[1-8] is too deep' report)" = 8 ]
 [ "$(grep -c '^[0-9]*\. [1-4] x P' report)" = 208 ]
+if grep -q 'NaN\|Infinity' report; then exit 1; fi
+
+# Every pipe fits when it's sunk, in all 4 numbers, and those 8 aren't too deep then.
+sed '1s/^{/{"gravel": {"percents": [30], "roughness": 0.04, "max_speed": 4},/' site.json > gravel.json
+"$PROGRAM" --profiles gravel.json > report
+grep -q '^Recommended: ' report
+[ "$(grep -c '^Left out: ' report)" = 8 ]
+[ "$(grep -c '^[0-9]*\. [1-4] x P[0-9]*$' report)" = 208 ]
+[ "$(grep -c '^[0-9]*\. [1-4] x P[0-9]* sunk 30%$' report)" = 240 ]
 if grep -q 'NaN\|Infinity' report; then exit 1; fi
