@@ -19,7 +19,7 @@ None.
 9. An option with a drop above my limit, at either end and any low flow, is never recommended.
 10. A field that's lower than the headwater of a design flood is never counted as spared.
 11. An option whose gravel washes out in a design flood is never recommended.
-12. Without `gravel`, nothing about gravel changes a report.
+12. Without `gravel`, every report is what it was before pipes could be sunk.
 
 ## Other rules
 - The smallest option has the least total opening area, gravel included. A tie goes to fewer pipes,

@@ -2,7 +2,8 @@
 
 Solves the water level behind a road culvert, and picks the smallest pipe that spares the fields and
 lets fish pass. It tries each pipe of your catalog, in each number that fits under the road, at every
-flood and low flow, and ranks the options.
+flood and low flow, and ranks the options. If the site has `gravel`, pipes that are sunk and filled
+with it are ranked with the bare ones.
 
     stet build -o tmp/culvert
     tmp/culvert examples/miller-lane.json
@@ -42,10 +43,29 @@ Everything is required unless it's marked optional, and a name that isn't listed
 | `catalog` | Each pipe has a `name`, a `wall` thickness, a `roughness`, an `opening` and an `inlet`. |
 | `opening` | `{"shape": "circle", "diameter": 3}` or `{"shape": "box", "span": 6, "rise": 4}`. |
 | `inlet` | The equation's `form` (1 or 2), `k`, `m`, `c`, `y` and `entrance_loss`, from the tables of the FHWA's HDS-5. Add `"mitered": true` for an end that's cut to the slope. |
+| `gravel` | Optional. The `percents` of its rise to sink each pipe by, which are different whole numbers from 10 to 50. The gravel's `roughness`, and the `max_speed` that it can stand. With `"required": true`, bare pipes aren't tried. |
 
-A pipe is left out as *too deep* if more than a fifth of its rise is below the stream's bed, at either
-end, and the site is refused if every pipe is. A pipe that's kept counts as clear of sediment, though
-up to a fifth of its rise may be below the bed.
+A bare pipe is left out as *too deep* if more than a fifth of its rise is below the stream's bed, at
+either end, and the site is refused if every pipe is, unless gravel is required. A bare pipe that's
+kept counts as clear of sediment, though up to a fifth of its rise may be below the bed.
+
+## Sunk pipes
+
+    "gravel": {"percents": [20, 40], "roughness": 0.04, "max_speed": 8}
+
+With that, each pipe is also tried with 20% and with 40% of its rise below the stream's bed at both
+ends, whatever the trench's inverts, and filled to the bed with gravel. It needs its cover where it
+lies, and its area is that of the whole pipe. The beds at the two ends must differ by less than
+`trench.length`. [Steep Brook](cases/steep-brook.json) is such a site, and this is
+[its report](cases/steep-brook.txt).
+
+The gravel *washes out* in a flood if the water anywhere in the pipe is faster than its `max_speed`.
+In a design flood that rules the option out, and in a check flood it's only reported.
+
+- **You must choose `max_speed` for your stone.** Nothing here works it out from the stone's size.
+  Leave a margin, since the contraction just inside the entrance isn't modeled.
+- **The gravel has no low-flow channel.** It's flat across, and runs straight from bed to bed, so a
+  low flow spreads over its whole width.
 
 ## The method
 
@@ -66,6 +86,10 @@ up to a fifth of its rise may be below the bed.
 - **In a steep pipe,** fast water is traced down from the inlet, and a jump stands where the momentum
   balances. The contraction just inside a submerged entrance isn't modeled, so a short pipe that's
   under a high headwater can have a faster outlet than is reported.
+- **In a sunk pipe,** only the opening above the gravel carries water, and depths are measured from
+  the gravel. Inlet control uses the pipe's coefficients, with that opening's area and height and the
+  gravel's slope. At each depth, the roughness of the gravel and the wall together is Horton's: the
+  mean of n^1.5 over the wetted perimeter, to the power 2/3.
 - **A drop** at the outlet is from the water in the pipe to the tailwater. At the inlet, it's from the
   level of the low flow's critical depth, in the first section upstream, to the headwater. Neither is
   ever below 0.
@@ -80,29 +104,36 @@ true levels, depths, speeds and areas is only tested.
 **Proved,** for every run that ends with a design. The rules are numbered as in [NOTES.md](NOTES.md).
 - The recommended option meets the fish limits at every low flow, at each point of its profile and
   in the drop at each end, and no design flood puts the water above a field (rules 1, 2 and 9).
-- If any option does both, one is recommended, and no option that does both has less area (rule 3).
+- If it's sunk, no design flood is faster than the gravel's `max_speed` at any point of its profile
+  (rule 11).
+- If any option does all that, one is recommended, and no such option has less area (rule 3).
 - An option's area, levels and profiles come from its own pipe and count, at each of the site's
   flows, with the tailwater of that same flow. A low flow has the tailwater that's meant for fish. A
   field's level is the backwater from that flood's headwater, at that field's distance, or that
   headwater if it's higher.
+- A bare pipe's water runs on the trench's inverts, and a sunk pipe's on the stream's bed at both
+  ends. The gravel's depth and slope are only tested.
 - A field that's lower than the headwater of a design flood is never counted as spared (rule 10).
-- The ranking goes by fish, then the number of flooded fields, area, the number of pipes and the
-  catalog's order.
+- The ranking goes by fish, then washing out in a design flood, the number of flooded fields, area,
+  the number of pipes, the catalog's order, and last bare before sunk and the lower percent.
 - The headwater is the higher of the inlet and outlet levels, and the control that's recorded is the
   one with that level (rule 4).
 - Every option is a whole number of one catalog pipe that fits the trench's width and has its cover
-  under the road. Every such number up to `max_pipes` is an option, once, unless the pipe is too deep
-  (rule 5).
-- No option has more than a fifth of its rise below the bed, and a pipe that fits is only left out if
-  it has, both to within a billionth of a foot or meter (rule 8). That exactly a fifth is kept, and
-  the reason that's printed, are only tested.
+  under the road. It's sunk by one of your percents, or else it's bare and gravel isn't required.
+  Every such number up to `max_pipes` is an option, once, unless the pipe is bare and too deep
+  (rule 5). That a sunk pipe's exact fit is kept is only tested.
+- No bare option has more than a fifth of its rise below the bed, and a pipe is only left out as too
+  deep if it has, both to within a billionth of a foot or meter (rule 8). That exactly a fifth is
+  kept, and the reason that's printed, are only tested.
+- Without `gravel`, no option is sunk. That the report is then as it was is only tested (rule 12).
 - The flows through the pipes and over the road are never negative, and add up to the whole but for
   rounding. At the headwater that the pipes need, the road can take its part. With a hair less in
   the pipes, within a ten-billionth, it couldn't take the rest, unless the road is so drowned that the
   pipes get their least share, a billionth (rule 6).
 - A site is never designed if a field is beyond the survey, if the road is at or below the stream's
-  bed at either end, if every pipe is too deep, or if it's in meters with a weir coefficient above 2.
-  That check refuses no other site (rule 7).
+  bed at either end, if every pipe is too deep and gravel isn't required, if it has gravel and its
+  beds are found to differ by the length or more, or if it's in meters with a weir coefficient above
+  2. That check refuses no other site (rule 7). Comparing the beds with the length is only tested.
 
 The proofs don't show that every run ends, or that none stops with a panic.
 
@@ -118,4 +149,4 @@ that's too high.
 - That the reported headwater is the level that the road's flow needs, to 0.001, on generated
   crossings.
 - The report's text and the exit codes. On generated sites, the printed report is read back and
-  checked against rules 1 to 4, 8 and 9, and its flows are added up.
+  checked against rules 1 to 4, 8, 9 and 11, and its flows are added up.
