@@ -65,6 +65,25 @@ pub fn Assessment.is_acceptable(self) -> Bool {
   @passes_fish and not @loses_gravel and @fields_lost == 0
 }
 
+// Whether water crosses the road in a design flood.
+pub fn Assessment.is_overtopped(self, site: Site) -> Bool {
+  for at, flood in site.floods {
+    if not flood.check_only and @floods[at].passage.over_road > 0.0 { return true }
+  }
+
+  false
+}
+
+// The highest headwater in the design floods.
+pub fn Assessment.top_headwater(self, site: Site) -> F64 {
+  var top = -F64.infinity()
+  for at, flood in site.floods {
+    if not flood.check_only { top = max(top, @floods[at].passage.headwater.level) }
+  }
+
+  top
+}
+
 // `overfull_sections` are those upstream where the water is above an end of the survey.
 pub type FloodResult {
   pub readonly passage: Passage,

@@ -38,6 +38,12 @@ fn recommendation(site: Site, design: Design) -> Text {
     }
   )
 
+  text + flood_notes(site, chosen)
+}
+
+// What each flood still does to an option that's recommended.
+fn flood_notes(site: Site, chosen: Assessment) -> Text {
+  var text = ""
   for at, flood in site.floods {
     outcome = chosen.floods[at]
     if outcome.passage.over_road > 0.0 {
@@ -83,12 +89,10 @@ fn ranking(site: Site, design: Design) -> Text {
     ],
   ]
   for at, option in design.options {
-    var headwater = -F64.infinity(), speed = 0.0, is_overtopped = false
+    var speed = 0.0
     for flood_at, outcome in option.floods {
       if site.floods[flood_at].check_only { continue }
-      headwater = max(headwater, outcome.passage.headwater.level)
       speed = max(speed, outcome.passage.profile.outlet().speed)
-      if outcome.passage.over_road > 0.0 { is_overtopped = true }
     }
 
     lost = lost_fields(site, option.floods).map(field => Text(site.fields[field].name))
@@ -96,9 +100,9 @@ fn ranking(site: Site, design: Design) -> Text {
       "{at + 1}",
       title(site, option),
       number(F64(option.area)),
-      number(headwater),
+      number(option.top_headwater(site)),
       number(speed),
-      if is_overtopped { "overtopped" } else { "dry" },
+      if option.is_overtopped(site) { "overtopped" } else { "dry" },
       if option.passes_fish { "pass" } else { "blocked" },
       if option.layout.sunk is none { "none" } else { gravel_verdict(option.loses_gravel) },
       if lost.is_empty() { "none" } else { lost.join(", ") },
