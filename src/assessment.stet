@@ -65,6 +65,11 @@ pub fn Assessment.is_acceptable(self) -> Bool {
   @passes_fish and not @loses_gravel and @fields_lost == 0
 }
 
+// If the tailwater drowns the road, a trickle can stand above it and still send nothing across.
+pub fn Assessment.keeps_road_dry(self, site: Site) -> Bool {
+  not @is_overtopped(site) and @top_headwater(site) <= F64(site.road.elevation)
+}
+
 // Whether water crosses the road in a design flood.
 pub fn Assessment.is_overtopped(self, site: Site) -> Bool {
   for at, flood in site.floods {

@@ -14,6 +14,12 @@ pub fn Design.recommended(self) -> read Assessment? {
   if best.is_acceptable() { best } else { none }
 }
 
+// The position of the option that's recommended for a dry road. It has to do all that any
+// recommended option does, and those that do are ranked by size.
+pub fn Design.find_for_dry_road(self, site: Site) -> Int? {
+  @options.find_where(option => option.is_acceptable() and option.keeps_road_dry(site))
+}
+
 spec fn meets_needs(site: Site, option: Assessment) -> Bool {
   lets_fish_pass(site, option.low_flows)
     and spares_fields(site, option.floods)

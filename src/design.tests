@@ -145,6 +145,70 @@ test "a field beside the pond behind the road is flooded, though the stream narr
   expect choice(site) == Layout { pipe: 4, count: 1 }
 }
 
+fn dry_choice(site: Site) -> Layout? {
+  design = Design(site)
+  design.options[try design.find_for_dry_road(site)].layout
+}
+
+// The example, with nothing but its road to rule an option out.
+fn only_a_road() -> Site {
+  var site = sites.parse(example_file)
+  site.fields = []
+  site.fish.min_depth = 0.0
+  site.fish.max_speed = 100.0
+  site
+}
+
+test "a dry road takes a larger option, which only has to be dry in the design floods" {
+  var site = only_a_road()
+  if each(false, true) { site.floods = site.floods.reversed() }
+  expect choice(site) == Layout { pipe: 0, count: 1 }
+  expect dry_choice(site) == Layout { pipe: 0, count: 2 }
+
+  site.floods = site.floods.map(flood => sites.Flood { ..flood, check_only: false })
+  expect dry_choice(site) == Layout { pipe: 1, count: 3 }
+}
+
+test "a dry option is passed over if it floods a field or blocks fish" {
+  var site = only_a_road()
+  site.fields = sites.parse(example_file).fields
+  expect dry_choice(site) == Layout { pipe: 2, count: 1 }
+
+  site.fish.max_speed = 3.0
+  expect dry_choice(site) == Layout { pipe: 0, count: 3 }
+
+  site.fish.min_depth = 2.0
+  expect dry_choice(site) is none
+}
+
+test "a dry option is passed over if it loses its gravel" {
+  var site = only_a_road()
+  site.catalog = [site.catalog[4]]
+  (max_speed, count) = each((9.0, 1), (6.0, 2), (3.0, 0))
+  site.gravel = Gravel { percents: [10], roughness: 0.04, max_speed, required: true }
+  expect Design(site).options.all(option => option.keeps_road_dry(site))
+  expect (dry_choice(site)?.count else 0) == count
+}
+
+test "for a dry road too, a tie goes to fewer pipes, the catalog's order, and then bare" {
+  var site = only_a_road()
+  site.catalog = [box_pipe(3, 4), box_pipe(6, 4), box_pipe(8, 3)]
+  site.gravel = Gravel { percents: [10], roughness: 0.04, max_speed: 100.0 }
+  expect choice(site) == Layout { pipe: 0, count: 1 }
+  expect dry_choice(site) == Layout { pipe: 1, count: 1 }
+}
+
+test "a road that's under still water isn't dry, though none crosses it" {
+  // A sill downstream holds the water at 108, and the road is at 107.
+  var site = only_a_road()
+  site.stream = Stream { ..site.stream, downstream: [valley(0.0, 100.0), valley(150.0, 108.0)] }
+  site.floods = [sites.Flood { name: "seep", flow: 1e-6 }]
+  smallest = Design(site).options[0]
+  expect smallest.is_acceptable() and not smallest.is_overtopped(site)
+  expect smallest.top_headwater(site).is_near(108.0, 0.01)
+  expect dry_choice(site) is none
+}
+
 type Percent = Int where 0 <= it <= 100
 
 // A site in a valley, which a test can lay out in either system of units.
