@@ -1,4 +1,4 @@
-// culvert [--profiles] SITE
+// culvert [--profiles] [--dry-road] SITE
 //
 // Reads a site file, and prints the report. Only this module uses ports.
 import cli
@@ -13,6 +13,7 @@ import ./site as sites
 data Options {
   site: cli.FileOrDash,  // the site's JSON file, or - for standard input
   profiles: Bool,        // also print the water profile along each pipe
+  dry_road: Bool,        // also recommend the smallest that keeps the road dry in the design floods
 }
 
 Options is cli.Cli { site as "SITE" }
@@ -36,7 +37,7 @@ fn main() -> u8 {
 
   design = Design(site)
   io.with_stdout(add => {
-    add(report.summary(site, design))
+    add(report.summary(site, design, options.dry_road))
     for at, option in design.options {
       add(report.details(site, option, at + 1))
       if options.profiles { add(report.profiles(site, option)) }

@@ -1,5 +1,5 @@
 // These tests run the real main on a simulated machine.
-import server/scenarios { CommandResult, run_command, start_command }
+import server/scenarios { CommandResult, run_command, start_command, write_file }
 import ./fixtures { example_file, example_with }
 
 fn with_tool(scene: fn()) {
@@ -121,6 +121,26 @@ test "--profiles follows a sunk option's gravel, and measures depths from it" wi
   with_tool(() => {
     expect run_command("--profiles -", input: case_file("sunk-under-low-lane.json")).stdout
       .contains(full_box)
+  })
+}
+
+fn expect_dry_road_report(name: Str, exit_code: u8 = 0) {
+  write_file("case.json", case_file("{name}.json"))
+  expect run_command("--dry-road case.json")
+    == CommandResult { exit_code, stdout: case_file("{name}.dry-road.txt") }
+}
+
+test "--dry-road also recommends the smallest option that keeps the road dry" with scenarios {
+  with_tool(() => expect_dry_road_report("twin-drains"))
+}
+
+test "if no option keeps the road dry, --dry-road says so, and still exits with 0" with scenarios {
+  with_tool(() => expect_dry_road_report("low-lane"))
+}
+
+test "--help describes --dry-road" with scenarios {
+  with_tool(() => {
+    expect run_command("--help").stdout.contains("--dry-road  also recommend the smallest")
   })
 }
 

@@ -9,14 +9,15 @@ import ./layout { is_too_tall, most_that_fit, sinkings }
 import ./pipe { Pipe }
 import ./site { Site }
 
-// The recommendation and the ranking.
-pub fn summary(site: Site, design: Design) -> Text {
+// The recommendation and the ranking. `dry_road` adds the recommendation for a dry road.
+pub fn summary(site: Site, design: Design, dry_road: Bool = false) -> Text {
   length = site.units.length
   var text = "{site.name}\n"
   text.add(
     "Levels and lengths are in {length}, flows in {site.units.flow}, speeds in {length}/s.\n"
   )
   text.add("\n{recommendation(site, design)}")
+  if dry_road { text.add("\n{dry_road_recommendation(site, design)}") }
   if not design.options.is_empty() { text.add("\n{ranking(site, design)}") }
 
   left_out = pipes_left_out(site)
@@ -39,6 +40,15 @@ fn recommendation(site: Site, design: Design) -> Text {
   )
 
   text + flood_notes(site, chosen)
+}
+
+fn dry_road_recommendation(site: Site, design: Design) -> Text {
+  at = design.find_for_dry_road(site) else return "No recommendation for a dry road.\n"
+  chosen = design.options[at]
+  freeboard = F64(site.road.elevation) - chosen.top_headwater(site)
+  "Recommended for a dry road: {title(site, chosen)}\n"
+    + "It's ranked {at + 1}, and its headwater stays {number(freeboard)} below the road.\n"
+    + flood_notes(site, chosen)
 }
 
 // What each flood still does to an option that's recommended.
