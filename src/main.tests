@@ -138,6 +138,35 @@ test "if no option keeps the road dry, --dry-road says so, and still exits with 
   with_tool(() => expect_dry_road_report("low-lane"))
 }
 
+test "a sunk pipe can keep the road dry, and a check flood may still cross it" with scenarios {
+  with_tool(() => expect_dry_road_report("orchard-track"))
+}
+
+test "the dry road's paragraph is printed in full for the same option" with scenarios {
+  required =
+    case_file("steep-brook.json").replace(`"max_speed": 8`, `"max_speed": 8, "required": true`)
+  with_tool(() => {
+    expect_dry_road_report("dairy-lane")
+    expect run_command("--dry-road -", input: required)
+      == CommandResult { stdout: case_file("steep-brook-required.dry-road.txt") }
+  })
+}
+
+test "if nothing is recommended or nothing fits, there's none for a dry road either"
+    with scenarios {
+  name = each("ford-lane", "shallow-lane")
+  with_tool(() => expect_dry_road_report(name, 1))
+}
+
+test "with --dry-road, a mistake in the site file is refused as it is without" with scenarios {
+  site = case_file("twin-drains.json").replace("104.7", "99")
+  with_tool(() => {
+    run = run_command("--dry-road -", input: site)
+    expect run.exit_code == 2 and run.stdout == "" and run.stderr.contains("road.elevation")
+    expect run == run_command("-", input: site)
+  })
+}
+
 test "--help describes --dry-road" with scenarios {
   with_tool(() => {
     expect run_command("--help").stdout.contains("--dry-road  also recommend the smallest")
