@@ -167,6 +167,20 @@ test "with --dry-road, a mistake in the site file is refused as it is without" w
   })
 }
 
+test "--dry-road only adds its paragraph, on either side of --profiles" with scenarios {
+  name = each("twin-drains", "low-lane", "ford-lane")
+  paragraph = case_file("{name}.dry-road.txt").split_text("\n\n").map(part => Text(part))[2]
+  site = case_file("{name}.json")
+  with_tool(() => {
+    plain = run_command("--profiles -", input: site)
+    stdout = plain.stdout.replace("\nOptions, each", "\n{paragraph}\n\nOptions, each")
+    expect stdout != plain.stdout and stdout.contains("\nProfile in")
+    for args in ["--dry-road --profiles -", "--profiles --dry-road -"] {
+      expect run_command(args, input: site) == CommandResult { ..plain, stdout }
+    }
+  })
+}
+
 test "--help describes --dry-road" with scenarios {
   with_tool(() => {
     expect run_command("--help").stdout.contains("--dry-road  also recommend the smallest")

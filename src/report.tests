@@ -208,6 +208,49 @@ test "gravel that washes out in a design flood is never recommended, and the sma
   }
 }
 
+// This too reads nothing but the report's text.
+test "the dry road's paragraph names the smallest dry option that will do, and is all that's added" (
+  variation: Variation,
+  percent: Percent,
+  limit: Tenths,
+  other_flood: Tenths,
+) {
+  var site = variation.site()
+  site.floods += [sites.Flood { name: "other", flow: 100.0 + 5.0 * F64(other_flood) }]
+  site.gravel = Gravel { percents: [percent], roughness: 0.04, max_speed: 5.0 + F64(limit) / 2.0 }
+  site.fish.min_depth = 0.2
+  design = Design(site)
+  var paragraphs = summary(site, design, dry_road: true).split_text("\n\n").map(part => Text(part))
+  added = paragraphs.remove(2)
+  front = paragraphs.join("\n\n")
+  expect front == summary(site, design)
+
+  will_do = rows_under("Rank", front).filter(row => {
+    row.last_items(4).join(" ") is "dry pass none none" | "dry pass stays none"
+  })
+
+  smallest = will_do.min_by(row => value_of(row[row.size - 7])) else {
+    expect added == "No recommendation for a dry road."
+    return
+  }
+
+  lines = added.lines()
+  expect lines[0] == "Recommended for a dry road: {smallest[1..smallest.size - 7].join(" ")}"
+  expect lines[1].starts_with("It's ranked {smallest[0]}, and its headwater stays ")
+  freeboard = value_of(lines[1].words().list()[7])
+  headwater = value_of(smallest[smallest.size - 6])
+  expect freeboard >= 0.0 and (headwater + freeboard).is_near(F64(site.road.elevation), 0.0101)
+  expect lines[2..].all(line => line.starts_with("In the 100-year flood, "))
+}
+
+test "the distance below the road is rounded last" {
+  // The headwater is 105.019, so rounding it first would give 1.98.
+  site = sites.parse(example_with(`"elevation": 107`, `"elevation": 107.0049`))
+  design = Design(site)
+  expect number(design.options[0].top_headwater(site), 3) == "105.019"
+  expect dry_road_recommendation(site, design).contains("stays 1.99 below the road.\n")
+}
+
 type Few = Int where 0 <= it <= 6
 type Hair = Int where -1 <= it <= 1
 

@@ -55,3 +55,8 @@ grep -q '^Recommended: ' report
 [ "$(grep -c '^[0-9]*\. [1-4] x P[0-9]*$' report)" = 208 ]
 [ "$(grep -c '^[0-9]*\. [1-4] x P[0-9]* sunk 30%$' report)" = 240 ]
 if grep -q 'NaN\|Infinity' report; then exit 1; fi
+
+# --dry-road adds its paragraph, and nothing else.
+"$PROGRAM" --profiles --dry-road gravel.json > dry
+grep -q '^Recommended for a dry road: ' dry
+sed '/^Recommended for a dry road: /,/^$/d' dry | cmp - report
