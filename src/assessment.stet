@@ -57,36 +57,13 @@ pub data Assessment {
   floods: List<FloodResult>,
   low_flows: List<LowFlowResult>,
   passes_fish: Bool,
-  loses_gravel: Bool,  // Whether it washes out in a design flood.
-  fields_lost: Size,   // How many are flooded in a design flood.
+  loses_gravel: Bool,    // Whether it washes out in a design flood.
+  fields_lost: Size,     // How many are flooded in a design flood.
+  keeps_road_dry: Bool,  // In every design flood.
 }
 
 pub fn Assessment.is_acceptable(self) -> Bool {
   @passes_fish and not @loses_gravel and @fields_lost == 0
-}
-
-// If the tailwater drowns the road, a trickle can stand above it and still send nothing across.
-pub fn Assessment.keeps_road_dry(self, site: Site) -> Bool {
-  not @is_overtopped(site) and @top_headwater(site) <= F64(site.road.elevation)
-}
-
-// Whether water crosses the road in a design flood.
-pub fn Assessment.is_overtopped(self, site: Site) -> Bool {
-  for at, flood in site.floods {
-    if not flood.check_only and @floods[at].passage.over_road > 0.0 { return true }
-  }
-
-  false
-}
-
-// The highest headwater in the design floods.
-pub fn Assessment.top_headwater(self, site: Site) -> F64 {
-  var top = -F64.infinity()
-  for at, flood in site.floods {
-    if not flood.check_only { top = max(top, @floods[at].passage.headwater.level) }
-  }
-
-  top
 }
 
 // `overfull_sections` are those upstream where the water is above an end of the survey.
@@ -137,6 +114,15 @@ spec fn stays_dry(site: Site, floods: [FloodResult], field: Int) -> Bool {
 // In every design flood, the water is no higher than any field.
 pub spec fn spares_fields(site: Site, floods: [FloodResult]) -> Bool {
   covers(site, floods) and every field in 0..site.fields.size { stays_dry(site, floods, field) }
+}
+
+// In every design flood, no water crosses the road, and the headwater is no higher than the road.
+pub spec fn spares_road(site: Site, floods: [FloodResult]) -> Bool {
+  covers(site, floods) and every at, flood in site.floods {
+    passage = floods[at].passage
+    flood.check_only
+      or (not (passage.over_road > 0.0) and passage.headwater.level <= F64(site.road.elevation))
+  }
 }
 
 // The positions of the fields that don't stay dry, each once.
@@ -200,6 +186,7 @@ pub fn assess(site: Site, conditions: Conditions, layout: Layout) -> Assessment 
   claim (result.fields_lost == 0) == spares_fields(site, result.floods)
   claim result.fields_lost == flooded_fields(site, result.floods).size
   claim loses_fields_below_pond(site, result.floods)
+  claim result.keeps_road_dry == spares_road(site, result.floods)
 
   pipe = site.catalog[layout.pipe]
   conduit = layout.conduit(site)
@@ -221,6 +208,7 @@ pub fn assess(site: Site, conditions: Conditions, layout: Layout) -> Assessment 
     ),
     loses_gravel: loses_gravel(site, layout, floods),
     fields_lost: lost_fields(site, floods).size,
+    keeps_road_dry: keeps_road_dry(site, floods),
     floods,
     low_flows,
   }
@@ -306,4 +294,55 @@ fn is_lost(site: Site, floods: [FloodResult], field: Int) -> Bool {
   }
 
   false
+}
+
+// If the tailwater drowns the road, a trickle can stand above it and still send nothing across.
+fn keeps_road_dry(site: Site, floods: [FloodResult]) -> Bool {
+  claim if covers(site, floods) { result == spares_road(site, floods) }
+
+  not is_overtopped(site, floods) and top_headwater(site, floods) <= F64(site.road.elevation)
+}
+
+// Whether water crosses the road in a design flood.
+pub fn is_overtopped(site: Site, floods: [FloodResult]) -> Bool {
+  claim if covers(site, floods) {
+    result != every at, flood in site.floods {
+      flood.check_only or not (floods[at].passage.over_road > 0.0)
+    }
+  }
+
+  for at, flood in site.floods {
+    if not flood.check_only and floods[at].passage.over_road > 0.0 { return true }
+  }
+
+  false
+}
+
+// The highest headwater in the design floods.
+pub fn top_headwater(site: Site, floods: [FloodResult]) -> F64 {
+  claim if covers(site, floods) {
+    every at, flood in site.floods {
+      flood.check_only or floods[at].passage.headwater.level <= result
+    }
+  }
+
+  claim if covers(site, floods) {
+    any at in 0..site.floods.size {
+      not site.floods[at].check_only and floods[at].passage.headwater.level == result
+    }
+  }
+
+  var top = -F64.infinity()
+  for at, flood in site.floods {
+    invariant if covers(site, floods) {
+      (top == -F64.infinity() and every done in 0..at { site.floods[done].check_only })
+        or any done in 0..at {
+          not site.floods[done].check_only and floods[done].passage.headwater.level == top
+        }
+    }
+
+    if not flood.check_only { top = max(top, floods[at].passage.headwater.level) }
+  }
+
+  top
 }

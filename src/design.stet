@@ -1,7 +1,7 @@
 // Ranks every option for a site, and picks the one to recommend.
 import ./assessment {
   Assessment, Conditions, assess, flooded_fields, has_own_numbers, keeps_gravel, lets_fish_pass,
-  loses_fields_below_pond, spares_fields,
+  loses_fields_below_pond, spares_fields, spares_road,
 }
 import ./layout { Layout, all_that_fit, is_listed_before, is_tried_and_fits }
 import ./site { Site }
@@ -16,8 +16,8 @@ pub fn Design.recommended(self) -> read Assessment? {
 
 // The position of the option that's recommended for a dry road. It has to do all that any
 // recommended option does, and those that do are ranked by size.
-pub fn Design.find_for_dry_road(self, site: Site) -> Int? {
-  @options.find_where(option => option.is_acceptable() and option.keeps_road_dry(site))
+pub fn Design.find_for_dry_road(self) -> Int? {
+  @options.find_where(option => option.is_acceptable() and option.keeps_road_dry)
 }
 
 spec fn meets_needs(site: Site, option: Assessment) -> Bool {
@@ -97,6 +97,20 @@ pub fn Design.new(site: Site) -> Design {
   claim every option in result.options {
     if meets_needs(site, option) {
       result.recommended() is some(chosen) and chosen.area <= option.area
+    }
+  }
+
+  // What's recommended for a dry road does all that too, and has no water over the road.
+  claim if result.find_for_dry_road() is some(at) {
+    meets_needs(site, result.options[at]) and spares_road(site, result.options[at].floods)
+  }
+
+  // If any option would do for a dry road, one is recommended. It's no larger, and ranks no lower.
+  claim every at, option in result.options {
+    if meets_needs(site, option) and spares_road(site, option.floods) {
+      result.find_for_dry_road() is some(chosen)
+        and chosen <= at
+        and result.options[chosen].area <= option.area
     }
   }
 

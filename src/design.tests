@@ -147,7 +147,7 @@ test "a field beside the pond behind the road is flooded, though the stream narr
 
 fn dry_choice(site: Site) -> Layout? {
   design = Design(site)
-  design.options[try design.find_for_dry_road(site)].layout
+  design.options[try design.find_for_dry_road()].layout
 }
 
 // The example, with nothing but its road to rule an option out.
@@ -186,7 +186,7 @@ test "a dry option is passed over if it loses its gravel" {
   site.catalog = [site.catalog[4]]
   (max_speed, count) = each((9.0, 1), (6.0, 2), (3.0, 0))
   site.gravel = Gravel { percents: [10], roughness: 0.04, max_speed, required: true }
-  expect Design(site).options.all(option => option.keeps_road_dry(site))
+  expect Design(site).options.all(option => option.keeps_road_dry)
   expect (dry_choice(site)?.count else 0) == count
 }
 
@@ -204,8 +204,8 @@ test "a road that's under still water isn't dry, though none crosses it" {
   site.stream = Stream { ..site.stream, downstream: [valley(0.0, 100.0), valley(150.0, 108.0)] }
   site.floods = [sites.Flood { name: "seep", flow: 1e-6 }]
   smallest = Design(site).options[0]
-  expect smallest.is_acceptable() and not smallest.is_overtopped(site)
-  expect smallest.top_headwater(site).is_near(108.0, 0.01)
+  expect smallest.is_acceptable() and not assessment.is_overtopped(site, smallest.floods)
+  expect assessment.top_headwater(site, smallest.floods).is_near(108.0, 0.01)
   expect dry_choice(site) is none
 }
 

@@ -1,6 +1,6 @@
 // The report's text.
 import unicode { Align }
-import ./assessment { Assessment, lost_fields }
+import ./assessment { Assessment, is_overtopped, lost_fields, top_headwater }
 import ./conduit { Conduit }
 import ./crossing { Passage }
 import ./design { Design }
@@ -43,9 +43,9 @@ fn recommendation(site: Site, design: Design) -> Text {
 }
 
 fn dry_road_recommendation(site: Site, design: Design) -> Text {
-  at = design.find_for_dry_road(site) else return "No recommendation for a dry road.\n"
+  at = design.find_for_dry_road() else return "No recommendation for a dry road.\n"
   chosen = design.options[at]
-  freeboard = F64(site.road.elevation) - chosen.top_headwater(site)
+  freeboard = F64(site.road.elevation) - top_headwater(site, chosen.floods)
   "Recommended for a dry road: {title(site, chosen)}\n"
     + "It's ranked {at + 1}, and its headwater stays {number(freeboard)} below the road.\n"
     + flood_notes(site, chosen)
@@ -110,9 +110,9 @@ fn ranking(site: Site, design: Design) -> Text {
       "{at + 1}",
       title(site, option),
       number(F64(option.area)),
-      number(option.top_headwater(site)),
+      number(top_headwater(site, option.floods)),
       number(speed),
-      if option.is_overtopped(site) { "overtopped" } else { "dry" },
+      if is_overtopped(site, option.floods) { "overtopped" } else { "dry" },
       if option.passes_fish { "pass" } else { "blocked" },
       if option.layout.sunk is none { "none" } else { gravel_verdict(option.loses_gravel) },
       if lost.is_empty() { "none" } else { lost.join(", ") },

@@ -247,7 +247,7 @@ test "the distance below the road is rounded last" {
   // The headwater is 105.019, so rounding it first would give 1.98.
   site = sites.parse(example_with(`"elevation": 107`, `"elevation": 107.0049`))
   design = Design(site)
-  expect number(design.options[0].top_headwater(site), 3) == "105.019"
+  expect number(top_headwater(site, design.options[0].floods), 3) == "105.019"
   expect dry_road_recommendation(site, design).contains("stays 1.99 below the road.\n")
 }
 
