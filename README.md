@@ -8,6 +8,7 @@ with it are ranked with the bare ones.
     stet build -o tmp/culvert
     tmp/culvert examples/miller-lane.json
     tmp/culvert --profiles examples/miller-lane.json    # also prints the water along each pipe
+    tmp/culvert --dry-road examples/miller-lane.json    # also says what would keep the road dry
 
 It exits with 0 if it recommends an option, 1 if none will do, 2 for a mistake in the site file or
 the command line, and 3 if the report couldn't be written (141 if its reader went away). Give `-` to
@@ -23,6 +24,20 @@ option at every flow:
 
 `Inlet` and `Outlet` are the levels behind the road that each end of the pipes needs, and the higher
 one governs. Below that come the water level at each field, and what fish meet at each low flow.
+
+## A dry road
+
+The recommended option may let a design flood run over the road. With `--dry-road`, a second
+paragraph recommends the smallest option, bare or sunk, that doesn't:
+
+    Recommended for a dry road: 1 x 1200 mm concrete sunk 20%
+    It's ranked 2, and its headwater stays 0.24 below the road.
+    In the 100-year flood, water crosses the road.
+
+That option must still spare the fields, let fish pass and keep its gravel, so a smaller one that the
+ranking shows as `dry` may be passed over. A check flood may cross the road. The distance is from the
+road down to the option's highest headwater in the design floods. If no option will do, the paragraph
+is `No recommendation for a dry road.` The rest of the report and the exit code don't change.
 
 ## The site file
 
@@ -107,6 +122,9 @@ true levels, depths, speeds and areas is only tested.
 - If it's sunk, no design flood is faster than the gravel's `max_speed` at any point of its profile
   (rule 11).
 - If any option does all that, one is recommended, and no such option has less area (rule 3).
+- The option that's recommended for a dry road does all that too, and in no design flood does water
+  cross the road or the headwater stand above it. If any option does both, one is recommended, and
+  no such option has less area or ranks higher (rule 13).
 - An option's area, levels and profiles come from its own pipe and count, at each of the site's
   flows, with the tailwater of that same flow. A low flow has the tailwater that's meant for fish. A
   field's level is the backwater from that flood's headwater, at that field's distance, or that
@@ -149,4 +167,5 @@ that's too high.
 - That the reported headwater is the level that the road's flow needs, to 0.001, on generated
   crossings.
 - The report's text and the exit codes. On generated sites, the printed report is read back and
-  checked against rules 1 to 4, 8, 9 and 11, and its flows are added up.
+  checked against rules 1 to 4, 8, 9, 11 and 13, and its flows are added up.
+- The rank and the distance that `--dry-road` prints, and that it only adds its paragraph (rule 14).
