@@ -114,44 +114,56 @@ In a design flood that rules the option out, and in a check flood it's only repo
 ## What's proved, and what's tested
 
 The proofs are about which numbers are used and what's decided from them. That the formulas give the
-true levels, depths, speeds and areas is only tested.
+true levels, depths, speeds and areas is only tested, and so is finding the stream's bed. Below, the
+*bed* is the lowest ground in the section at that end of the pipes, even if that's a ditch outside
+the banks. [REVIEWS.md](REVIEWS.md) has sites where a level or the bed is known to be wrong.
 
 **Proved,** for every run that ends with a design. The rules are numbered as in [NOTES.md](NOTES.md).
+
+*What's recommended*
 - The recommended option meets the fish limits at every low flow, at each point of its profile and
-  in the drop at each end, and no design flood puts the water above a field (rules 1, 2 and 9).
+  in the drop at each end. No design flood puts the water above a field (rules 1, 2 and 9).
 - If it's sunk, no design flood is faster than the gravel's `max_speed` at any point of its profile
   (rule 11).
 - If any option does all that, one is recommended, and no such option has less area (rule 3).
-- The option that's recommended for a dry road does all that too, and in no design flood does water
-  cross the road or the headwater stand above it. If any option does both, one is recommended, and
-  no such option has less area or ranks higher (rule 13).
-- An option's area, levels and profiles come from its own pipe and count, at each of the site's
-  flows, with the tailwater of that same flow. A low flow has the tailwater that's meant for fish. A
-  field's level is the backwater from that flood's headwater, at that field's distance, or that
-  headwater if it's higher.
-- A bare pipe's water runs on the trench's inverts, and a sunk pipe's on the stream's bed at both
-  ends. The gravel's depth and slope are only tested.
-- A field that's lower than the headwater of a design flood is never counted as spared (rule 10).
+- The option that's recommended for a dry road does all that too. In no design flood does water cross
+  the road, or the headwater stand above it. If there's any such option, one is recommended, and no
+  such option has less area or ranks higher (rule 13).
 - The ranking goes by fish, then washing out in a design flood, the number of flooded fields, area,
   the number of pipes, the catalog's order, and last bare before sunk and the lower percent.
-- The headwater is the higher of the inlet and outlet levels, and the control that's recorded is the
-  one with that level (rule 4).
+
+*Which options are tried*
 - Every option is a whole number of one catalog pipe that fits the trench's width and has its cover
   under the road. It's sunk by one of your percents, or else it's bare and gravel isn't required.
   Every such number up to `max_pipes` is an option, once, unless the pipe is bare and too deep
   (rule 5). That a sunk pipe's exact fit is kept is only tested.
-- No bare option has more than a fifth of its rise below the bed, and a pipe is only left out as too
-  deep if it has, both to within a billionth of a foot or meter (rule 8). That exactly a fifth is
-  kept, and the reason that's printed, are only tested.
-- Without `gravel`, no option is sunk. That the report is then as it was is only tested (rule 12).
-- The flows through the pipes and over the road are never negative, and add up to the whole but for
-  rounding. At the headwater that the pipes need, the road can take its part. With a hair less in
-  the pipes, within a ten-billionth, it couldn't take the rest, unless the road is so drowned that the
-  pipes get their least share, a billionth (rule 6).
-- A site is never designed if a field is beyond the survey, if the road is at or below the stream's
-  bed at either end, if every pipe is too deep and gravel isn't required, if it has gravel and its
-  beds are found to differ by the length or more, or if it's in meters with a weir coefficient above
-  2. That check refuses no other site (rule 7). Comparing the beds with the length is only tested.
+- No bare option has more than a fifth of its rise below the bed, and only a pipe that has more is
+  left out as too deep (rule 8). That exactly a fifth is kept is only tested.
+- Without `gravel`, no option is sunk. That its report is the same as before pipes could be sunk is
+  only tested (rule 12).
+
+*The water*
+- An option's area, levels and profiles come from its own pipe and count, at each of the site's
+  flows, with the tailwater of that same flow. At a low flow, that's the tailwater for fish, which
+  can be shallower in a steep stream.
+- A bare pipe's water runs on the trench's inverts, and a sunk pipe's on the bed at both ends. The
+  gravel's depth and slope are only tested.
+- The headwater is the higher of the inlet and outlet levels, and the end with that level is the one
+  that governs (rule 4).
+- A field's level is that flood's backwater at the field, or its headwater if that's higher. So a
+  field that's lower than the headwater of a design flood is never counted as spared (rule 10).
+- The flows through the pipes and over the road are never negative, and add up to the whole flow. If
+  any crosses the road, the pipes get just enough to raise the water to where the road can take the
+  rest (rule 6). That the reported headwater is that same level is only tested.
+
+*Which sites are refused* (rule 7)
+- A site is never designed if:
+  - a field is beyond the survey,
+  - the road is at or below the bed at either end,
+  - every pipe is too deep, and gravel isn't required,
+  - it's in meters, with a weir coefficient above 2, or
+  - it has gravel, and the beds differ by the length or more. Comparing those is only tested.
+- These checks refuse no other site.
 
 The proofs don't show that every run ends, or that none stops with a panic.
 
