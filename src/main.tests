@@ -42,6 +42,23 @@ test "inverts that are typed 2 ft too low are refused" with scenarios {
   })
 }
 
+test "inverts below the channel's bed are refused, though a ditch is as low" with scenarios {
+  site = example_with("99.8", "98.4")
+    .replace("99.6", "98.2")
+    .replace("[30, 103.6]", "[30, 103.6], [40, 103.5], [45, 98.5], [50, 103.3]")
+    .replace("[40, 104.4]", "[40, 104.4], [60, 104], [65, 98.7], [70, 103.8]")
+  with_tool(() => {
+    expect run_command("-", input: site) == CommandResult {
+      exit_code: 2,
+      stderr: "culvert: trench.inlet_invert: puts every pipe too deep below the stream's bed, at 100.2\n",
+    }
+  })
+}
+
+test "a pipe is sunk below the channel's bed, and only floods use the ditch" with scenarios {
+  with_tool(() => expect_report("ditch-lane"))
+}
+
 test "pipes that are too deep are left out, and one that's a fifth below is kept" with scenarios {
   with_tool(() => expect_report("deep-pipes"))
 }
