@@ -3,7 +3,7 @@ import ./fish
 import ./fixtures { box_pipe, example_file, example_with, example_with_gravel, round_pipe, valley }
 import ./gravel { Gravel }
 import ./pipe { Trench }
-import ./quantities { Elevation, Measure }
+import ./quantities { Coordinate, Elevation, Measure }
 import ./section { Section }
 import ./site as sites
 import ./stream { Stream }
@@ -305,6 +305,59 @@ test "a pipe is an option unless more than a fifth of it is below the bed, at an
     expect front.contains("Left out: {pipe.name} is too deep below the stream's bed.\n")
       == is_deep[at]
   }
+}
+
+// A ditch in one of a valley's fields. With no gap, only a wall parts it from the channel.
+data Ditch { is_left: Bool, gap: Few, width: Few, depth: Few }
+
+fn Ditch.dug_in(self, section: Section) -> Section {
+  (at, away) = if @is_left { (2, -1.0) } else { (5, 1.0) }
+  (bank, top) = section.points[at]
+  (near, far) = (bank + away * F64(@gap), bank + away * F64(@gap + @width + 1))
+  bottom = top - F64(@depth)
+  (left, right) = (min(near, far), max(near, far))
+  ditch: List<(Coordinate, Coordinate)> = [
+    (left, top),
+    (left, bottom),
+    (right, bottom),
+    (right, top),
+  ]
+  cut = if @is_left { at } else { at + 1 }
+  Section { ..section, points: section.points[..cut] + ditch + section.points[cut..] }
+}
+
+// What a site's report says that doesn't rest on a flood: a refusal, or else the pipes that are
+// left out, and where each option lies and what fish meet in it.
+fn apart_from_floods(drawn: Site) -> List<Text> {
+  site = sites.parse(json.encode(drawn)) catch mistake { return [mistake.message] }
+  options = Design(site).options.map(option => {
+    title(site, option) + inverts(option.layout.conduit(site)) + fish_table(site, option)
+  })
+
+  [pipes_left_out(site)] + options.sorted()
+}
+
+test "ditches beyond the banks change nothing but the floods" (
+  ditches: [Ditch; 3],
+  burial: Few,
+  road: Few,
+  low_flow: Few,
+) {
+  var site = sites.parse(example_with_gravel())
+  sections = [valley(0.0, 100.2, 3.0), valley(0.0, 100.0, 3.0), valley(50.0, 99.8, 3.0)]
+  site.stream = Stream { slope: 0.004, upstream: sections[..1], downstream: sections[1..] }
+  invert = Elevation.units(100_400_000 - burial * 200_000)
+  site.trench = Trench { ..site.trench, inlet_invert: invert, outlet_invert: invert, max_pipes: 1 }
+  site.road.elevation = Elevation.units(106_000_000 - road * 1_000_000)
+  site.floods = [site.floods[0]]
+  site.fields = []
+  site.fish.low_flows = [2.0.powi(low_flow + 1)]
+  site.catalog = [site.catalog[4]]
+  without = apart_from_floods(site)
+
+  dug = List.filled_by(3, at => ditches[at].dug_in(sections[at]))
+  site.stream = Stream { slope: 0.004, upstream: dug[..1], downstream: dug[1..] }
+  expect apart_from_floods(site) == without
 }
 
 // The stream above the road is a rectangle, whose critical depth has a formula.
