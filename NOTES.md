@@ -44,8 +44,10 @@ None.
 - The fields must be spared in every flood that isn't marked `check_only`.
 - The fish limits are a least depth and a greatest speed anywhere in the pipe, and a greatest drop at
   either end, at each low flow that the user lists.
-- Low ground behind a bank or a levee carries water as soon as the water is higher than it, even if
-  the bank is higher still.
+- In a flood, low ground behind a bank or a levee carries water as soon as the water is higher than
+  it, even if the bank is higher still.
+- Where the ground is upright at a bank's offset, the bank is its top. A crack with no width isn't
+  the bed.
 - A field that's above its survey is accepted.
 - Water that's exactly level with a field spares it, a value that's exactly at a fish limit passes,
   gravel stays at exactly its `max_speed`, and a pipe that exactly fits is kept. Levels and speeds

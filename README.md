@@ -60,6 +60,9 @@ Everything is required unless it's marked optional, and a name that isn't listed
 | `inlet` | The equation's `form` (1 or 2), `k`, `m`, `c`, `y` and `entrance_loss`, from the tables of the FHWA's HDS-5. Add `"mitered": true` for an end that's cut to the slope. |
 | `gravel` | Optional. The `percents` of its rise to sink each pipe by, which are different whole numbers from 10 to 50. The gravel's `roughness`, and the `max_speed` that it can stand. With `"required": true`, bare pipes aren't tried. |
 
+The stream's *bed* is the lowest ground from bank to bank, so a ditch beyond a bank isn't the bed.
+Without `flood_plain`, the banks are the section's ends.
+
 A bare pipe is left out as *too deep* if more than a fifth of its rise is below the stream's bed, at
 either end, and the site is refused if every pipe is, unless gravel is required. A bare pipe that's
 kept counts as clear of sediment, though up to a fifth of its rise may be below the bed.
@@ -90,8 +93,9 @@ In a design flood that rules the option out, and in a check flood it's only repo
   fish, a steep stream below the outlet runs at its shallower normal depth, so no drop is hidden.
   A field between two sections gets a section of its own, whose shape is partway between theirs.
   Water that spreads over a bar or a terrace is taken to carry at least what it did below it.
-  Low ground behind a bank carries water even before the bank is topped, which lowers the levels. So
-  end a section at the top of a bank that holds.
+  In a flood, low ground behind a bank carries water even before the bank is topped, which lowers the
+  levels. So end a section at the top of a bank that holds. At low flows, ground beyond a bank counts
+  as no lower than that bank, so that fish are judged by the channel.
   Friction is only approximate between very unlike sections, so survey closely at a narrows.
 - **A field's level** is the stream's level there or the flood's headwater, whichever is higher, in
   check floods too. The current dips at a narrows, but the slack water on a field doesn't.
@@ -114,9 +118,7 @@ In a design flood that rules the option out, and in a check flood it's only repo
 ## What's proved, and what's tested
 
 The proofs are about which numbers are used and what's decided from them. That the formulas give the
-true levels, depths, speeds and areas is only tested, and so is finding the stream's bed. Below, the
-*bed* is the lowest ground in the section at that end of the pipes, even if that's a ditch outside
-the banks. [REVIEWS.md](REVIEWS.md) has sites where a level or the bed is known to be wrong.
+true levels, depths, speeds and areas is only tested, and so is finding the stream's bed.
 
 **Proved,** for every run that ends with a design. The rules are numbered as in [NOTES.md](NOTES.md).
 

@@ -31,5 +31,5 @@ pub fn Beds.differ_by_less_than(self, length: Dimension) -> Bool {
 }
 
 fn as_written(bed: F64) -> Surveyed {
-  Surveyed.from_float(bed, :half_even) else panic("a bed is one of its section's elevations")
+  Surveyed.from_float(bed, :half_even) else panic("a bed is within its section's elevations")
 }

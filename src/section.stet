@@ -1,5 +1,6 @@
 // A surveyed cross-section of the stream and its flood plain.
 import json { Json }
+import ./outline { Outline }
 import ./quantities { Coordinate, Distance, Roughness }
 import ./units { Units }
 
@@ -23,11 +24,18 @@ pub data FloodPlain { left_bank: Coordinate, right_bank: Coordinate, roughness: 
 
 pub Section is Json
 
+// The lowest ground from bank to bank.
+pub fn Section.bed(self) -> F64 {
+  claim not result.is_nan()
+
+  Outline(self).bed()
+}
+
 // A section, cut up for computing.
 pub type Ground {
-  pub readonly bed: F64,
-  pub readonly brim: F64,  // The elevation of the lower end. Above an end, a wall is assumed.
-  pub readonly peak: F64,  // The elevation of the highest point.
+  pub readonly bottom: F64,  // What depths are measured from. In a ditch, it's below the bed.
+  pub readonly brim: F64,    // The elevation of the lower end. Above an end, a wall is assumed.
+  pub readonly peak: F64,    // The elevation of the highest point.
   zones: List<Zone>,
   units: Units,
 }
@@ -39,48 +47,36 @@ data Zone { roughness: F64, strips: List<Strip>, ledges: List<Ledge> = [] }
 // A height at which the water reaches more ground, and the most that its zone carries up to there.
 data Ledge { height: F64, conveyance: F64 }
 
-// A straight piece of ground, with the heights of its ends above the bed. Between two sections, the
-// strips of each count for only a part, which is their `weight`.
+// A straight piece of ground, with the heights of its ends above the bottom. Between two sections,
+// the strips of each count for only a part, which is their `weight`.
 data Strip { width: F64, low: F64, high: F64, weight: F64 = 1.0 }
 
 // The water in a section. `energy_factor` corrects the velocity head for the zones' unequal speeds.
 pub data Wetted { area: F64, conveyance: F64, energy_factor: F64 }
 
-pub fn Ground.new(section: Section, units: Units) -> Ground {
-  (left, left_top) = section.points[0]
-  (right, right_top) = section.points[section.points.size - 1]
-  plain = section.flood_plain
-    else FloodPlain { left_bank: left, right_bank: right, roughness: section.roughness }
-  bed = section.bed()
+pub fn Ground.new(outline: Outline, units: Units) -> Ground {
+  (points, bottom) = (outline.points(), outline.bottom())
+  (left, right) = (points[0], points[points.size - 1])
   var zones: List<Zone> = [
-    Zone { roughness: plain.roughness, strips: [] },
-    Zone { roughness: section.roughness, strips: [] },
-    Zone { roughness: plain.roughness, strips: [] },
+    Zone { roughness: outline.plain_roughness, strips: [] },
+    Zone { roughness: outline.roughness, strips: [] },
+    Zone { roughness: outline.plain_roughness, strips: [] },
   ]
 
-  for (offset, top) in [(left, left_top), (right, right_top)] {
-    wall = Strip { width: 0.0, low: top - bed, high: F64.infinity() }
-    zones[plain.zone_at(offset)].strips.push(wall)
+  for (offset, top) in [left, right] {
+    wall = Strip { width: 0.0, low: top - bottom, high: F64.infinity() }
+    zones[zone_at(outline, offset)].strips.push(wall)
   }
 
-  for i in 1..section.points.size {
-    var from: (F64, F64) = section.points[i - 1]
-    to: (F64, F64) = section.points[i]
-    for bank in [plain.left_bank, plain.right_bank] {
-      if from.0 < bank < to.0 {
-        on_bank: (F64, F64) = (bank, from.1 + (to.1 - from.1) * (bank - from.0) / (to.0 - from.0))
-        zones[plain.zone_at((from.0 + bank) / 2.0)].strips.push(Strip(from, on_bank, bed))
-        from = on_bank
-      }
-    }
-
-    zones[plain.zone_at((from.0 + to.0) / 2.0)].strips.push(Strip(from, to, bed))
+  for i in 1..points.size {
+    (from, to) = (points[i - 1], points[i])
+    zones[zone_at(outline, (from.0 + to.0) / 2.0)].strips.push(Strip(from, to, bottom))
   }
 
   for edit zone in zones { zone.ledges = zone.find_ledges(units) }
 
-  peak = section.points.map(point => point.1).max() else panic("there are points")
-  Ground { bed, brim: min(left_top, right_top), peak, zones, units }
+  peak = points.map(point => point.1).max() else panic("there are points")
+  Ground { bottom, brim: min(left.1, right.1), peak, zones, units }
 }
 
 // The ground that's this share of the way to the next section. At any depth, each zone's area and
@@ -93,9 +89,9 @@ pub fn Ground.toward(self, next: Ground, share: F64) -> Ground {
 
   for edit zone in zones { zone.ledges = zone.find_ledges(@units) }
 
-  bed = blend(@bed, next.bed, share)
-  peak = bed + max(@peak - @bed, next.peak - next.bed)
-  Ground { bed, brim: blend(@brim, next.brim, share), peak, zones, units: @units }
+  bottom = blend(@bottom, next.bottom, share)
+  peak = bottom + max(@peak - @bottom, next.peak - next.bottom)
+  Ground { bottom, brim: blend(@brim, next.brim, share), peak, zones, units: @units }
 }
 
 pub fn blend(from: F64, to: F64, share: F64) -> F64 { from * (1.0 - share) + to * share }
@@ -104,25 +100,13 @@ fn Zone.weighted(self, weight: F64) -> List<Strip> {
   @strips.map(strip => Strip { ..strip, weight: strip.weight * weight })
 }
 
-// The lowest elevation that can hold water. A crack with no width can't.
-pub fn Section.bed(self) -> F64 {
-  claim not result.is_nan()
-
-  var lowest = F64.infinity()
-  for i in 1..@points.size {
-    (from, to) = (@points[i - 1], @points[i])
-    if to.0 - from.0 > 1e-9 { lowest = min(lowest, min(from.1, to.1)) }
-  }
-
-  lowest
+// Upright ground at a bank is the channel's.
+fn zone_at(outline: Outline, offset: F64) -> Int {
+  if offset < outline.channel[0].0 { 0 } else if offset <= outline.right[0].0 { 1 } else { 2 }
 }
 
-fn FloodPlain.zone_at(self, offset: F64) -> Int {
-  if offset < @left_bank { 0 } else if offset <= @right_bank { 1 } else { 2 }
-}
-
-fn Strip.new(from: (F64, F64), to: (F64, F64), bed: F64) -> Strip {
-  Strip { width: to.0 - from.0, low: min(from.1, to.1) - bed, high: max(from.1, to.1) - bed }
+fn Strip.new(from: (F64, F64), to: (F64, F64), bottom: F64) -> Strip {
+  Strip { width: to.0 - from.0, low: min(from.1, to.1) - bottom, high: max(from.1, to.1) - bottom }
 }
 
 pub fn Ground.wetted(self, depth: F64) -> Wetted {

@@ -2,7 +2,7 @@ import ./fixtures { Terrain }
 
 fn ground(points: Str, more: Str = "") -> Ground {
   text = "\{\"distance\": 0, \"roughness\": 0.03, \"points\": {points}{more}}"
-  Ground(json.decode_strict<Section>(text), :si)
+  Ground(Outline(json.decode_strict<Section>(text)), :si)
 }
 
 const trapezoid = "[[0, 12], [4, 10], [7, 10], [11, 12]]"
@@ -35,7 +35,7 @@ test "each wall starts at the height of its own end" {
 }
 
 test "a crack with no width isn't the bed" {
-  expect ground("[[0, 5], [2, 4], [2, 0], [2, 4], [4, 5]]").bed == 4.0
+  expect ground("[[0, 5], [2, 4], [2, 0], [2, 4], [4, 5]]").bottom == 4.0
 }
 
 test "the flood plain carries its water separately" {
@@ -63,13 +63,13 @@ test "between two rectangles, the bed, the width and the roughness change evenly
     flood_plain: none,
   }
 
-  between = ground("[[0, 5], [2, 5]]").toward(Ground(rough, :si), 0.25)
-  expect between.bed == 6.0
+  between = ground("[[0, 5], [2, 5]]").toward(Ground(Outline(rough), :si), 0.25)
+  expect between.bottom == 6.0
   expect between.wetted(1.0).conveyance.is_near(manning(4.0, 6.0, 0.04), 1e-9)
 }
 
 test "a section is the same all the way to one that's just like it" (terrain: Terrain) {
-  drawn = Ground(terrain.section(), :si)
+  drawn = Ground(Outline(terrain.section()), :si)
   between = drawn.toward(drawn, 0.3)
   for i in 1..=50 {
     (expected, wetted) = (drawn.wetted(F64(i) / 20.0), between.wetted(F64(i) / 20.0))
@@ -79,7 +79,7 @@ test "a section is the same all the way to one that's just like it" (terrain: Te
 }
 
 test "deeper water never carries less" (terrain: Terrain) {
-  drawn = Ground(terrain.section(), :si)
+  drawn = Ground(Outline(terrain.section()), :si)
   var previous = 0.0
   for i in 1..=500 {
     conveyance = drawn.wetted(F64(i) / 200.0).conveyance

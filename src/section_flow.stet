@@ -1,7 +1,8 @@
 // One flow in one cross-section: its energy at each depth, and its critical and normal depths.
+import ./outline { Outline }
 import ./profile { Hydraulics }
 import ./roots
-import ./section { Ground, Section }
+import ./section { Ground }
 import ./units { Units }
 
 pub type SectionFlow {
@@ -16,8 +17,8 @@ pub type SectionFlow {
 // critical depth, and each flood plain can add another.
 data Dip { depth: F64, energy: F64 }
 
-pub fn SectionFlow.new(section: Section, flow: F64, units: Units) -> SectionFlow {
-  flow_over(Ground(section, units), flow, units)
+pub fn SectionFlow.new(outline: Outline, flow: F64, units: Units) -> SectionFlow {
+  flow_over(Ground(outline, units), flow, units)
 }
 
 // The same flow, this share of the way to the next section.
@@ -70,7 +71,7 @@ const sample_ratio = 0.995
 fn SectionFlow.find_dips(self) -> List<Dip> {
   // The critical depth is below the energy at any depth, and the ground has no turns above its
   // peak.
-  var depth = 2.0 * max(@ground.peak - @ground.bed, @energy(@dip_near(1.0, 0.0, F64.infinity())))
+  var depth = 2.0 * max(@ground.peak - @ground.bottom, @energy(@dip_near(1.0, 0.0, F64.infinity())))
   var least = @energy(depth), was_falling = true, dips = List<Dip>()
 
   // Once the mean speed alone takes more energy than the least so far, no dip is left to find.

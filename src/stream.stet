@@ -1,6 +1,7 @@
 // The stream on each side of the road. Below it, the stream sets the level at the outlet. Above it,
 // the stream carries the culvert's backwater up to the fields.
 import json { Json }
+import ./outline { Outline }
 import ./profile { Hydraulics, Point, Waterway }
 import ./section { Section, blend }
 import ./section_flow { SectionFlow }
@@ -36,44 +37,56 @@ pub type Surface { depths: List<F64> }
 // The level at the outlet, and how far from it the sections are that the water stands higher than.
 pub data Tailwater { level: F64, overfull_sections: List<F64> }
 
+// A flood runs in the ditches beyond the banks, but fish are judged by the channel.
+type Season = flood | low
+
+fn Season.water_in(self, section: Section, flow: F64, units: Units) -> SectionFlow {
+  outline = Outline(section)
+  SectionFlow(if self is :low { outline.without_ditches() } else { outline }, flow, units)
+}
+
 pub fn Stream.tailwater(self, flow: F64, units: Units) -> Tailwater {
+  @tailwater_in(:flood, flow, units)
+}
+
+fn Stream.tailwater_in(self, season: Season, flow: F64, units: Units) -> Tailwater {
   stations = @downstream.reversed().map(section => Station {
     distance: -section.distance,
-    water: SectionFlow(section, flow, units),
+    water: season.water_in(section, flow, units),
   })
 
   side = Side { stations }
   farthest = side.stations[0].water
-  surface = side.trace_from(farthest.ground.bed + farthest.normal_depth(@slope))
+  surface = side.trace_from(farthest.ground.bottom + farthest.normal_depth(@slope))
   Tailwater {
     level: side.level_of(side.stations.size - 1, surface),
     overfull_sections: side.overfull(surface),
   }
 }
 
-// The tailwater to judge fish passage by. `tailwater` is never below the critical depth, which is
-// cautious in a flood, but would hide some of the drop into a steep stream. Where nothing backs the
-// water up, this lets it run at its normal depth.
+// The tailwater to judge fish passage by. A traced level is never below the critical depth, which
+// is cautious in a flood, but would hide some of the drop into a steep stream. Where nothing backs
+// the water up, this lets it run at its normal depth.
 pub fn Stream.low_tailwater(self, flow: F64, units: Units) -> Tailwater {
-  tailwater = @tailwater(flow, units)
-  water = SectionFlow(@downstream[0], flow, units)
-  bed = water.ground.bed
+  tailwater = @tailwater_in(:low, flow, units)
+  water = Season.low.water_in(@downstream[0], flow, units)
+  bed = water.ground.bottom
   slope = if @downstream.get(1) is some(next) { (bed - next.bed()) / next.distance } else { @slope }
   if slope <= 0.0 or tailwater.level > bed + water.critical_depth * 1.001 { return tailwater }
   Tailwater { ..tailwater, level: min(tailwater.level, bed + water.normal_depth(min(slope, 1.0))) }
 }
 
-// The level of the critical depth just above the road. If the headwater is lower, the stream falls
-// into it from here.
+// The level of a low flow's critical depth just above the road. If the headwater is lower, the
+// stream falls into it from here.
 pub fn Stream.brink(self, flow: F64, units: Units) -> F64 {
-  water = SectionFlow(@upstream[0], flow, units)
-  water.ground.bed + water.critical_depth
+  water = Season.low.water_in(@upstream[0], flow, units)
+  water.ground.bottom + water.critical_depth
 }
 
 pub fn Stream.upstream_side(self, flow: F64, units: Units) -> Side {
   stations = @upstream.map(section => Station {
     distance: section.distance,
-    water: SectionFlow(section, flow, units),
+    water: Season.flood.water_in(section, flow, units),
   })
 
   Side { stations }
@@ -83,7 +96,7 @@ pub fn Stream.upstream_side(self, flow: F64, units: Units) -> Side {
 // be shallower than its critical depth.
 pub fn Side.trace_from(self, level: F64) -> Surface {
   first = @stations[0].water
-  var depths: List<F64> = [max(level - first.ground.bed, first.critical_depth)]
+  var depths: List<F64> = [max(level - first.ground.bottom, first.critical_depth)]
   for i in 1..@stations.size {
     depths.push(@stations[i].depth_from(@stations[i - 1], depths[i - 1]))
   }
@@ -104,7 +117,7 @@ pub fn Side.place_at(self, distance: F64) -> Place {
 }
 
 pub fn Side.level_at(self, surface: Surface, place: Place) -> F64 {
-  place.station.water.ground.bed
+  place.station.water.ground.bottom
     + place.station.depth_from(@stations[place.below], surface.depths[place.below])
 }
 
@@ -119,7 +132,7 @@ pub fn Side.overfull(self, surface: Surface) -> List<F64> {
 }
 
 fn Side.level_of(self, station: Int, surface: Surface) -> F64 {
-  @stations[station].water.ground.bed + surface.depths[station]
+  @stations[station].water.ground.bottom + surface.depths[station]
 }
 
 // The depth here, when the water has this depth at a station below.
@@ -144,7 +157,7 @@ fn Reach.blend(self, distance: F64, lower: F64, upper: F64) -> F64 {
 
 Reach is Waterway {
   fn bed(self, distance: F64) -> F64 {
-    @blend(distance, @lower.water.ground.bed, @upper.water.ground.bed)
+    @blend(distance, @lower.water.ground.bottom, @upper.water.ground.bottom)
   }
 
   fn critical_depth(self, distance: F64) -> F64 {

@@ -96,7 +96,7 @@ test "fish never get a higher tailwater than one that would carry their flow" (
 ) {
   (section, slope) = (terrain.section(), 0.01 / F64(gentleness))
   stream = Stream { ..even_stream(), slope, downstream: [section] }
-  ground = Ground(section, :si)
+  ground = Ground(Outline(section).without_ditches(), :si)
   for i in 1..=12 {
     depth = F64(i) * 0.11
     carried = ground.wetted(depth).conveyance * slope.sqrt()
