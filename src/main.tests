@@ -72,6 +72,14 @@ test "a field at a narrows is flooded if it's lower than the pond behind the roa
   with_tool(() => expect_report("narrows"))
 }
 
+test "a channel that deepens between two sections doesn't hide a flooded field" with scenarios {
+  with_tool(() => expect_report("meadow-lane", 1))
+}
+
+test "a pool doesn't lower the water at the fields above it" with scenarios {
+  with_tool(() => expect_report("pool-lane"))
+}
+
 test "in meters, a weir coefficient of 2 is used, and the one for feet is refused" with scenarios {
   for_feet = case_file("low-lane.json").replace(`"weir_coefficient": 2`, `"weir_coefficient": 2.6`)
   with_tool(() => {
