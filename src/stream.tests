@@ -1,5 +1,6 @@
 import ./fixtures { Terrain, valley }
-import ./section { Ground }
+import ./quantities { Coordinate }
+import ./section { FloodPlain, Ground }
 
 // A rectangle whose walls are 3 high.
 fn flume(distance: F64, bed: F64, width: F64 = 5.0) -> Section {
@@ -168,6 +169,72 @@ test "between unlike sections, the water has the speed of the shape that's there
     surplus = level + (spill / area).powi(2) / (2.0 * 9.80665) - energy
     expect surplus > -0.001 and (surplus < 0.001 or not is_calm)
   }
+}
+
+// A channel between two fields. Its ground is straight from each end to its bank, and on to the
+// bed, so the ground between two of them is found by averaging their points.
+data Vale { width: Tenths, depth: Tenths, field: Tenths, tilt: Tenths, roughness: Tenths }
+
+fn Vale.points(self, bank: F64) -> [(F64, F64); 6] {
+  (half, field) = (F64(@width) / 2.0, 8.0 * F64(@field))
+  (bed, edge) = (bank - 0.4 - F64(@depth) / 6.0, bank + F64(@tilt - 1) / 8.0)
+  [
+    (-half - 1.0 - field, edge),
+    (-half - 1.0, bank),
+    (-half, bed),
+    (half, bed),
+    (half + 1.0, bank + 0.1),
+    (half + 1.0 + field, edge),
+  ]
+}
+
+// A reach of 400, surveyed at even intervals, whose banks rise this much away from the road.
+fn Vale.survey_to(self, far: Vale, rise: F64, intervals: Int) -> List<Section> {
+  (from, to) = (@points(10.0), far.points(10.0 + rise))
+  List.filled_by(intervals + 1, at => {
+    share = F64(at) / F64(intervals)
+    points = List.filled_by(
+      6,
+      i => (
+        Coordinate(from[i].0 + share * (to[i].0 - from[i].0)),
+        Coordinate(from[i].1 + share * (to[i].1 - from[i].1)),
+      ),
+    )
+    roughness = 0.02 + 0.004 * (F64(@roughness) + share * F64(far.roughness - @roughness))
+    flood_plain = FloodPlain {
+      left_bank: points[1].0,
+      right_bank: points[4].0,
+      roughness: 2.0 * roughness,
+    }
+
+    Section { distance: 400.0 * share, points, roughness, flood_plain }
+  })
+}
+
+// The tailwater, the level at three fields, and the tailwater for fish at a tenth of the flow.
+fn Stream.levels(self, spill: F64, headwater: F64) -> List<F64> {
+  side = @upstream_side(spill, :si)
+  surface = side.trace_from(headwater)
+  fields = [70.0, 250.0, 400.0].map(distance => side.level_by_distance(surface, distance))
+  [@tailwater(spill, :si).level] + fields + [@low_tailwater(spill / 10.0, :si).level]
+}
+
+test "surveying the ground between two sections changes no level, on either side of the road" (
+  near: Vale,
+  far: Vale,
+  grade: Tenths,
+  flood: Breadth,
+  pond: Tenths,
+) {
+  [sparse, close] = [1, 50].map(intervals => {
+    Stream {
+      slope: F64(grade) / 1000.0,
+      downstream: near.survey_to(far, -0.4 * F64(grade), intervals),
+      upstream: near.survey_to(far, 0.4 * F64(grade), intervals),
+    }.levels(F64(flood), 9.0 + F64(pond) / 4.0)
+  }) else panic("there are two surveys")
+
+  for at, level in sparse { expect level.is_near(close[at], 0.003) }
 }
 
 test "water above the ends of a survey is noticed" {
