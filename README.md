@@ -91,12 +91,16 @@ In a design flood that rules the option out, and in a check flood it's only repo
   the normal depth far downstream to find the tailwater, and at the headwater to reach the fields.
   In a flood it's never taken to be below its critical depth, which is cautious for the fields. For
   fish, a steep stream below the outlet runs at its shallower normal depth, so no drop is hidden.
-  A field between two sections gets a section of its own, whose shape is partway between theirs.
   Water that spreads over a bar or a terrace is taken to carry at least what it did below it.
   In a flood, low ground behind a bank carries water even before the bank is topped, which lowers the
   levels. So end a section at the top of a bank that holds. At low flows, ground beyond a bank counts
   as no lower than that bank, so that fish are judged by the channel.
-  Friction is only approximate between very unlike sections, so survey closely at a narrows.
+- **The ground between two sections is a guess,** since no survey says what lies there. The two ends,
+  the two banks and the bed's first and last lowest points each run straight to their match in the
+  next section. Other ground is matched by its share of the ground's length between those marks, and
+  roughness changes evenly. So survey closely wherever the stream changes. Tailwaters and fields'
+  levels on that ground are usually found to within 0.001, in feet or meters. Where the stream is at
+  the very edge of its critical depth, one can be off by about 0.01.
 - **A field's level** is the stream's level there or the flood's headwater, whichever is higher, in
   check floods too. The current dips at a narrows, but the slack water on a field doesn't.
 - **Inlet control** follows the equations of HDS-5.

@@ -5,21 +5,21 @@ No recommendation: every option blocks fish.
 
 Options, each at its worst in the design floods:
 Rank  Option               Area  Headwater  Outlet speed  Road  Fish     Flooded fields
-   1  1 x 60 in concrete  19.63     105.99          9.86  dry   blocked  none
+   1  1 x 60 in concrete  19.63     105.99          9.85  dry   blocked  none
    2  2 x 60 in concrete  39.27     104.08          4.93  dry   blocked  none
 
 1. 1 x 60 in concrete
 Flow        Total    Pipes   Road  Tailwater   Inlet  Outlet  Governs  Profile      Outlet speed
-25-year   160.000  160.000  0.000     103.45  105.80  105.99  outlet   jump                 9.86
+25-year   160.000  160.000  0.000     103.45  105.80  105.99  outlet   jump                 9.85
 low flow    5.000    5.000  0.000     100.55  100.61  100.71  outlet   subcritical          1.94
 low flow   10.000   10.000  0.000     100.83  100.96  101.10  outlet   subcritical          2.68
 
 Field              Ground  25-year
 Miller's hayfield  106.20  106.01
-North orchard      106.90  106.58
+North orchard      106.90  106.57
 
 Low flow  Least depth  Top speed  Drop  Fish
-   5.000         0.71       2.91  0.36  too fast, inlet drop too high
+   5.000         0.71       2.92  0.36  too fast, inlet drop too high
   10.000         0.97       3.73  0.13  too fast
 
 2. 2 x 60 in concrete

@@ -18,7 +18,7 @@ low flow    3.000    3.000  0.000     100.40  100.09  100.42  outlet   subcritic
 low flow   12.000   12.000  0.000     100.92  100.57  100.99  outlet   subcritical          1.52
 
 Field     Ground  25-year
-Hayfield  104.90  104.61
+Hayfield  104.90  104.85
 
 Low flow  Least depth  Top speed  Drop  Fish
    3.000         0.60       0.83  0.00  pass
@@ -44,7 +44,7 @@ low flow    3.000    3.000  0.000     100.40  100.21  100.42  outlet   subcritic
 low flow   12.000   12.000  0.000     100.92  100.64  100.98  outlet   subcritical          1.34
 
 Field     Ground  25-year
-Hayfield  104.90  105.02 flooded
+Hayfield  104.90  105.11 flooded
 
 Low flow  Least depth  Top speed  Drop  Fish
    3.000         0.60       1.00  0.00  pass

@@ -7,7 +7,7 @@ It's the smallest option that spares the fields and lets fish pass.
 Options, each at its worst in the design floods:
 Rank  Option               Area  Headwater  Outlet speed  Road  Fish     Flooded fields
    1  2 x 60 in concrete  39.27     104.08          4.93  dry   pass     none
-   2  1 x 60 in concrete  19.63     105.99          9.86  dry   blocked  none
+   2  1 x 60 in concrete  19.63     105.99          9.85  dry   blocked  none
 
 1. 2 x 60 in concrete
 Flow        Total    Pipes   Road  Tailwater   Inlet  Outlet  Governs  Profile      Outlet speed
@@ -25,7 +25,7 @@ Low flow  Least depth  Top speed  Drop  Fish
 
 2. 1 x 60 in concrete
 Flow        Total    Pipes   Road  Tailwater   Inlet  Outlet  Governs  Profile      Outlet speed
-25-year   160.000  160.000  0.000     103.45  105.80  105.99  outlet   jump                 9.86
+25-year   160.000  160.000  0.000     103.45  105.80  105.99  outlet   jump                 9.85
 low flow    5.000    5.000  0.000     100.55  100.61  100.71  outlet   subcritical          1.94
 low flow   10.000   10.000  0.000     100.83  100.96  101.10  outlet   subcritical          2.68
 
@@ -34,5 +34,5 @@ Miller's hayfield  106.20  106.00
 North orchard      106.90  106.30
 
 Low flow  Least depth  Top speed  Drop  Fish
-   5.000         0.71       2.91  0.00  pass
+   5.000         0.71       2.92  0.00  pass
   10.000         0.97       3.73  0.00  too fast

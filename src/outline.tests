@@ -32,3 +32,32 @@ test "at a low flow, each side is filled to its own bank, and higher ground is l
     == [(0.0, 6.0), (1.0, 3.0), (2.0, 3.0), (4.0, 3.0), (6.0, 1.0), (8.0, 4.0), (10.0, 4.0)]
   expect outline(ditched).without_ditches() == outline(ditched)
 }
+
+test "each mark runs straight to its match, though the two beds are at different places" {
+  near = outline("[[0, 8], [10, 4], [12, 0], [14, 0], [20, 4], [30, 8]]", (10.0, 20.0))
+  far = outline("[[4, 12], [10, 8], [28, 4], [32, 12], [34, 16]]", (10.0, 32.0))
+  between = near.toward(far, 0.25)
+  expect between.left == [(1.0, 9.0), (10.0, 5.0)] and between.right == [(23.0, 6.0), (31.0, 10.0)]
+  expect between.channel == [(10.0, 5.0), (16.0, 1.0), (17.5, 1.0), (23.0, 6.0)]
+}
+
+test "other ground is matched by its share of the ground's length, and not of the width" {
+  // On the left, one has a corner a quarter of the way along its ground, and the other half way.
+  near = outline("[[0, 2], [0, 1], [3, 1], [5, 0]]", (3.0, 5.0))
+  far = outline("[[-5, 9], [-1, 6], [3, 3], [5, 0]]", (3.0, 5.0))
+  expect near.toward(far, 0.5).left == [(-2.5, 5.5), (-1.5, 4.25), (0.0, 3.5), (3.0, 2.0)]
+}
+
+test "a bar between the bed's first and last lowest points is matched with the bed" {
+  near = outline("[[0, 4], [2, 0], [6, 3], [10, 0], [12, 4]]")
+  far = outline("[[0, 4], [4, 0], [8, 0], [12, 4]]")
+  expect near.toward(far, 0.5).channel
+    == [(0.0, 4.0), (3.0, 0.0), (6.0, 1.5), (9.0, 0.0), (12.0, 4.0)]
+}
+
+test "toward a section with no flood plain, the plains narrow to its ends and take its roughness" {
+  near = outline("[[0, 4], [10, 2], [11, 0], [12, 2], [20, 4]]", (10.0, 12.0))
+  between = near.toward(outline("[[10, 6], [11, 0], [12, 6]]"), 0.5)
+  expect between.left == [(5.0, 5.0), (10.0, 4.0)] and between.right == [(12.0, 4.0), (16.0, 5.0)]
+  expect between.plain_roughness.is_near(0.045, 1e-12)
+}

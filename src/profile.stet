@@ -28,8 +28,9 @@ const smallest_step = 1e-4
 
 // Continues a profile as far as `to`. Slow (subcritical) water is controlled from below, so it's
 // traced upstream, and fast (supercritical) water is traced downstream. Where the energy doesn't
-// allow that kind of flow, the depth is exactly the critical one.
-pub fn trace_to<W: Waterway>(waterway: W, start: Point, to: F64) -> Point {
+// allow that kind of flow, the depth is exactly the critical one. A step that's shorter than
+// `shortest` is accepted regardless too.
+pub fn trace_to<W: Waterway>(waterway: W, start: Point, to: F64, shortest: F64 = 0.0) -> Point {
   var point = start, done = 0.0, share = 1.0
   while done < 1.0 {
     share = min(share, 1.0 - done)
@@ -40,7 +41,7 @@ pub fn trace_to<W: Waterway>(waterway: W, start: Point, to: F64) -> Point {
     }
 
     reached = checked_step(waterway, point, end, :mean) else settled_step(waterway, point, end)
-    if reached is not none or share <= smallest_step {
+    if reached is not none or share <= smallest_step or (end - point.distance).abs() < shortest {
       point = reached else step(waterway, point, end, :far_end)
       done += share
       share *= 2.0

@@ -244,10 +244,11 @@ test "the dry road's paragraph names the smallest dry option that will do, and i
 }
 
 test "the distance below the road is rounded last" {
-  // The headwater is 105.019, so rounding it first would give 1.98.
-  site = sites.parse(example_with(`"elevation": 107`, `"elevation": 107.0049`))
+  // The headwater is 105.017, so rounding it first would give 1.98.
+  file = example_with(`"elevation": 107`, `"elevation": 107.0049`)
+  site = sites.parse(file.replace(`"flow": 160`, `"flow": 159.88`))
   design = Design(site)
-  expect number(top_headwater(site, design.options[0].floods), 3) == "105.019"
+  expect number(top_headwater(site, design.options[0].floods), 3) == "105.017"
   expect dry_road_recommendation(site, design).contains("stays 1.99 below the road.\n")
 }
 

@@ -31,7 +31,7 @@ pub fn Section.bed(self) -> F64 {
   Outline(self).bed()
 }
 
-// A section, cut up for computing.
+// An outline, cut up for computing.
 pub type Ground {
   pub readonly bottom: F64,  // What depths are measured from. In a ditch, it's below the bed.
   pub readonly brim: F64,    // The elevation of the lower end. Above an end, a wall is assumed.
@@ -47,9 +47,8 @@ data Zone { roughness: F64, strips: List<Strip>, ledges: List<Ledge> = [] }
 // A height at which the water reaches more ground, and the most that its zone carries up to there.
 data Ledge { height: F64, conveyance: F64 }
 
-// A straight piece of ground, with the heights of its ends above the bottom. Between two sections,
-// the strips of each count for only a part, which is their `weight`.
-data Strip { width: F64, low: F64, high: F64, weight: F64 = 1.0 }
+// A straight piece of ground, with the heights of its ends above the bottom.
+data Strip { width: F64, low: F64, high: F64 }
 
 // The water in a section. `energy_factor` corrects the velocity head for the zones' unequal speeds.
 pub data Wetted { area: F64, conveyance: F64, energy_factor: F64 }
@@ -77,27 +76,6 @@ pub fn Ground.new(outline: Outline, units: Units) -> Ground {
 
   peak = points.map(point => point.1).max() else panic("there are points")
   Ground { bottom, brim: min(left.1, right.1), peak, zones, units }
-}
-
-// The ground that's this share of the way to the next section. At any depth, each zone's area and
-// perimeter change evenly from the one into the other.
-pub fn Ground.toward(self, next: Ground, share: F64) -> Ground {
-  var zones = List.filled_by(@zones.size, at => Zone {
-    roughness: blend(@zones[at].roughness, next.zones[at].roughness, share),
-    strips: @zones[at].weighted(1.0 - share) + next.zones[at].weighted(share),
-  })
-
-  for edit zone in zones { zone.ledges = zone.find_ledges(@units) }
-
-  bottom = blend(@bottom, next.bottom, share)
-  peak = bottom + max(@peak - @bottom, next.peak - next.bottom)
-  Ground { bottom, brim: blend(@brim, next.brim, share), peak, zones, units: @units }
-}
-
-pub fn blend(from: F64, to: F64, share: F64) -> F64 { from * (1.0 - share) + to * share }
-
-fn Zone.weighted(self, weight: F64) -> List<Strip> {
-  @strips.map(strip => Strip { ..strip, weight: strip.weight * weight })
 }
 
 // Upright ground at a bank is the channel's.
@@ -158,8 +136,8 @@ fn Zone.area_and_perimeter(self, depth: F64) -> (F64, F64) {
       strip.width
     }
 
-    area += strip.weight * width * (depth - strip.low - rise / 2.0)
-    perimeter += strip.weight * (width * width + rise * rise).sqrt()
+    area += width * (depth - strip.low - rise / 2.0)
+    perimeter += (width * width + rise * rise).sqrt()
   }
 
   (area, perimeter)

@@ -1,9 +1,11 @@
 import ./fixtures { Terrain }
 
-fn ground(points: Str, more: Str = "") -> Ground {
+fn outline_of(points: Str, more: Str = "") -> Outline {
   text = "\{\"distance\": 0, \"roughness\": 0.03, \"points\": {points}{more}}"
-  Ground(Outline(json.decode_strict<Section>(text)), :si)
+  Outline(json.decode_strict<Section>(text))
 }
+
+fn ground(points: Str, more: Str = "") -> Ground { Ground(outline_of(points, more), :si) }
 
 const trapezoid = "[[0, 12], [4, 10], [7, 10], [11, 12]]"
 
@@ -63,14 +65,14 @@ test "between two rectangles, the bed, the width and the roughness change evenly
     flood_plain: none,
   }
 
-  between = ground("[[0, 5], [2, 5]]").toward(Ground(Outline(rough), :si), 0.25)
+  between = Ground(outline_of("[[0, 5], [2, 5]]").toward(Outline(rough), 0.25), :si)
   expect between.bottom == 6.0
   expect between.wetted(1.0).conveyance.is_near(manning(4.0, 6.0, 0.04), 1e-9)
 }
 
 test "a section is the same all the way to one that's just like it" (terrain: Terrain) {
-  drawn = Ground(Outline(terrain.section()), :si)
-  between = drawn.toward(drawn, 0.3)
+  outline = Outline(terrain.section())
+  (drawn, between) = (Ground(outline, :si), Ground(outline.toward(outline, 0.3), :si))
   for i in 1..=50 {
     (expected, wetted) = (drawn.wetted(F64(i) / 20.0), between.wetted(F64(i) / 20.0))
     expect wetted.conveyance.is_near(expected.conveyance, 1e-6)

@@ -18,16 +18,14 @@ pub type SectionFlow {
 data Dip { depth: F64, energy: F64 }
 
 pub fn SectionFlow.new(outline: Outline, flow: F64, units: Units) -> SectionFlow {
-  flow_over(Ground(outline, units), flow, units)
-}
+  var water = SectionFlow {
+    ground: Ground(outline, units),
+    critical_depth: 0.0,
+    dips: [],
+    flow,
+    units,
+  }
 
-// The same flow, this share of the way to the next section.
-pub fn SectionFlow.toward(self, next: SectionFlow, share: F64) -> SectionFlow {
-  flow_over(@ground.toward(next.ground, share), @flow, @units)
-}
-
-fn flow_over(take ground: Ground, flow: F64, units: Units) -> SectionFlow {
-  var water = SectionFlow { ground, critical_depth: 0.0, dips: [], flow, units }
   water.dips = water.find_dips()
   water.critical_depth = water.dips[water.dips.size - 1].depth
   water

@@ -237,6 +237,14 @@ test "surveying the ground between two sections changes no level, on either side
   for at, level in sparse { expect level.is_near(close[at], 0.003) }
 }
 
+test "a crack that opens between two sections doesn't choke the stream" {
+  var points = flume(100.0, 10.2).points
+  points = points[..2] + [(2.0, 10.2), (2.0, 7.2), (2.0, 10.2)] + points[2..]
+  upstream = [flume(0.0, 10.0), Section { ..flume(100.0, 10.2), points }]
+  side = Stream { ..even_stream(), upstream }.upstream_side(flow, :si)
+  expect 11.1 < side.level_by_distance(side.trace_from(11.0), 100.0) < 11.3
+}
+
 test "water above the ends of a survey is noticed" {
   side = even_stream().upstream_side(flow, :si)
   expect side.overfull(side.trace_from(13.2)) == [0.0]
