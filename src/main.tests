@@ -80,6 +80,10 @@ test "a pool doesn't lower the water at the fields above it" with scenarios {
   with_tool(() => expect_report("pool-lane"))
 }
 
+test "a flood's pond is above the drain that the outlet's ditch opens into" with scenarios {
+  with_tool(() => expect_report("fen-lane", 1))
+}
+
 test "in meters, a weir coefficient of 2 is used, and the one for feet is refused" with scenarios {
   for_feet = case_file("low-lane.json").replace(`"weir_coefficient": 2`, `"weir_coefficient": 2.6`)
   with_tool(() => {
