@@ -142,6 +142,15 @@ pub spec fn loses_fields_below_pond(site: Site, floods: [FloodResult]) -> Bool {
   }
 }
 
+// In no flood is the pond behind the road lower than the water at a surveyed section below it.
+pub spec fn drains_downhill(site: Site, floods: [FloodResult]) -> Bool {
+  covers(site, floods) and every at, flood in site.floods {
+    every level in site.stream.tailwater(flood.flow, site.units).section_levels {
+      not (floods[at].passage.headwater.level < level)
+    }
+  }
+}
+
 // An option's area, levels and profiles are those of its own pipe, count and sinking, at each of
 // the site's flows and with the stream at that same flow.
 pub spec fn has_own_numbers(site: Site, option: Assessment) -> Bool {
@@ -185,7 +194,7 @@ pub fn assess(site: Site, conditions: Conditions, layout: Layout) -> Assessment 
   claim result.loses_gravel != keeps_gravel(site, layout, result.floods)
   claim (result.fields_lost == 0) == spares_fields(site, result.floods)
   claim result.fields_lost == flooded_fields(site, result.floods).size
-  claim loses_fields_below_pond(site, result.floods)
+  claim loses_fields_below_pond(site, result.floods) and drains_downhill(site, result.floods)
   claim result.keeps_road_dry == spares_road(site, result.floods)
 
   pipe = site.catalog[layout.pipe]

@@ -1,7 +1,7 @@
 // Ranks every option for a site, and picks the one to recommend.
 import ./assessment {
-  Assessment, Conditions, assess, flooded_fields, has_own_numbers, keeps_gravel, lets_fish_pass,
-  loses_fields_below_pond, spares_fields, spares_road,
+  Assessment, Conditions, assess, drains_downhill, flooded_fields, has_own_numbers, keeps_gravel,
+  lets_fish_pass, loses_fields_below_pond, spares_fields, spares_road,
 }
 import ./layout { Layout, all_that_fit, is_listed_before, is_tried_and_fits }
 import ./site { Site }
@@ -92,6 +92,9 @@ pub fn Design.new(site: Site) -> Design {
 
   // A field that's under the pond behind the road is never counted as spared.
   claim every option in result.options { loses_fields_below_pond(site, option.floods) }
+
+  // No flood's pond is lower than the stream that it drains into.
+  claim every option in result.options { drains_downhill(site, option.floods) }
 
   // If any option would do, one is recommended, and it's no larger.
   claim every option in result.options {

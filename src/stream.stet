@@ -36,8 +36,9 @@ pub type Place { below: Size, station: Station }
 // A water surface along one side, as the depth at each of its stations.
 pub type Surface { depths: List<F64> }
 
-// The level at the outlet, and how far from it the sections are that the water stands higher than.
-pub data Tailwater { level: F64, overfull_sections: List<F64> }
+// The level that the outlet meets, the level at each surveyed section from the farthest to the
+// outlet's own, and how far from the outlet the sections are that the water stands higher than.
+pub data Tailwater { level: F64, section_levels: List<F64>, overfull_sections: List<F64> }
 
 // A flood runs in the ditches beyond the banks, but fish are judged by the channel.
 type Season = flood | low
@@ -47,6 +48,8 @@ fn Season.outline_of(self, section: Section) -> Outline {
 }
 
 pub fn Stream.tailwater(self, flow: F64, units: Units) -> Tailwater {
+  claim every level in result.section_levels { not (result.level < level) }
+
   @tailwater_in(:flood, flow, units)
 }
 
@@ -59,6 +62,7 @@ fn Stream.tailwater_in(self, season: Season, flow: F64, units: Units) -> Tailwat
   surface = side.trace_from(farthest.ground.bottom + farthest.normal_depth(@slope))
   Tailwater {
     level: side.level_of(side.stations.size - 1, surface),
+    section_levels: side.section_levels(surface),
     overfull_sections: side.overfull(surface),
   }
 }
@@ -159,6 +163,15 @@ pub fn Side.place_at(self, distance: F64) -> Place {
 pub fn Side.level_at(self, surface: Surface, place: Place) -> F64 {
   place.station.water.ground.bottom
     + place.station.depth_from(@stations[place.below], surface.depths[place.below])
+}
+
+fn Side.section_levels(self, surface: Surface) -> List<F64> {
+  var levels = List<F64>()
+  for i, station in @stations {
+    if station.is_surveyed { levels.push(@level_of(i, surface)) }
+  }
+
+  levels
 }
 
 // The distances from the road of the sections where the water is above an end of the survey.

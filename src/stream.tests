@@ -237,6 +237,21 @@ test "surveying the ground between two sections changes no level, on either side
   for at, level in sparse { expect level.is_near(close[at], 0.003) }
 }
 
+// The water at a section is the tailwater of a road that's moved down to it.
+test "a flood's tailwater is no lower than it would be at any section downstream" (
+  troughs: [Trough; 3],
+  gap: Tenths,
+  flood: Breadth,
+) {
+  levels = List.filled_by(3, first => {
+    downstream =
+      List.filled_by(3 - first, at => troughs[first + at].section(F64(at * gap * gap), 0.0))
+    Stream { ..even_stream(), downstream }.tailwater(F64(flood), :si).level
+  })
+
+  expect levels[0] >= levels[1] - 1e-9 and levels[1] >= levels[2] - 1e-9
+}
+
 test "a crack that opens between two sections doesn't choke the stream" {
   var points = flume(100.0, 10.2).points
   points = points[..2] + [(2.0, 10.2), (2.0, 7.2), (2.0, 10.2)] + points[2..]
