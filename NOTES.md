@@ -25,6 +25,7 @@ None.
     such an option exists.
 14. `--dry-road` only adds its paragraph. The rest of the report and the exit code are the same with
     it and without it.
+15. A flood's headwater is never below the water at a surveyed section downstream.
 
 ## Other rules
 - The smallest option has the least total opening area, gravel included. A tie goes to fewer pipes,

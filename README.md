@@ -95,6 +95,8 @@ In a design flood that rules the option out, and in a check flood it's only repo
   In a flood, low ground behind a bank carries water even before the bank is topped, which lowers the
   levels. So end a section at the top of a bank that holds. At low flows, ground beyond a bank counts
   as no lower than that bank, so that fish are judged by the channel.
+- **A flood's tailwater** is the highest of the levels at the surveyed sections downstream, since the
+  pond can't drain lower than the stream beyond a narrow outlet. A low flow's is the outlet's own.
 - **The ground between two sections is a guess,** since no survey says what lies there. The two ends,
   the two banks and the bed's first and last lowest points each run straight to their match in the
   next section. Other ground is matched by its share of the ground's length between those marks, and
@@ -156,6 +158,8 @@ true levels, depths, speeds and areas is only tested, and so is finding the stre
   gravel's depth and slope are only tested.
 - The headwater is the higher of the inlet and outlet levels, and the end with that level is the one
   that governs (rule 4).
+- A flood's headwater is never below the water at a surveyed section downstream (rule 15). That
+  rests on friction never adding energy, which is checked at each step of a profile.
 - A field's level is that flood's backwater at the field, or its headwater if that's higher. So a
   field that's lower than the headwater of a design flood is never counted as spared (rule 10).
 - The flows through the pipes and over the road are never negative, and add up to the whole flow. If

@@ -18,6 +18,7 @@ spec fn Conditions.are_for(self, site: Site) -> Bool {
     and @low_flows.size == site.fish.low_flows.size
     and every at, flood in site.floods {
       identical(@floods[at].tailwater, site.stream.tailwater(flood.flow, site.units))
+        and @floods[at].tailwater.tops_every_section()
         and identical(@floods[at].upstream, site.stream.upstream_side(flood.flow, site.units))
         and @floods[at].has_places_of(site)
     }
@@ -146,7 +147,7 @@ pub spec fn loses_fields_below_pond(site: Site, floods: [FloodResult]) -> Bool {
 pub spec fn drains_downhill(site: Site, floods: [FloodResult]) -> Bool {
   covers(site, floods) and every at, flood in site.floods {
     every level in site.stream.tailwater(flood.flow, site.units).section_levels {
-      not (floods[at].passage.headwater.level < level)
+      floods[at].passage.headwater.level >= level
     }
   }
 }
@@ -205,6 +206,10 @@ pub fn assess(site: Site, conditions: Conditions, layout: Layout) -> Assessment 
     flood_result(site, crossing, site.floods[at].flow, conditions.floods[at])
   })
 
+  prove every at, flood in floods {
+    flood.passage.headwater.level >= conditions.floods[at].tailwater.level
+  }
+
   low_flows = List.filled_by(site.fish.low_flows.size, at => {
     low_flow_result(crossing, site.fish.low_flows[at], conditions.low_flows[at])
   })
@@ -231,6 +236,7 @@ fn flood_result(
 ) -> FloodResult {
   proved require conditions.has_places_of(site)
 
+  claim result.passage.headwater.level >= conditions.tailwater.level
   claim identical(result.passage.flow, flow) and result.field_levels.size == site.fields.size
   claim is_result_of(
     site,

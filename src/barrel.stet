@@ -33,6 +33,8 @@ Barrel is Waterway {
 // In a steep pipe the backwater may die out before the inlet. Friction is then counted at the
 // critical depth, so this level sinks smoothly below the inlet's own as the pipe gets steeper.
 pub fn Barrel.outlet_control_level(self, tailwater: F64) -> F64 {
+  claim result.is_nan() or result >= tailwater
+
   outlet = @slow_start(tailwater)
   inlet = profile.trace_to(self, outlet, @conduit.length)
   entrance_loss = @conduit.inlet.entrance_loss * @velocity_head(inlet)
@@ -46,6 +48,8 @@ fn Barrel.slow_start(self, tailwater: F64) -> Point {
 }
 
 fn Barrel.velocity_head(self, point: Point) -> F64 {
+  claim not (result < 0.0)
+
   @units.velocity_head(@flow / @conduit.bore.wetted(point.depth).area)
 }
 

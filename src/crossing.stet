@@ -75,7 +75,7 @@ pub fn Crossing.pass(self, flow: Flow, tailwater: F64) -> Passage {
   claim identical(result.profile, barrel.profile(tailwater))
 
   // Water doesn't run uphill.
-  claim not (result.headwater.level < tailwater)
+  claim result.headwater.level >= tailwater
 
   // No water is lost or invented, beyond a float's rounding.
   claim 0.0 < result.through_pipes <= flow and result.over_road >= 0.0

@@ -14,6 +14,7 @@ pub trait Waterway {
 
 // A point of a profile, with the energy that friction took between it and the profile's start.
 pub data Point { distance: F64, depth: F64, friction_loss: F64 = 0.0 }
+  where not (friction_loss < 0.0)
 
 // A step is accepted when two half steps agree with it this closely, in feet or meters.
 const absolute_tolerance = 1e-5

@@ -26,6 +26,8 @@ pub fn Road.overflow(self, headwater: F64, tailwater: F64, units: Units) -> F64 
 
 // The headwater that sends this flow over the road. For no flow, it's the highest that sends none.
 pub fn Road.level_for(self, flow: F64, tailwater: F64, units: Units) -> F64 {
+  claim result.is_nan() or result >= tailwater
+
   brink = max(F64(@elevation), tailwater)
   if flow == 0.0 { return brink }
 

@@ -21,6 +21,8 @@ pub spec fn is_just_below(low: F64, high: F64) -> Bool {
 pub fn solve_rising(guess: F64, lowest: F64, highest: F64, f: fn(F64) -> F64) -> F64 {
   require 0.0 <= lowest <= highest, guess > 0.0
 
+  claim not (result < 0.0)
+
   // Between ordinary limits, the answer is one of them or else is just where `f` stops being
   // negative.
   spec is_bounded = is_ordinary(lowest) and is_ordinary(highest)
@@ -35,7 +37,7 @@ pub fn solve_rising(guess: F64, lowest: F64, highest: F64, f: fn(F64) -> F64) ->
   loop {
     invariant identical(value, f(x)) and not value.is_nan()
     invariant if is_bounded { lowest <= x <= highest }
-    invariant 1.02 <= ratio <= 4.0
+    invariant 1.02 <= ratio <= 4.0 and not (x < 0.0)
 
     next = step_toward(if value < 0.0 { highest } else { lowest }, x, ratio)
     if next == x { return x }
@@ -57,6 +59,7 @@ pub fn solve_rising(guess: F64, lowest: F64, highest: F64, f: fn(F64) -> F64) ->
 
 // Never passes the limit, and only stands still once it's there.
 fn step_toward(limit: F64, x: F64, ratio: F64) -> F64 {
+  claim if limit >= 0.0 and not (x < 0.0) and ratio >= 1.0 { not (result < 0.0) }
   claim if is_ordinary(limit) and is_ordinary(x) and 1.02 <= ratio <= 4.0 {
     x < result <= limit or limit <= result < x or (x == limit and result == x)
   }
@@ -71,6 +74,7 @@ fn narrow(start: Bracket, f: fn(F64) -> F64) -> F64 {
     and start.low <= start.high
     and f(start.low) < 0.0
     and f(start.high) >= 0.0
+  claim if not (start.low < 0.0) and not (start.high < 0.0) { not (result < 0.0) }
   claim if is_sound { start.low <= result <= start.high and f(result) >= 0.0 }
   claim if is_sound {
     any below: F64 { is_just_below(below, result) and f(below) < 0.0 }
@@ -78,6 +82,10 @@ fn narrow(start: Bracket, f: fn(F64) -> F64) -> F64 {
 
   var bracket = start
   while bracket.high - bracket.low > relative_tolerance * bracket.high {
+    invariant if not (start.low < 0.0) and not (start.high < 0.0) {
+      not (bracket.low < 0.0) and not (bracket.high < 0.0)
+    }
+
     invariant if is_sound { start.low <= bracket.low <= bracket.high <= start.high }
     invariant if is_sound { f(bracket.low) < 0.0 and f(bracket.high) >= 0.0 }
 
@@ -101,6 +109,7 @@ fn narrow(start: Bracket, f: fn(F64) -> F64) -> F64 {
 }
 
 fn halfway(low: F64, high: F64) -> F64 {
+  claim if not (low < 0.0) and not (high < 0.0) { not (result < 0.0) }
   claim if is_ordinary(low) and is_ordinary(high) and high - low > relative_tolerance * high {
     low <= result <= high
   }

@@ -68,6 +68,12 @@ pub fn Site.is_too_deep(self, pipe: Pipe) -> Bool {
       or @stream.downstream[0].bed() > F64(@trench.outlet_invert) + least
   }
 
+  // Nor is one kept that has more.
+  spec most = F64(pipe.opening.rise()) / 5.0 + 1e-9
+  claim result
+    or (@stream.upstream[0].bed() <= F64(@trench.inlet_invert) + most
+      and @stream.downstream[0].bed() <= F64(@trench.outlet_invert) + most)
+
   pipe.is_too_deep_at(@trench.inlet_invert, @stream.upstream[0].bed())
     or pipe.is_too_deep_at(@trench.outlet_invert, @stream.downstream[0].bed())
 }

@@ -40,6 +40,10 @@ pub type Surface { depths: List<F64> }
 // outlet's own, and how far from the outlet the sections are that the water stands higher than.
 pub data Tailwater { level: F64, section_levels: List<F64>, overfull_sections: List<F64> }
 
+pub spec fn Tailwater.tops_every_section(self) -> Bool {
+  @level.is_nan() or every level in @section_levels { level <= @level }
+}
+
 // A flood runs in the ditches beyond the banks, but fish are judged by the channel.
 type Season = flood | low
 
@@ -47,13 +51,17 @@ fn Season.outline_of(self, section: Section) -> Outline {
   if self is :low { Outline(section).without_ditches() } else { Outline(section) }
 }
 
+// A flood's tailwater is the highest water at any surveyed section. The current dips in a narrow
+// ditch at the outlet, but the pond can't drain any lower than the stream beyond that.
 pub fn Stream.tailwater(self, flow: F64, units: Units) -> Tailwater {
-  claim every level in result.section_levels { not (result.level < level) }
+  claim result.tops_every_section()
 
-  @tailwater_in(:flood, flow, units)
+  traced = @trace_to_outlet(:flood, flow, units)
+  Tailwater { ..traced, level: traced.section_levels.max() else panic("there are sections") }
 }
 
-fn Stream.tailwater_in(self, season: Season, flow: F64, units: Units) -> Tailwater {
+// Its level is that of the outlet's own section.
+fn Stream.trace_to_outlet(self, season: Season, flow: F64, units: Units) -> Tailwater {
   surveys = @downstream.reversed()
     .map(section => Survey { distance: -section.distance, outline: season.outline_of(section) })
 
@@ -71,7 +79,7 @@ fn Stream.tailwater_in(self, season: Season, flow: F64, units: Units) -> Tailwat
 // is cautious in a flood, but would hide some of the drop into a steep stream. Where nothing backs
 // the water up, this lets it run at its normal depth.
 pub fn Stream.low_tailwater(self, flow: F64, units: Units) -> Tailwater {
-  tailwater = @tailwater_in(:low, flow, units)
+  tailwater = @trace_to_outlet(:low, flow, units)
   water = SectionFlow(Season.low.outline_of(@downstream[0]), flow, units)
   bed = water.ground.bottom
   slope = if @downstream.get(1) is some(next) { (bed - next.bed()) / next.distance } else { @slope }

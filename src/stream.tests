@@ -69,7 +69,7 @@ test "for fish, a steep stream runs at its normal depth, unless something backs 
   expect steep.low_tailwater(shallow_flow, :si).level.is_near(10.1, 1e-6)
 
   pool = Stream { ..steep, downstream: [flume(0.0, 10.0), flume(5.0, 9.5), flume(6.0, 10.5)] }
-  expect pool.low_tailwater(shallow_flow, :si) == pool.tailwater(shallow_flow, :si)
+  expect pool.low_tailwater(shallow_flow, :si) == pool.trace_to_outlet(:flood, shallow_flow, :si)
 }
 
 test "for fish, even a slight backwater on a steep stream counts" {
@@ -81,7 +81,7 @@ test "for fish, even a slight backwater on a steep stream counts" {
   }
 
   expect 10.6 < stream.tailwater(flow, :si).level < 10.75
-  expect stream.low_tailwater(flow, :si) == stream.tailwater(flow, :si)
+  expect stream.low_tailwater(flow, :si) == stream.trace_to_outlet(:flood, flow, :si)
 }
 
 test "for fish, a narrows on a gentle slope isn't raised to its normal depth" {
