@@ -181,6 +181,14 @@ test "the dry road's paragraph is printed in full for the same option" with scen
   })
 }
 
+test "a road isn't dry if the stream stands above it at the inlet" with scenarios {
+  with_tool(() => expect_dry_road_report("hollow-lane"))
+}
+
+test "a check flood that stands above the road is told, though none of it crosses" with scenarios {
+  with_tool(() => expect_dry_road_report("hollow-lane-check"))
+}
+
 test "if nothing is recommended or nothing fits, there's none for a dry road either"
     with scenarios {
   name = each("ford-lane", "shallow-lane")

@@ -243,6 +243,17 @@ test "the dry road's paragraph names the smallest dry option that will do, and i
   expect lines[2..].all(line => line.starts_with("In the 100-year flood, "))
 }
 
+test "a trickle that stands above the road overtops it" {
+  // A sill downstream holds the water at 108, and the road is at 107.
+  var site = sites.parse(example_file)
+  site.stream = Stream { ..site.stream, downstream: [valley(0.0, 100.0), valley(150.0, 108.0)] }
+  site.floods = [sites.Flood { name: "seep", flow: 1e-6 }]
+  site.fields = []
+  front = summary(site, Design(site))
+  expect not front.contains(" dry ") and not front.contains("crosses")
+  expect front.contains("\nIn the seep flood, water stands above the road.\n")
+}
+
 test "the distance below the road is rounded last" {
   // The headwater is 105.017, so rounding it first would give 1.98.
   file = example_with(`"elevation": 107`, `"elevation": 107.0049`)
