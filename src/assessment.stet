@@ -5,11 +5,11 @@ import ./layout { Layout }
 import ./opening { Area }
 import ./quantities { Flow }
 import ./site { Site }
-import ./stream { Place, Side, Tailwater }
+import ./stream { Place, Side, Surface, Tailwater }
 
 // What the stream does at each of a site's flows. That's the same for every option.
 pub data Conditions { floods: List<FloodConditions>, low_flows: List<LowFlowConditions> }
-pub data FloodConditions { tailwater: Tailwater, upstream: Side, fields: List<Place> }
+pub data FloodConditions { tailwater: Tailwater, upstream: Side, inlet: Place, fields: List<Place> }
 pub data LowFlowConditions { tailwater: Tailwater, brink: F64 }
 
 // Each flow has the stream at that same flow, and a low flow has the tailwater that fish meet.
@@ -29,9 +29,11 @@ spec fn Conditions.are_for(self, site: Site) -> Bool {
 }
 
 spec fn FloodConditions.has_places_of(self, site: Site) -> Bool {
-  @fields.size == site.fields.size and every at, field in site.fields {
-    identical(@fields[at], @upstream.place_at(field.distance))
-  }
+  identical(@inlet, @upstream.place_at(0.0))
+    and @fields.size == site.fields.size
+    and every at, field in site.fields {
+      identical(@fields[at], @upstream.place_at(field.distance))
+    }
 }
 
 pub fn Conditions.new(site: Site) -> Conditions {
@@ -40,7 +42,8 @@ pub fn Conditions.new(site: Site) -> Conditions {
   floods = site.floods.map(flood => {
     upstream = site.stream.upstream_side(flood.flow, site.units)
     fields = site.fields.map(field => upstream.place_at(field.distance))
-    FloodConditions { tailwater: site.stream.tailwater(flood.flow, site.units), upstream, fields }
+    tailwater = site.stream.tailwater(flood.flow, site.units)
+    FloodConditions { tailwater, upstream, inlet: upstream.place_at(0.0), fields }
   })
 
   low_flows = site.fish.low_flows.map(flow => LowFlowConditions {
@@ -67,14 +70,17 @@ pub fn Assessment.is_acceptable(self) -> Bool {
   @passes_fish and not @loses_gravel and @fields_lost == 0
 }
 
-// `overfull_sections` are those upstream where the water is above an end of the survey.
+// `level_at_road` is the level that a field at distance 0 would get. `overfull_sections` are those
+// upstream where the water is above an end of the survey.
 pub type FloodResult {
   pub readonly passage: Passage,
+  pub readonly level_at_road: F64,
   pub readonly field_levels: List<F64>,
   pub readonly overfull_sections: List<F64>,
 }
   // In any flood, the water at a field is never lower than the pond behind the road.
   claim every level in @field_levels { not (level < @passage.headwater.level) }
+  claim @level_at_road.is_nan() or @level_at_road >= @passage.headwater.level
 
 // `inlet_drop` is how far the stream falls to the headwater.
 pub data LowFlowResult { passage: Passage, inlet_drop: F64 }
@@ -117,12 +123,16 @@ pub spec fn spares_fields(site: Site, floods: [FloodResult]) -> Bool {
   covers(site, floods) and every field in 0..site.fields.size { stays_dry(site, floods, field) }
 }
 
-// In every design flood, no water crosses the road, and the headwater is no higher than the road.
+// In every design flood, no water crosses the road, and neither the headwater nor the stream at the
+// inlet is higher than the road.
 pub spec fn spares_road(site: Site, floods: [FloodResult]) -> Bool {
+  road = F64(site.road.elevation)
   covers(site, floods) and every at, flood in site.floods {
     passage = floods[at].passage
     flood.check_only
-      or (not (passage.over_road > 0.0) and passage.headwater.level <= F64(site.road.elevation))
+      or (not (passage.over_road > 0.0)
+        and passage.headwater.level <= road
+        and floods[at].level_at_road <= road)
   }
 }
 
@@ -173,11 +183,15 @@ pub spec fn has_own_numbers(site: Site, option: Assessment) -> Bool {
     }
 }
 
-// The level at each field is that of the backwater from the headwater that governs, or that
-// headwater if it's higher.
+// The level at the road and at each field is that of the backwater from the headwater that governs,
+// or that headwater if it's higher.
 spec fn is_result_of(site: Site, passage: Passage, upstream: Side, flood: FloodResult) -> Bool {
   surface = upstream.trace_from(passage.headwater.level)
   identical(flood.passage, passage)
+    and identical(
+      flood.level_at_road,
+      max(upstream.level_at(surface, upstream.place_at(0.0)), passage.headwater.level),
+    )
     and flood.field_levels.size == site.fields.size
     and every at, field in site.fields {
       identical(
@@ -247,13 +261,19 @@ fn flood_result(
 
   passage = crossing.pass(flow, conditions.tailwater.level)
   surface = conditions.upstream.trace_from(passage.headwater.level)
+  FloodResult {
+    passage,
+    level_at_road: slack_level(conditions.upstream, surface, conditions.inlet, passage),
+    field_levels: conditions.fields.map(
+      place => slack_level(conditions.upstream, surface, place, passage)
+    ),
+    overfull_sections: conditions.upstream.overfull(surface),
+  }
+}
 
-  // The current dips at a narrows, but the slack water on a field doesn't.
-  field_levels = conditions.fields.map(place => {
-    max(conditions.upstream.level_at(surface, place), passage.headwater.level)
-  })
-
-  FloodResult { passage, field_levels, overfull_sections: conditions.upstream.overfull(surface) }
+// The current dips at a narrows, but the slack water on a field doesn't.
+fn slack_level(upstream: Side, surface: Surface, place: Place, passage: Passage) -> F64 {
+  max(upstream.level_at(surface, place), passage.headwater.level)
 }
 
 fn low_flow_result(crossing: Crossing, flow: Flow, conditions: LowFlowConditions) -> LowFlowResult {

@@ -243,6 +243,55 @@ test "the dry road's paragraph names the smallest dry option that will do, and i
   expect lines[2..].all(line => line.starts_with("In the 100-year flood, "))
 }
 
+// This too reads nothing but the report's text. The stream comes down a ditch that may be far
+// narrower than the pipes, to a field that's at the inlet.
+test "a road is overtopped just if water crosses it or stands above it, and each line says which" (
+  width: Few,
+  road: Tenths,
+  floods: (Tenths, Tenths),
+) {
+  var site = Variation { perch: 5, tilt: 0, road: 0, field: 0, speed: 20 }.site()
+  ditch = Section {
+    distance: 0.0,
+    points: [(0.0, 99.6), (F64(2 + width), 99.6)],
+    roughness: 0.04,
+    flood_plain: none,
+  }
+
+  site.stream = Stream { slope: 0.01, upstream: [ditch], downstream: [valley(0.0, 99.6, 10.0)] }
+  site.road.elevation = Elevation.units(102_005_000 + road * 100_000)
+  site.trench.min_cover = 0
+  site.floods[0].flow = 40.0 + 7.0 * F64(floods.0)
+  site.floods[1].flow = 40.0 + 7.0 * F64(floods.1)
+  site.fields = [sites.Field { name: "verge", distance: 0.0, elevation: 200.0 }]
+  site.fish.min_depth = 0.0
+  site.fish.max_drop = 9.0
+  site.catalog = [Pipe { ..box_pipe(8, 2), name: "box" }]
+  design = Design(site)
+  front = summary(site, design, dry_road: true)
+  ranked = rows_under("Rank", front)
+  for at, row in ranked {
+    page = details(site, design.options[at], at + 1)
+    verdicts = [0, 1].map(flood => {
+      if value_of(rows_under("Flow", page)[flood][3]) > 0.0 { return "crosses" }
+      level = value_of(rows_under("Field", page)[0][2 + flood])
+      if level > F64(site.road.elevation) { "stands above" } else { "" }
+    })
+
+    expect row[7] == if verdicts[0] == "" { "dry" } else { "overtopped" }
+    if at == 0 {
+      notes = front.split_text("\n\n").list()[1].lines()[2..].join("\n")
+      for flood, verdict in verdicts {
+        line = "In the {site.floods[flood].name} flood, water "
+        expect notes.count(line) == if verdict == "" { 0 } else { 1 }
+        expect verdict == "" or notes.contains("{line}{verdict} the road.")
+      }
+    }
+  }
+
+  expect front.contains("Recommended for a dry road") == ranked.any(row => row[7] == "dry")
+}
+
 test "a trickle that stands above the road overtops it" {
   // A sill downstream holds the water at 108, and the road is at 107.
   var site = sites.parse(example_file)
