@@ -20,12 +20,13 @@ None.
 10. A field that's lower than the headwater of a design flood is never counted as spared.
 11. An option whose gravel washes out in a design flood is never recommended.
 12. Without `gravel`, every report is what it was before pipes could be sunk.
-13. The option that's recommended for a dry road never has water over the road in a design flood.
+13. The option that's recommended for a dry road is never overtopped by a design flood.
     Rules 1, 2, 9 and 11 hold for it too. It's the smallest such option, and there is one whenever
     such an option exists.
 14. `--dry-road` only adds its paragraph. The rest of the report and the exit code are the same with
     it and without it.
 15. A flood's headwater is never below the water at a surveyed section downstream.
+16. A road is never called dry with the headwater or the stream at the inlet above it.
 
 ## Other rules
 - The smallest option has the least total opening area, gravel included. A tie goes to fewer pipes,
@@ -38,10 +39,7 @@ None.
 - An option doesn't mix pipes. Its pipes are alike, lie at one level, and share the flow equally, even
   a low flow.
 - Water over the road only rules an option out for a dry road. A low road can spare the fields by
-  acting as a spillway, so the recommendation says when water crosses it.
-- A headwater that's exactly level with the road leaves it dry. Still water above the road doesn't,
-  though the `Road` column says `dry` if none crosses. That takes a tailwater above the road, and a
-  design flood that's a mere trickle.
+  acting as a spillway, so the recommendation says when a flood overtops it.
 - The fields must be spared in every flood that isn't marked `check_only`.
 - The fish limits are a least depth and a greatest speed anywhere in the pipe, and a greatest drop at
   either end, at each low flow that the user lists.

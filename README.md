@@ -27,7 +27,12 @@ one governs. Below that come the water level at each field, and what fish meet a
 
 ## A dry road
 
-The recommended option may let a design flood run over the road. With `--dry-road`, a second
+A flood *overtops* the road if water crosses it, or if the level that a field at distance 0 would get
+is above it. Exactly level is dry. So a ditch that's too narrow for the flood can overtop the road,
+whatever the pipes. If none of it is worked out to cross, the report says that `water stands above
+the road`. The ranking's `Road` column is `dry` if no design flood overtops it.
+
+The recommended option may let a design flood overtop the road. With `--dry-road`, a second
 paragraph recommends the smallest option, bare or sunk, that doesn't:
 
     Recommended for a dry road: 1 x 1200 mm concrete sunk 20%
@@ -35,7 +40,7 @@ paragraph recommends the smallest option, bare or sunk, that doesn't:
     In the 100-year flood, water crosses the road.
 
 That option must still spare the fields, let fish pass and keep its gravel, so a smaller one that the
-ranking shows as `dry` may be passed over. A check flood may cross the road. The distance is from the
+ranking shows as `dry` may be passed over. A check flood may overtop the road. The distance is from the
 road down to the option's highest headwater in the design floods. If no option will do, the paragraph
 is `No recommendation for a dry road.` The rest of the report and the exit code don't change.
 
@@ -134,9 +139,10 @@ true levels, depths, speeds and areas is only tested, and so is finding the stre
 - If it's sunk, no design flood is faster than the gravel's `max_speed` at any point of its profile
   (rule 11).
 - If any option does all that, one is recommended, and no such option has less area (rule 3).
-- The option that's recommended for a dry road does all that too. In no design flood does water cross
-  the road, or the headwater stand above it. If there's any such option, one is recommended, and no
-  such option has less area or ranks higher (rule 13).
+- An option counts as keeping the road dry just if, in every design flood, no water crosses the road,
+  and neither the headwater nor the stream at the inlet is above it (rule 16).
+- The option that's recommended for a dry road does all of the above. If there's any such option, one
+  is recommended, and no such option has less area or ranks higher (rule 13).
 - The ranking goes by fish, then washing out in a design flood, the number of flooded fields, area,
   the number of pipes, the catalog's order, and last bare before sunk and the lower percent.
 

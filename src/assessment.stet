@@ -287,6 +287,18 @@ fn low_flow_result(crossing: Crossing, flow: Flow, conditions: LowFlowConditions
   LowFlowResult { passage, inlet_drop: max(conditions.brink - passage.headwater.level, 0.0) }
 }
 
+pub table Overtopping | label: Str {
+  crossing            | "water crosses the road"
+  standing            | "water stands above the road"
+}
+
+// Water can be above the road though none is worked out to cross it: in a ditch that's too narrow
+// to bring the flood in any lower, or as a trickle under a tailwater that drowns the road.
+pub fn FloodResult.overtopping(self, site: Site) -> Overtopping? {
+  if @passage.over_road > 0.0 { return :crossing }
+  if @level_at_road <= F64(site.road.elevation) { none } else { :standing }
+}
+
 // Whether this flood washes the gravel out of these pipes. Bare ones have none to lose.
 pub fn FloodResult.washes_out(self, site: Site, layout: Layout) -> Bool {
   if layout.sunk is none { return false }
@@ -331,26 +343,14 @@ fn is_lost(site: Site, floods: [FloodResult], field: Int) -> Bool {
   false
 }
 
-// If the tailwater drowns the road, a trickle can stand above it and still send nothing across.
 fn keeps_road_dry(site: Site, floods: [FloodResult]) -> Bool {
   claim if covers(site, floods) { result == spares_road(site, floods) }
 
-  not is_overtopped(site, floods) and top_headwater(site, floods) <= F64(site.road.elevation)
-}
-
-// Whether water crosses the road in a design flood.
-pub fn is_overtopped(site: Site, floods: [FloodResult]) -> Bool {
-  claim if covers(site, floods) {
-    result != every at, flood in site.floods {
-      flood.check_only or not (floods[at].passage.over_road > 0.0)
-    }
-  }
-
   for at, flood in site.floods {
-    if not flood.check_only and floods[at].passage.over_road > 0.0 { return true }
+    if not flood.check_only and floods[at].overtopping(site) is not none { return false }
   }
 
-  false
+  true
 }
 
 // The highest headwater in the design floods.

@@ -204,7 +204,7 @@ test "a road that's under still water isn't dry, though none crosses it" {
   site.stream = Stream { ..site.stream, downstream: [valley(0.0, 100.0), valley(150.0, 108.0)] }
   site.floods = [sites.Flood { name: "seep", flow: 1e-6 }]
   smallest = Design(site).options[0]
-  expect smallest.is_acceptable() and not assessment.is_overtopped(site, smallest.floods)
+  expect smallest.is_acceptable() and smallest.floods[0].passage.over_road == 0.0
   expect assessment.top_headwater(site, smallest.floods).is_near(108.0, 0.01)
   expect dry_choice(site) is none
 }

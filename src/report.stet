@@ -1,6 +1,6 @@
 // The report's text.
 import unicode { Align }
-import ./assessment { Assessment, is_overtopped, lost_fields, top_headwater }
+import ./assessment { Assessment, lost_fields, top_headwater }
 import ./conduit { Conduit }
 import ./crossing { Passage }
 import ./design { Design }
@@ -56,8 +56,8 @@ fn flood_notes(site: Site, chosen: Assessment) -> Text {
   var text = ""
   for at, flood in site.floods {
     outcome = chosen.floods[at]
-    if outcome.passage.over_road > 0.0 {
-      text.add("In the {flood.name} flood, water crosses the road.\n")
+    if outcome.overtopping(site) is some(overtopping) {
+      text.add("In the {flood.name} flood, {overtopping.label}.\n")
     }
 
     for field_at, field in site.fields {
@@ -112,7 +112,7 @@ fn ranking(site: Site, design: Design) -> Text {
       number(F64(option.area)),
       number(top_headwater(site, option.floods)),
       number(speed),
-      if is_overtopped(site, option.floods) { "overtopped" } else { "dry" },
+      if option.keeps_road_dry { "dry" } else { "overtopped" },
       if option.passes_fish { "pass" } else { "blocked" },
       if option.layout.sunk is none { "none" } else { gravel_verdict(option.loses_gravel) },
       if lost.is_empty() { "none" } else { lost.join(", ") },
