@@ -120,6 +120,10 @@ test "if only washing out prevents a recommendation, that's the reason" with sce
   with_tool(() => expect_report("alder-beck", 1))
 }
 
+test "gravel washes out as a flood rises, though it would stay at the flood's peak" with scenarios {
+  with_tool(() => expect_report("rising-flood", 1))
+}
+
 test "a bare pipe wins a tie, and one that's too deep is still tried sunk" with scenarios {
   with_tool(() => expect_report("flat-drain"))
 }
