@@ -1,4 +1,5 @@
 import json
+import ./crossing { Crossing }
 import ./fish
 import ./fixtures { box_pipe, example_file, example_with, example_with_gravel, round_pipe, valley }
 import ./gravel { Gravel }
@@ -206,6 +207,54 @@ test "gravel that washes out in a design flood is never recommended, and the sma
   } else {
     expect front.contains("\nNo recommendation: ") and not front.contains("Recommended")
   }
+}
+
+// A sunk pipe that a rising flood may drown, with a road that it may cross and then drown too.
+data Rising { is_box: Bool, fall: Few, road: Few, slope: Few, narrowness: Few, flood: Tenths }
+
+fn Rising.site(self) -> Site {
+  var site = sites.parse(example_file)
+  (inlet_bed, scale) = (100.0 + F64(@fall * @fall) / 20.0, 6.0 / F64(1 + @narrowness))
+  site.stream = Stream {
+    slope: 0.0002 * 2.0.powi(@slope),
+    downstream: [valley(0.0, 100.0, scale)],
+    upstream: [valley(0.0, inlet_bed, scale)],
+  }
+
+  site.road.elevation = Elevation.units(102_600_000 + @fall * @fall * 50_000 + @road * 300_000)
+  site.trench = Trench { ..site.trench, min_cover: 0, max_pipes: 1 }
+  site.floods = [sites.Flood { name: "flood", flow: 20.0 + F64(@flood * @flood) }]
+  site.fields = []
+  site.fish = fish.Limits { low_flows: [1.0], min_depth: 0.0, max_speed: 100.0, max_drop: 100.0 }
+  site.catalog = [if @is_box { box_pipe(5, 3) } else { round_pipe(3) }]
+  site.gravel = Gravel { percents: [20], roughness: 0.03, max_speed: 100.0, required: true }
+  site
+}
+
+// The model tries 60 flows up to the flood's, each 6% below the last and with its own tailwater.
+test "a flood's top speed is the greatest on its way up, and gravel that can't stand it is lost" (
+  rising: Rising,
+) {
+  var site = rising.site()
+  option = Design(site).options[0]
+  crossing = Crossing {
+    conduit: option.layout.conduit(site),
+    count: 1,
+    road: site.road,
+    units: :us,
+  }
+
+  speeds = List.filled_by(60, step => {
+    flow = site.floods[0].flow * 0.94.powi(step)
+    crossing.pass(flow, site.stream.tailwater(flow, :us).level).profile.top_speed()
+  })
+
+  fastest = speeds.max() else panic("there are flows")
+  printed = value_of(rows_under("Flood", details(site, option, 1))[0][1])
+  expect fastest - 0.01 <= printed <= fastest / 0.94 + 0.01
+
+  site.gravel = Gravel { ..site.sunk_gravel(), max_speed: fastest - 0.005 }
+  expect summary(site, Design(site)).contains("lets fish pass loses its gravel.\n")
 }
 
 // This too reads nothing but the report's text.
