@@ -18,7 +18,7 @@ None.
    deep unless it's bare and it is.
 9. An option with a drop above my limit, at either end and any low flow, is never recommended.
 10. A field that's lower than the headwater of a design flood is never counted as spared.
-11. An option whose gravel washes out in a design flood is never recommended.
+11. An option whose gravel washes out as a design flood rises is never recommended.
 12. Without `gravel`, every report is what it was before pipes could be sunk.
 13. The option that's recommended for a dry road is never overtopped by a design flood.
     Rules 1, 2, 9 and 11 hold for it too. It's the smallest such option, and there is one whenever
@@ -51,7 +51,8 @@ None.
 - Water that's exactly level with a field spares it, a value that's exactly at a fish limit passes,
   gravel stays at exactly its `max_speed`, and a pipe that exactly fits is kept. Levels and speeds
   are compared before they're rounded for the report.
-- Only floods wash gravel out. A low flow isn't held to its `max_speed`.
+- Only floods wash gravel out. On its way up, a flood passes through every smaller flow with a
+  flood's tailwater, even a flow that's also listed for fish.
 - A flood that washes the gravel out is still worked out with the gravel in place.
 - If the inlet and outlet levels are equal, the inlet governs.
 - The higher level governs in a steep pipe too. Where its backwater dies out before the inlet, the

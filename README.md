@@ -82,8 +82,11 @@ lies, and its area is that of the whole pipe. The beds at the two ends must diff
 `trench.length`. [Steep Brook](cases/steep-brook.json) is such a site, and this is
 [its report](cases/steep-brook.txt).
 
-The gravel *washes out* in a flood if the water anywhere in the pipe is faster than its `max_speed`.
-In a design flood that rules the option out, and in a check flood it's only reported.
+A pipe slows as the tailwater drowns it or the road, so it can be fastest before a flood's peak. A
+flood's `Top speed` is the greatest anywhere in the pipe, at any flow up to its own, each with its own
+tailwater. Outlet speeds and profiles are those of the full flow. The gravel *washes out* if the top
+speed is above its `max_speed`. In a design flood that rules the option out, and in a check flood
+it's only reported.
 
 - **You must choose `max_speed` for your stone.** Nothing here works it out from the stone's size.
   Leave a margin, since the contraction just inside the entrance isn't modeled.
@@ -120,6 +123,11 @@ In a design flood that rules the option out, and in a check flood it's only repo
   the gravel. Inlet control uses the pipe's coefficients, with that opening's area and height and the
   gravel's slope. At each depth, the roughness of the gravel and the wall together is Horton's: the
   mean of n^1.5 over the wetted perimeter, to the power 2/3.
+- **A flood's top speed** is searched for. Flows are tried 4% apart wherever the pipe is near its
+  fastest, and then down to 0.01% apart around each peak. It's usually found to within 0.002, in feet
+  or meters a second, and was within 0.01 on every site that was tried. A burst that both starts and
+  ends between two of those flows could be missed. With gravel, a run can take several seconds, and
+  longer if the sections downstream are very unlike.
 - **A drop** at the outlet is from the water in the pipe to the tailwater. At the inlet, it's from the
   level of the low flow's critical depth, in the first section upstream, to the headwater. Neither is
   ever below 0.
@@ -136,8 +144,9 @@ true levels, depths, speeds and areas is only tested, and so is finding the stre
 *What's recommended*
 - The recommended option meets the fish limits at every low flow, at each point of its profile and
   in the drop at each end. No design flood puts the water above a field (rules 1, 2 and 9).
-- If it's sunk, no design flood is faster than the gravel's `max_speed` at any point of its profile
-  (rule 11).
+- If it's sunk, no design flood is faster than the gravel's `max_speed` at any point of its profile.
+  Nor is any smaller flood, or the fastest flow that was found on the way up to either (rule 11).
+  Finding that flow is only tested.
 - If any option does all that, one is recommended, and no such option has less area (rule 3).
 - An option counts as keeping the road dry just if, in every design flood, no water crosses the road,
   and neither the headwater nor the stream at the inlet is above it (rule 16).
@@ -191,9 +200,12 @@ that's too high.
 - The formulas for the stream, its bed, the pipes, their areas and the road: against exact solutions,
   hand calculations and plain models, and on generated sites, for the same answer in feet and meters.
   They haven't been compared with HY-8, HEC-RAS or a real culvert.
+- That the ground between two sections follows its rule, and that surveying it changes no level by
+  more than 0.003, on generated streams.
+- That a flood's top speed is the greatest on its way up, against trying many flows one by one.
 - That a profile's points include the shallowest and the fastest water in the pipe.
 - That the reported headwater is the level that the road's flow needs, to 0.001, on generated
   crossings.
 - The report's text and the exit codes. On generated sites, the printed report is read back and
-  checked against rules 1 to 4, 8, 9, 11 and 13, and its flows are added up.
+  checked against rules 1 to 4, 8, 9, 11, 13 and 16, and its flows are added up.
 - The rank and the distance that `--dry-road` prints, and that it only adds its paragraph (rule 14).

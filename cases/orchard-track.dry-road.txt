@@ -29,8 +29,8 @@ Low flow  Least depth  Top speed  Drop  Fish
    0.100         0.19       0.64  0.00  pass
 
 Flood     Top speed  Gravel
-25-year        2.26  stays
-100-year       1.77  stays
+25-year        2.33  stays
+100-year       2.33  stays
 
 2. 1 x 1200 mm concrete sunk 20%
 Inverts are 30.26 at the inlet and 30.24 at the outlet, under 0.24 of gravel.
@@ -47,4 +47,4 @@ Low flow  Least depth  Top speed  Drop  Fish
 
 Flood     Top speed  Gravel
 25-year        1.72  stays
-100-year       1.75  stays
+100-year       2.05  stays

@@ -31,4 +31,4 @@ Low flow  Least depth  Top speed  Drop  Fish
 
 Flood     Top speed  Gravel
 10-year        3.82  stays
-100-year       2.98  stays
+100-year       4.94  stays

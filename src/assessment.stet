@@ -3,13 +3,22 @@ import ./crossing { Crossing, Passage }
 import ./fish
 import ./layout { Layout }
 import ./opening { Area }
-import ./quantities { Flow }
+import ./quantities { Distance, Flow, least_flow }
+import ./rise { Rise }
 import ./site { Site }
 import ./stream { Place, Side, Surface, Tailwater }
 
 // What the stream does at each of a site's flows. That's the same for every option.
 pub data Conditions { floods: List<FloodConditions>, low_flows: List<LowFlowConditions> }
-pub data FloodConditions { tailwater: Tailwater, upstream: Side, inlet: Place, fields: List<Place> }
+
+pub data FloodConditions {
+  tailwater: Tailwater,
+  upstream: Side,
+  inlet: Place,
+  fields: List<Place>,
+  rise: Rise?,
+}
+
 pub data LowFlowConditions { tailwater: Tailwater, brink: F64 }
 
 // Each flow has the stream at that same flow, and a low flow has the tailwater that fish meet.
@@ -20,6 +29,7 @@ spec fn Conditions.are_for(self, site: Site) -> Bool {
       identical(@floods[at].tailwater, site.stream.tailwater(flood.flow, site.units))
         and @floods[at].tailwater.tops_every_section()
         and identical(@floods[at].upstream, site.stream.upstream_side(flood.flow, site.units))
+        and identical(@floods[at].rise, rise_to(site, flood.flow))
         and @floods[at].has_places_of(site)
     }
     and every at, flow in site.fish.low_flows {
@@ -43,7 +53,8 @@ pub fn Conditions.new(site: Site) -> Conditions {
     upstream = site.stream.upstream_side(flood.flow, site.units)
     fields = site.fields.map(field => upstream.place_at(field.distance))
     tailwater = site.stream.tailwater(flood.flow, site.units)
-    FloodConditions { tailwater, upstream, inlet: upstream.place_at(0.0), fields }
+    rise = rise_to(site, flood.flow)
+    FloodConditions { tailwater, upstream, inlet: upstream.place_at(0.0), fields, rise }
   })
 
   low_flows = site.fish.low_flows.map(flow => LowFlowConditions {
@@ -52,6 +63,14 @@ pub fn Conditions.new(site: Site) -> Conditions {
   })
 
   Conditions { floods, low_flows }
+}
+
+// A flood passes through every smaller one, so each only has to be followed up from the next below.
+// Only gravel is judged on the way.
+fn rise_to(site: Site, flow: Flow) -> Rise? {
+  if site.gravel is none { return none }
+  below = site.floods.map(flood => flood.flow).filter(other => other < flow).max()
+  Rise(site.stream, below else least_flow, flow, site.units)
 }
 
 // Its lists are in the order of the site's floods, low flows and fields.
@@ -71,12 +90,14 @@ pub fn Assessment.is_acceptable(self) -> Bool {
 }
 
 // `level_at_road` is the level that a field at distance 0 would get. `overfull_sections` are those
-// upstream where the water is above an end of the survey.
+// upstream where the water is above an end of the survey. `rising_speed` is the greatest speed in
+// a sunk pipe on the way up from the next smaller flood.
 pub type FloodResult {
   pub readonly passage: Passage,
   pub readonly level_at_road: F64,
   pub readonly field_levels: List<F64>,
   pub readonly overfull_sections: List<F64>,
+  pub readonly rising_speed: F64?,
 }
   // In any flood, the water at a field is never lower than the pond behind the road.
   claim every level in @field_levels { not (level < @passage.headwater.level) }
@@ -94,13 +115,22 @@ pub spec fn lets_fish_pass(site: Site, low_flows: [LowFlowResult]) -> Bool {
   }
 }
 
-// In no design flood is the water anywhere in a sunk pipe faster than its gravel can stand.
+// As no design flood rises is the water anywhere in a sunk pipe faster than its gravel can stand.
 pub spec fn keeps_gravel(site: Site, layout: Layout, floods: [FloodResult]) -> Bool {
   if layout.sunk is none { return true }
   gravel = site.gravel else return false
   covers(site, floods) and every at, flood in site.floods {
-    flood.check_only
-      or every sample in floods[at].passage.profile.samples { sample.speed <= gravel.max_speed }
+    flood.check_only or never_runs_faster(floods, floods[at].passage.flow, gravel.max_speed)
+  }
+}
+
+// No flood of up to this flow is faster than the limit, at its peak or on its way there.
+spec fn never_runs_faster(floods: [FloodResult], flow: F64, limit: F64) -> Bool {
+  every flood in floods {
+    if flood.passage.flow <= flow {
+      (flood.rising_speed else 0.0) <= limit
+        and every sample in flood.passage.profile.samples { sample.speed <= limit }
+    }
   }
 }
 
@@ -175,6 +205,10 @@ pub spec fn has_own_numbers(site: Site, option: Assessment) -> Bool {
       tailwater = site.stream.tailwater(flood.flow, site.units)
       upstream = site.stream.upstream_side(flood.flow, site.units)
       is_result_of(site, crossing.pass(flood.flow, tailwater.level), upstream, option.floods[at])
+        and identical(
+          option.floods[at].rising_speed,
+          rising_speed(crossing, rise_to(site, flood.flow)),
+        )
     }
     and option.low_flows.size == site.fish.low_flows.size
     and every at, flow in site.fish.low_flows {
@@ -252,6 +286,7 @@ fn flood_result(
 
   claim result.passage.headwater.level >= conditions.tailwater.level
   claim identical(result.passage.flow, flow) and result.field_levels.size == site.fields.size
+  claim identical(result.rising_speed, rising_speed(crossing, conditions.rise))
   claim is_result_of(
     site,
     crossing.pass(flow, conditions.tailwater.level),
@@ -268,7 +303,13 @@ fn flood_result(
       place => slack_level(conditions.upstream, surface, place, passage)
     ),
     overfull_sections: conditions.upstream.overfull(surface),
+    rising_speed: rising_speed(crossing, conditions.rise),
   }
+}
+
+fn rising_speed(crossing: Crossing, rise: Rise?) -> F64? {
+  if crossing.conduit.gravel_roughness is none { return none }
+  (rise else panic("pipes are only sunk at a site with gravel")).top_speed(crossing)
 }
 
 // The current dips at a narrows, but the slack water on a field doesn't.
@@ -299,18 +340,35 @@ pub fn FloodResult.overtopping(self, site: Site) -> Overtopping? {
   if @level_at_road <= F64(site.road.elevation) { none } else { :standing }
 }
 
-// Whether this flood washes the gravel out of these pipes. Bare ones have none to lose.
-pub fn FloodResult.washes_out(self, site: Site, layout: Layout) -> Bool {
+// The greatest speed anywhere in a sunk pipe, at any flow up to that of one of these floods.
+pub fn top_speed(floods: [FloodResult], flow: F64) -> F64 {
+  claim every limit: Distance { (result <= limit) == never_runs_faster(floods, flow, limit) }
+
+  var top = 0.0
+  for at, flood in floods {
+    invariant every limit: Distance {
+      (top <= limit) == never_runs_faster(floods[..at], flow, limit)
+    }
+
+    if flood.passage.flow <= flow {
+      top = max(top, max(flood.rising_speed else 0.0, flood.passage.profile.top_speed()))
+    }
+  }
+
+  top
+}
+
+// Whether the flood at this position washes the gravel out of these pipes. Bare ones have none.
+pub fn washes_out(site: Site, layout: Layout, floods: [FloodResult], at: Int) -> Bool {
   if layout.sunk is none { return false }
-  max_speed = site.sunk_gravel().max_speed
-  not @passage.profile.samples.all(sample => sample.speed <= max_speed)
+  not (top_speed(floods, floods[at].passage.flow) <= site.sunk_gravel().max_speed)
 }
 
 fn loses_gravel(site: Site, layout: Layout, floods: [FloodResult]) -> Bool {
   claim if covers(site, floods) { result != keeps_gravel(site, layout, floods) }
 
   for at, flood in site.floods {
-    if not flood.check_only and floods[at].washes_out(site, layout) { return true }
+    if not flood.check_only and washes_out(site, layout, floods, at) { return true }
   }
 
   false

@@ -69,6 +69,28 @@ test "gravel stays at exactly its limit, and a faster check flood doesn't count 
   expect with_gravel_limit(speeds[1] - 1e-9).loses_gravel
 }
 
+const rising_flood: Str = embed "../cases/rising-flood.json"
+
+test "every flood above a pipe's fastest flow has that speed, in any order, and in a check too" {
+  // This pipe runs at 5.00 as the road begins to spill, at 53 cfs. At 30 cfs it's below its limit.
+  var site = sites.parse(rising_flood)
+  flows = each([110.5, 60.0, 80.0], [60.0, 110.5, 110.5], [400.0, 54.0, 200.0])
+  is_check = each(false, true)
+  site.floods = List.filled_by(flows.size, at => {
+    sites.Flood { name: "{at}", flow: flows[at], check_only: is_check }
+  }) + [sites.Flood { name: "small", flow: 30.0 }]
+
+  layout = Layout { pipe: 0, count: 1, sunk: 30 }
+  option = assess(site, Conditions(site), layout)
+  for at, flow in flows {
+    expect top_speed(option.floods, flow).is_near(5.0, 0.005)
+    expect washes_out(site, layout, option.floods, at)
+  }
+
+  expect not washes_out(site, layout, option.floods, flows.size)
+  expect option.loses_gravel != is_check
+}
+
 test "a bare pipe has no gravel to lose" { expect with_gravel_limit(0.0, one_box).is_acceptable() }
 
 test "gravel washes out ahead of a jump, though the water is slow at both ends" {

@@ -145,7 +145,7 @@ test "a percent above 50 is refused, and so is a pipe that's shorter than the be
 test "--profiles follows a sunk option's gravel, and measures depths from it" with scenarios {
   // The box is full, with 2.1 above a bed that's at 100.08.
   full_box = """
-    100-year       2.98  stays
+    100-year       4.94  stays
 
     Profile in the 10-year flood:
     From inlet   Level  Depth  Speed

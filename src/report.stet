@@ -1,6 +1,6 @@
 // The report's text.
 import unicode { Align }
-import ./assessment { Assessment, lost_fields, top_headwater }
+import ./assessment { Assessment, lost_fields, top_headwater, top_speed, washes_out }
 import ./conduit { Conduit }
 import ./crossing { Passage }
 import ./design { Design }
@@ -66,7 +66,7 @@ fn flood_notes(site: Site, chosen: Assessment) -> Text {
       }
     }
 
-    if outcome.washes_out(site, chosen.layout) {
+    if washes_out(site, chosen.layout, chosen.floods, at) {
       text.add("In the {flood.name} flood, which is only a check, the gravel washes out.\n")
     }
   }
@@ -253,16 +253,16 @@ fn gravel_table(site: Site, option: Assessment) -> Text {
   for at, outcome in option.floods {
     rows.push([
       site.floods[at].name,
-      number(outcome.passage.profile.top_speed()),
-      gravel_verdict(outcome.washes_out(site, option.layout)),
+      number(top_speed(option.floods, outcome.passage.flow)),
+      gravel_verdict(washes_out(site, option.layout, option.floods, at)),
     ])
   }
 
   columns(rows, "lrl")
 }
 
-fn gravel_verdict(washes_out: Bool) -> Text {
-  if washes_out { "washes out" } else { "stays" }
+fn gravel_verdict(is_lost: Bool) -> Text {
+  if is_lost { "washes out" } else { "stays" }
 }
 
 // The water along each of an option's pipes, at every flow.

@@ -225,8 +225,8 @@ fn Reach.blend(self, distance: F64, lower: F64, upper: F64) -> F64 {
 
 // A reach is close enough if it would put the water no farther off than this, in feet or meters.
 // Its middle is then a station too, which leaves about a quarter of that.
-const absolute_tolerance = 3e-4
-const relative_tolerance = 5e-5
+const absolute_tolerance = 1e-4
+const relative_tolerance = 3e-4
 
 // Each depth that's compared is this many times the one below.
 const depth_ratio = 1.03

@@ -49,7 +49,10 @@ if grep -q 'NaN\|Infinity' report; then exit 1; fi
 
 # Every pipe fits when it's sunk, in all 4 numbers, and those 8 aren't too deep then.
 sed '1s/^{/{"gravel": {"percents": [30], "roughness": 0.04, "max_speed": 4},/' site.json > gravel.json
+"$PROGRAM" --profiles --dry-road gravel.json > dry &
+dry_run=$!
 "$PROGRAM" --profiles gravel.json > report
+wait "$dry_run"
 grep -q '^Recommended: ' report
 [ "$(grep -c '^Left out: ' report)" = 8 ]
 [ "$(grep -c '^[0-9]*\. [1-4] x P[0-9]*$' report)" = 208 ]
@@ -57,6 +60,5 @@ grep -q '^Recommended: ' report
 if grep -q 'NaN\|Infinity' report; then exit 1; fi
 
 # --dry-road adds its paragraph, and nothing else.
-"$PROGRAM" --profiles --dry-road gravel.json > dry
 grep -q '^Recommended for a dry road: ' dry
 sed '/^Recommended for a dry road: /,/^$/d' dry | cmp - report
