@@ -23,7 +23,13 @@ pub Stream is Json
 
 // One side of the road, carrying one flow. It has a station at each surveyed section, and as many
 // between them as it takes to follow the ground there. Both lists are in order, going upstream.
-pub type Side { surveys: List<Survey>, stations: List<Station>, flow: F64, units: Units }
+pub type Side {
+  surveys: List<Survey>,
+  stations: List<Station>,
+  season: Season,
+  flow: F64,
+  units: Units,
+}
 
 // In these two, a distance increases upstream, so below the road it's negative.
 data Survey { distance: F64, outline: Outline }
@@ -47,8 +53,8 @@ pub spec fn Tailwater.tops_every_section(self) -> Bool {
 // A flood runs in the ditches beyond the banks, but fish are judged by the channel.
 type Season = flood | low
 
-fn Season.outline_of(self, section: Section) -> Outline {
-  if self is :low { Outline(section).without_ditches() } else { Outline(section) }
+fn Season.water_on(self, outline: Outline, flow: F64, units: Units) -> SectionFlow {
+  SectionFlow(if self is :low { outline.without_ditches() } else { outline }, flow, units)
 }
 
 // A flood's tailwater is the highest water at any surveyed section. The current dips in a narrow
@@ -63,9 +69,9 @@ pub fn Stream.tailwater(self, flow: F64, units: Units) -> Tailwater {
 // Its level is that of the outlet's own section.
 fn Stream.trace_to_outlet(self, season: Season, flow: F64, units: Units) -> Tailwater {
   surveys = @downstream.reversed()
-    .map(section => Survey { distance: -section.distance, outline: season.outline_of(section) })
+    .map(section => Survey { distance: -section.distance, outline: Outline(section) })
 
-  side = Side(surveys, flow, units)
+  side = Side(surveys, season, flow, units)
   farthest = side.stations[0].water
   surface = side.trace_from(farthest.ground.bottom + farthest.normal_depth(@slope))
   Tailwater {
@@ -80,7 +86,7 @@ fn Stream.trace_to_outlet(self, season: Season, flow: F64, units: Units) -> Tail
 // the water up, this lets it run at its normal depth.
 pub fn Stream.low_tailwater(self, flow: F64, units: Units) -> Tailwater {
   tailwater = @trace_to_outlet(:low, flow, units)
-  water = SectionFlow(Season.low.outline_of(@downstream[0]), flow, units)
+  water = Season.low.water_on(Outline(@downstream[0]), flow, units)
   bed = water.ground.bottom
   slope = if @downstream.get(1) is some(next) { (bed - next.bed()) / next.distance } else { @slope }
   if slope <= 0.0 or tailwater.level > bed + water.critical_depth * 1.001 { return tailwater }
@@ -90,25 +96,23 @@ pub fn Stream.low_tailwater(self, flow: F64, units: Units) -> Tailwater {
 // The level of a low flow's critical depth just above the road. If the headwater is lower, the
 // stream falls into it from here.
 pub fn Stream.brink(self, flow: F64, units: Units) -> F64 {
-  water = SectionFlow(Season.low.outline_of(@upstream[0]), flow, units)
+  water = Season.low.water_on(Outline(@upstream[0]), flow, units)
   water.ground.bottom + water.critical_depth
 }
 
 pub fn Stream.upstream_side(self, flow: F64, units: Units) -> Side {
-  surveys = @upstream.map(section => Survey {
-    distance: section.distance,
-    outline: Season.flood.outline_of(section),
-  })
+  surveys =
+    @upstream.map(section => Survey { distance: section.distance, outline: Outline(section) })
 
-  Side(surveys, flow, units)
+  Side(surveys, :flood, flow, units)
 }
 
 // The way from one section to the next is halved at most this many times. That only ends the
 // halving where the ground changes all at once, as when a crack with no width begins to open.
 const most_halvings = 20
 
-fn Side.new(surveys: [Survey], flow: F64, units: Units) -> Side {
-  var side = Side { surveys, stations: [], flow, units }
+fn Side.new(surveys: [Survey], season: Season, flow: F64, units: Units) -> Side {
+  var side = Side { surveys, stations: [], season, flow, units }
   side.stations.push(side.station_at(surveys[0].distance))
   for survey in surveys[1..] {
     side.extend_to(side.station_at(survey.distance), most_halvings)
@@ -140,12 +144,13 @@ fn Side.station_at(self, distance: F64) -> Station {
     else panic("the distance is within the sections")
   lower = @surveys[below]
   if lower.distance == distance {
-    return Station { distance, water: SectionFlow(lower.outline, @flow, @units), is_surveyed: true }
+    water = @season.water_on(lower.outline, @flow, @units)
+    return Station { distance, water, is_surveyed: true }
   }
 
   upper = @surveys[below + 1]
   share = (distance - lower.distance) / (upper.distance - lower.distance)
-  water = SectionFlow(lower.outline.toward(upper.outline, share), @flow, @units)
+  water = @season.water_on(lower.outline.toward(upper.outline, share), @flow, @units)
   Station { distance, water, is_surveyed: false }
 }
 

@@ -237,6 +237,17 @@ test "surveying the ground between two sections changes no level, on either side
   for at, level in sparse { expect level.is_near(close[at], 0.003) }
 }
 
+test "at a low flow, the ground between two sections is filled to its own banks" {
+  // The right field is below its bank at the outlet, and above it at the far section.
+  near = Vale { width: 1, depth: 1, field: 1, tilt: 1, roughness: 1 }
+  levels = [1, 50].map(intervals => {
+    downstream = near.survey_to(Vale { ..near, tilt: 3 }, -0.4, intervals)
+    Stream { ..even_stream(), slope: 0.001, downstream }.low_tailwater(1.5, :si).level
+  })
+
+  expect levels[0].is_near(levels[1], 0.001)
+}
+
 // The water at a section is the tailwater of a road that's moved down to it.
 test "a flood's tailwater is no lower than it would be at any section downstream" (
   troughs: [Trough; 3],
