@@ -211,12 +211,12 @@ fn Vale.survey_to(self, far: Vale, rise: F64, intervals: Int) -> List<Section> {
   })
 }
 
-// The tailwater, the level at three fields, and the tailwater for fish at a tenth of the flow.
+// The level at the outlet and at three fields, and the tailwater for fish at a tenth of the flow.
 fn Stream.levels(self, spill: F64, headwater: F64) -> List<F64> {
   side = @upstream_side(spill, :si)
   surface = side.trace_from(headwater)
   fields = [70.0, 250.0, 400.0].map(distance => side.level_by_distance(surface, distance))
-  [@tailwater(spill, :si).level] + fields + [@low_tailwater(spill / 10.0, :si).level]
+  [@trace_to_outlet(:flood, spill, :si).level] + fields + [@low_tailwater(spill / 10.0, :si).level]
 }
 
 test "surveying the ground between two sections changes no level, on either side of the road" (
