@@ -12,29 +12,29 @@ pub type Rise { stages: List<Stage> }
 
 data Stage { flow: F64, tailwater: F64 }
 
-// In feet or meters. Halfway between two stages, the tailwater is this close to the straight line.
-// It's then a stage too, which leaves about a quarter of that.
-const level_tolerance = 0.002
-
-// Over a greater climb, a winding curve might cross that line halfway by chance.
-const greatest_climb = 0.5
+// Stages are added until the tailwater bends no more than this at any of them, in feet or meters.
+// A smooth curve is then within a quarter of that of the straight lines between them. A small
+// leap beside a corner can hide a few times as much.
+const level_tolerance = 0.0008
 
 // Flows that differ by this share are as good as equal. That ends the halving at a leap.
 const flow_tolerance = 1e-4
 
 pub fn Rise.new(stream: Stream, from: Flow, to: Flow, units: Units) -> Rise {
-  var stages: List<Stage> = [Stage(stream, from, units)]
-  var ahead: List<Stage> = [Stage(stream, to, units)]
-  while ahead.pop() is some(high) {
-    low = stages[stages.size - 1]
-    middle = Stage(stream, (low.flow + high.flow) / 2.0, units)
-    bend = middle.tailwater - (low.tailwater + high.tailwater) / 2.0
-    is_straight =
-      bend.abs() <= level_tolerance and (high.tailwater - low.tailwater).abs() <= greatest_climb
-    if is_straight or high.flow - low.flow <= flow_tolerance * high.flow {
-      stages.extend([middle, high])
+  // A stage that's close to each end shows the curve's slope there.
+  var stages = [0.0, 0.01, 0.5, 0.99].map(share => Stage(stream, from + (to - from) * share, units))
+  stages.push(Stage(stream, to, units))
+  var at = 1
+  while at < stages.size - 1 {
+    (low, middle, high) = (stages[at - 1], stages[at], stages[at + 1])
+    gap = if middle.flow - low.flow > high.flow - middle.flow { at } else { at + 1 }
+    width = stages[gap].flow - stages[gap - 1].flow
+    bend = (middle.slope_to(high) - low.slope_to(middle)).abs() * width / 2.0
+    if width > flow_tolerance * middle.flow and bend > level_tolerance {
+      stages.insert(gap, Stage(stream, stages[gap].flow - width / 2.0, units))
+      at = max(gap - 1, 1)
     } else {
-      ahead.extend([high, middle])
+      at += 1
     }
   }
 
@@ -44,6 +44,8 @@ pub fn Rise.new(stream: Stream, from: Flow, to: Flow, units: Units) -> Rise {
 fn Stage.new(stream: Stream, flow: F64, units: Units) -> Stage {
   Stage { flow, tailwater: stream.tailwater(flow, units).level }
 }
+
+fn Stage.slope_to(self, next: Stage) -> F64 { (next.tailwater - @tailwater) / (next.flow - @flow) }
 
 fn Rise.tailwater(self, flow: F64) -> F64 {
   next = @stages.partition_point(stage => stage.flow <= flow)

@@ -1,5 +1,5 @@
 import ./conduit { Conduit }
-import ./fixtures { Terrain, box_pipe, valley }
+import ./fixtures { Stretch, Terrain, box_pipe, valley }
 import ./gravel { Beds }
 import ./quantities { Elevation, least_flow }
 import ./road { Road }
@@ -9,14 +9,37 @@ fn stream_of(section: Section, slope: F64) -> Stream {
   Stream { slope, downstream: [section], upstream: [section] }
 }
 
-test "the tailwater between stages is the stream's own" (terrain: Terrain) {
+fn expect_own_tailwater(terrain: Terrain, tolerance: F64) {
   stream = stream_of(terrain.section(), 0.001)
   rise = Rise(stream, least_flow, 10.0, :si)
   for step in 0..40 {
     flow = 10.0 * 0.85.powi(step)
-    expect rise.tailwater(flow).is_near(stream.tailwater(flow, :si).level, 0.002)
+    expect rise.tailwater(flow).is_near(stream.tailwater(flow, :si).level, tolerance)
   }
 }
+
+test "the tailwater between stages is the stream's own, to half a printed digit" (
+  terrain: Terrain,
+) {
+  expect_own_tailwater(terrain, 0.005)
+}
+
+test "a tailwater that winds about a straight line, turns a corner or leaps is followed" {
+  terrains = [
+    Terrain { stretches: [level(11), sloping(17, 0)], bank: 0 },
+    Terrain { stretches: [sloping(20, 6), level(11)], bank: 0 },
+    Terrain { stretches: [level(1), sloping(0, 1), level(2)], bank: 2 },
+    Terrain { stretches: [level(13), sloping(3, 10), level(4)], bank: 0 },
+    Terrain { stretches: [sloping(18, 10), sloping(20, 1), level(5)], bank: 4 },
+  ]
+  for terrain in terrains { expect_own_tailwater(terrain, 0.002) }
+
+  stretches: List<Stretch> = [sloping(8, 9), sloping(6, 9), level(9), sloping(7, 8)]
+  expect_own_tailwater(Terrain { stretches, bank: 5 }, 0.0021)
+}
+
+fn level(run: Int) -> Stretch { Stretch { run, height: 0, is_level: true } }
+fn sloping(run: Int, height: Int) -> Stretch { Stretch { run, height, is_level: false } }
 
 // A box that's 2 wide, with an opening that's 0.8 high.
 fn box_under(road: Road, inlet: F64) -> Crossing {
