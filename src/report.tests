@@ -459,7 +459,7 @@ test "ditches beyond the banks change nothing but the floods" (
   invert = Elevation.units(100_400_000 - burial * 200_000)
   site.trench = Trench { ..site.trench, inlet_invert: invert, outlet_invert: invert, max_pipes: 1 }
   site.road.elevation = Elevation.units(106_000_000 - road * 1_000_000)
-  site.floods = [site.floods[0]]
+  site.floods = [sites.Flood { name: "seep", flow: 1e-6 }]
   site.fields = []
   site.fish.low_flows = [2.0.powi(low_flow + 1)]
   site.catalog = [site.catalog[4]]
