@@ -19,7 +19,7 @@ None.
 9. An option with a drop above my limit, at either end and any low flow, is never recommended.
 10. A field that's lower than the headwater of a design flood is never counted as spared.
 11. An option whose gravel washes out as a design flood rises is never recommended.
-12. Without `gravel`, every report is what it was before pipes could be sunk.
+12. Without `gravel`, no pipe is sunk, and the report says nothing of gravel.
 13. The option that's recommended for a dry road is never overtopped by a design flood.
     Rules 1, 2, 9 and 11 hold for it too. It's the smallest such option, and there is one whenever
     such an option exists.

@@ -134,6 +134,20 @@ it's only reported.
 - **The road** is a level weir, which a high tailwater holds back by Villemonte's formula. A flood is
   divided so that the pipes and the road have the same headwater.
 
+## Limits
+
+The report gives no warning of these.
+
+- **A field at a narrows above the pond can be spared below the water just downstream of it,** since
+  it gets the level of the current there. Enter it at a distance just below the narrows too.
+- **Gravel is judged without the jet inside a drowned entrance,** which can be faster than its
+  `Top speed`.
+- **Low ground behind a bank lowers a flood's levels,** even if the bank would keep the water out.
+- **A bare pipe counts as clear of sediment,** so some of its depth for fish may be below the bed.
+- **A scour pool at the outlet counts as the bed,** so a pipe can be kept that's far below the bed just
+  past the pool.
+- **A fall in the stream past the outlet isn't held to the fish limits,** however close it is.
+
 ## What's proved, and what's tested
 
 The proofs are about which numbers are used and what's decided from them. That the formulas give the
@@ -150,8 +164,9 @@ true levels, depths, speeds and areas is only tested, and so is finding the stre
 - If any option does all that, one is recommended, and no such option has less area (rule 3).
 - An option counts as keeping the road dry just if, in every design flood, no water crosses the road,
   and neither the headwater nor the stream at the inlet is above it (rule 16).
-- The option that's recommended for a dry road does all of the above. If there's any such option, one
-  is recommended, and no such option has less area or ranks higher (rule 13).
+- The option that's recommended for a dry road keeps it dry, and does all that a recommended option
+  must. If there's any such option, one is recommended, and no such option has less area or ranks
+  higher (rule 13).
 - The ranking goes by fish, then washing out in a design flood, the number of flooded fields, area,
   the number of pipes, the catalog's order, and last bare before sunk and the lower percent.
 
@@ -162,8 +177,8 @@ true levels, depths, speeds and areas is only tested, and so is finding the stre
   (rule 5). That a sunk pipe's exact fit is kept is only tested.
 - No bare option has more than a fifth of its rise below the bed, and only a pipe that has more is
   left out as too deep (rule 8). That exactly a fifth is kept is only tested.
-- Without `gravel`, no option is sunk. That its report is the same as before pipes could be sunk is
-  only tested (rule 12).
+- Without `gravel`, no option is sunk. That its report says nothing of gravel is only tested
+  (rule 12).
 
 *The water*
 - An option's area, levels and profiles come from its own pipe and count, at each of the site's
@@ -174,7 +189,8 @@ true levels, depths, speeds and areas is only tested, and so is finding the stre
 - The headwater is the higher of the inlet and outlet levels, and the end with that level is the one
   that governs (rule 4).
 - A flood's headwater is never below the water at a surveyed section downstream (rule 15). That
-  rests on friction never adding energy, which is checked at each step of a profile.
+  rests on friction never adding energy, which is checked at each step of a profile. Tracing the
+  water at those sections is only tested.
 - A field's level is that flood's backwater at the field, or its headwater if that's higher. So a
   field that's lower than the headwater of a design flood is never counted as spared (rule 10).
 - The flows through the pipes and over the road are never negative, and add up to the whole flow. If

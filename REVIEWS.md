@@ -1,5 +1,8 @@
 # Reviews
 
+Bugs 1 to 4 below have been fixed, and questions 2 and 5 settled. The other questions are under
+*Limits* in README.md.
+
 ## 2027-01-09, of ac3faf2
 
 Two bugs, which both recommend a pipe that shouldn't be built, with no warning.
