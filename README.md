@@ -157,16 +157,16 @@ true levels, depths, speeds and areas is only tested, and so is finding the stre
 
 *What's recommended*
 - The recommended option meets the fish limits at every low flow, at each point of its profile and
-  in the drop at each end. No design flood puts the water above a field (rules 1, 2 and 9).
+  in the drop at each end. No design flood puts the water above a field (rules 1 and 2).
 - If it's sunk, no design flood is faster than the gravel's `max_speed` at any point of its profile.
-  Nor is any smaller flood, or the fastest flow that was found on the way up to either (rule 11).
+  Nor is any smaller flood, or the fastest flow that was found on the way up to either (rule 8).
   Finding that flow is only tested.
 - If any option does all that, one is recommended, and no such option has less area (rule 3).
 - An option counts as keeping the road dry just if, in every design flood, no water crosses the road,
-  and neither the headwater nor the stream at the inlet is above it (rule 16).
+  and neither the headwater nor the stream at the inlet is above it (rule 9).
 - The option that's recommended for a dry road keeps it dry, and does all that a recommended option
   must. If there's any such option, one is recommended, and no such option has less area or ranks
-  higher (rule 13).
+  higher (rule 9).
 - The ranking goes by fish, then washing out in a design flood, the number of flooded fields, area,
   the number of pipes, the catalog's order, and last bare before sunk and the lower percent.
 
@@ -176,9 +176,8 @@ true levels, depths, speeds and areas is only tested, and so is finding the stre
   Every such number up to `max_pipes` is an option, once, unless the pipe is bare and too deep
   (rule 5). That a sunk pipe's exact fit is kept is only tested.
 - No bare option has more than a fifth of its rise below the bed, and only a pipe that has more is
-  left out as too deep (rule 8). That exactly a fifth is kept is only tested.
-- Without `gravel`, no option is sunk. That its report says nothing of gravel is only tested
-  (rule 12).
+  left out as too deep (rule 5). That exactly a fifth is kept is only tested.
+- Without `gravel`, no option is sunk. That its report says nothing of gravel is only tested.
 
 *The water*
 - An option's area, levels and profiles come from its own pipe and count, at each of the site's
@@ -188,11 +187,11 @@ true levels, depths, speeds and areas is only tested, and so is finding the stre
   gravel's depth and slope are only tested.
 - The headwater is the higher of the inlet and outlet levels, and the end with that level is the one
   that governs (rule 4).
-- A flood's headwater is never below the water at a surveyed section downstream (rule 15). That
+- A flood's headwater is never below the water at a surveyed section downstream (rule 10). That
   rests on friction never adding energy, which is checked at each step of a profile. Tracing the
   water at those sections is only tested.
 - A field's level is that flood's backwater at the field, or its headwater if that's higher. So a
-  field that's lower than the headwater of a design flood is never counted as spared (rule 10).
+  field that's lower than the headwater of a design flood is never counted as spared (rule 2).
 - The flows through the pipes and over the road are never negative, and add up to the whole flow. If
   any crosses the road, the pipes get just enough to raise the water to where the road can take the
   rest (rule 6). That the reported headwater is that same level is only tested.
@@ -223,5 +222,5 @@ that's too high.
 - That the reported headwater is the level that the road's flow needs, to 0.001, on generated
   crossings.
 - The report's text and the exit codes. On generated sites, the printed report is read back and
-  checked against rules 1 to 4, 8, 9, 11, 13 and 16, and its flows are added up.
-- The rank and the distance that `--dry-road` prints, and that it only adds its paragraph (rule 14).
+  checked against rules 1 to 4, 8 and 9 and the depth in rule 5, and its flows are added up.
+- The rank and the distance that `--dry-road` prints, and that it only adds its paragraph.
