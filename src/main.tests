@@ -15,7 +15,7 @@ test "the example's report, from a file or from standard input" with scenarios {
   })
 }
 
-// Other sites, each with the report that it should get.
+// Other sites. NAME.json should get the report in NAME.txt, or with --OPTION, in NAME.OPTION.txt.
 const cases = embed "../cases/"
 
 fn case_file(name: Str) -> Text {
@@ -23,9 +23,13 @@ fn case_file(name: Str) -> Text {
   contents.utf8_lossy()
 }
 
-fn expect_report(name: Str, exit_code: u8 = 0) {
-  expect run_command("-", input: case_file("{name}.json"))
-    == CommandResult { exit_code, stdout: case_file("{name}.txt") }
+fn expect_report(name: Str, exit_code: u8 = 0, option: Str? = none) {
+  (flag, suffix) = if option is some(word) { ("--{word} ", ".{word}") } else { ("", "") }
+  site = case_file("{name}.json")
+  expected = CommandResult { exit_code, stdout: case_file("{name}{suffix}.txt") }
+  write_file("case.json", site)
+  expect run_command("{flag}case.json") == expected
+  expect run_command("{flag}-", input: site) == expected
 }
 
 test "inverts that are typed 2 ft too low are refused" with scenarios {
@@ -157,46 +161,40 @@ test "--profiles follows a sunk option's gravel, and measures depths from it" wi
   })
 }
 
-fn expect_dry_road_report(name: Str, exit_code: u8 = 0) {
-  write_file("case.json", case_file("{name}.json"))
-  expect run_command("--dry-road case.json")
-    == CommandResult { exit_code, stdout: case_file("{name}.dry-road.txt") }
-}
-
 test "--dry-road also recommends the smallest option that keeps the road dry" with scenarios {
-  with_tool(() => expect_dry_road_report("twin-drains"))
+  with_tool(() => expect_report("twin-drains", option: "dry-road"))
 }
 
 test "if no option keeps the road dry, --dry-road says so, and still exits with 0" with scenarios {
-  with_tool(() => expect_dry_road_report("low-lane"))
+  with_tool(() => expect_report("low-lane", option: "dry-road"))
 }
 
 test "a sunk pipe can keep the road dry, and a check flood may still cross it" with scenarios {
-  with_tool(() => expect_dry_road_report("orchard-track"))
+  with_tool(() => expect_report("orchard-track", option: "dry-road"))
 }
 
 test "the dry road's paragraph is printed in full for the same option" with scenarios {
   required =
     case_file("steep-brook.json").replace(`"max_speed": 8`, `"max_speed": 8, "required": true`)
   with_tool(() => {
-    expect_dry_road_report("dairy-lane")
+    expect_report("dairy-lane", option: "dry-road")
     expect run_command("--dry-road -", input: required)
       == CommandResult { stdout: case_file("steep-brook-required.dry-road.txt") }
   })
 }
 
 test "a road isn't dry if the stream stands above it at the inlet" with scenarios {
-  with_tool(() => expect_dry_road_report("hollow-lane"))
+  with_tool(() => expect_report("hollow-lane", option: "dry-road"))
 }
 
 test "a check flood that stands above the road is told, though none of it crosses" with scenarios {
-  with_tool(() => expect_dry_road_report("hollow-lane-check"))
+  with_tool(() => expect_report("hollow-lane-check", option: "dry-road"))
 }
 
 test "if nothing is recommended or nothing fits, there's none for a dry road either"
     with scenarios {
   name = each("ford-lane", "shallow-lane")
-  with_tool(() => expect_dry_road_report(name, 1))
+  with_tool(() => expect_report(name, 1, option: "dry-road"))
 }
 
 test "with --dry-road, a mistake in the site file is refused as it is without" with scenarios {
