@@ -72,6 +72,14 @@ test "a fall into the inlet is printed, and blocks fish if it's above the limit"
   with_tool(() => expect_report(name, exit_code))
 }
 
+test "fish fall into the inlet from the channel, though a ditch beside it is lower" with scenarios {
+  with_tool(() => expect_report("sedge-lane", 1))
+}
+
+test "a steep pipe runs fast, and its inlet governs, in either form or mitered" with scenarios {
+  with_tool(() => expect_report("quarry-track"))
+}
+
 test "a field at a narrows is flooded if it's lower than the pond behind the road" with scenarios {
   with_tool(() => expect_report("narrows"))
 }
@@ -126,6 +134,10 @@ test "if only washing out prevents a recommendation, that's the reason" with sce
 
 test "gravel washes out as a flood rises, though it would stay at the flood's peak" with scenarios {
   with_tool(() => expect_report("rising-flood", 1))
+}
+
+test "each check flood that washes the gravel out is told, in the site's order" with scenarios {
+  with_tool(() => expect_report("withy-lane"))
 }
 
 test "a bare pipe wins a tie, and one that's too deep is still tried sunk" with scenarios {
@@ -243,6 +255,10 @@ test "with no recommendation, it says why and exits with 1" with scenarios {
   })
 }
 
+test "if one option floods a field and the other blocks fish, both are ranked" with scenarios {
+  with_tool(() => expect_report("heron-lane", 1))
+}
+
 test "a pipe that doesn't fit is named, with the reason" with scenarios {
   with_tool(() => {
     report = run_command("-", input: example_with(`"width": 20`, `"width": 7`)).stdout
@@ -260,6 +276,10 @@ test "a survey that's too low for the water gets a warning" with scenarios {
   })
 }
 
+test "water above a survey is held by walls, and each such section is named" with scenarios {
+  with_tool(() => expect_report("short-survey"))
+}
+
 test "--profiles prints the water along each pipe, at every flow" with scenarios {
   // Each pipe of 3 ft carries a third of 160 cfs, and is full.
   full_pipe = """
@@ -272,6 +292,19 @@ test "--profiles prints the water along each pipe, at every flow" with scenarios
     report = run_command("--profiles site.json").stdout
     expect report.contains(full_pipe)
     expect report.count("Profile in") == 10 * 3 and report.count("Profile at") == 10 * 2
+  })
+}
+
+test "--profiles follows the roof of a full pipe, and the surface of a low flow" with scenarios {
+  with_tool(() => expect_report("drowned-lane", option: "profiles"))
+}
+
+test "a field that's just beyond the survey is refused" with scenarios {
+  with_tool(() => {
+    expect run_command("-", input: case_file("far-field.json")) == CommandResult {
+      exit_code: 2,
+      stderr: "culvert: fields[0].distance: is beyond the last section upstream, at 200\n",
+    }
   })
 }
 
