@@ -1,77 +1,13 @@
 // Puts one option through every flood and every low flow, and judges it.
+import ./conditions { Conditions, FloodConditions, LowFlowConditions, rise_to }
 import ./crossing { Crossing, Passage }
 import ./fish
 import ./layout { Layout }
 import ./opening { Area }
-import ./quantities { Distance, Flow, least_flow }
+import ./quantities { Distance, Flow }
 import ./rise { Rise }
 import ./site { Site }
-import ./stream { Place, Side, Surface, Tailwater }
-
-// What the stream does at each of a site's flows. That's the same for every option.
-pub data Conditions { floods: List<FloodConditions>, low_flows: List<LowFlowConditions> }
-
-pub data FloodConditions {
-  tailwater: Tailwater,
-  upstream: Side,
-  inlet: Place,
-  fields: List<Place>,
-  rise: Rise?,
-}
-
-pub data LowFlowConditions { tailwater: Tailwater, brink: F64 }
-
-// Each flow has the stream at that same flow, and a low flow has the tailwater that fish meet.
-spec fn Conditions.are_for(self, site: Site) -> Bool {
-  @floods.size == site.floods.size
-    and @low_flows.size == site.fish.low_flows.size
-    and every at, flood in site.floods {
-      identical(@floods[at].tailwater, site.stream.tailwater(flood.flow, site.units))
-        and @floods[at].tailwater.tops_every_section()
-        and identical(@floods[at].upstream, site.stream.upstream_side(flood.flow, site.units))
-        and identical(@floods[at].rise, rise_to(site, flood.flow))
-        and @floods[at].has_places_of(site)
-    }
-    and every at, flow in site.fish.low_flows {
-      identical(@low_flows[at].tailwater, site.stream.low_tailwater(flow, site.units))
-        and identical(@low_flows[at].brink, site.stream.brink(flow, site.units))
-    }
-}
-
-spec fn FloodConditions.has_places_of(self, site: Site) -> Bool {
-  identical(@inlet, @upstream.place_at(0.0))
-    and @fields.size == site.fields.size
-    and every at, field in site.fields {
-      identical(@fields[at], @upstream.place_at(field.distance))
-    }
-}
-
-pub fn Conditions.new(site: Site) -> Conditions {
-  claim result.are_for(site)
-
-  floods = site.floods.map(flood => {
-    upstream = site.stream.upstream_side(flood.flow, site.units)
-    fields = site.fields.map(field => upstream.place_at(field.distance))
-    tailwater = site.stream.tailwater(flood.flow, site.units)
-    rise = rise_to(site, flood.flow)
-    FloodConditions { tailwater, upstream, inlet: upstream.place_at(0.0), fields, rise }
-  })
-
-  low_flows = site.fish.low_flows.map(flow => LowFlowConditions {
-    tailwater: site.stream.low_tailwater(flow, site.units),
-    brink: site.stream.brink(flow, site.units),
-  })
-
-  Conditions { floods, low_flows }
-}
-
-// A flood passes through every smaller one, so each only has to be followed up from the next below.
-// Only gravel is judged on the way.
-fn rise_to(site: Site, flow: Flow) -> Rise? {
-  if site.gravel is none { return none }
-  below = site.floods.map(flood => flood.flow).filter(other => other < flow).max()
-  Rise(site.stream, below else least_flow, flow, site.units)
-}
+import ./stream { Place, Side, Surface }
 
 // Its lists are in the order of the site's floods, low flows and fields.
 pub data Assessment {
@@ -142,7 +78,7 @@ spec fn covers(site: Site, floods: [FloodResult]) -> Bool {
   }
 }
 
-spec fn stays_dry(site: Site, floods: [FloodResult], field: Int) -> Bool {
+spec fn is_spared(site: Site, floods: [FloodResult], field: Int) -> Bool {
   covers(site, floods) and 0 <= field < site.fields.size and every at in 0..site.floods.size {
     site.floods[at].check_only or floods[at].field_levels[field] <= site.fields[field].elevation
   }
@@ -150,7 +86,7 @@ spec fn stays_dry(site: Site, floods: [FloodResult], field: Int) -> Bool {
 
 // In every design flood, the water is no higher than any field.
 pub spec fn spares_fields(site: Site, floods: [FloodResult]) -> Bool {
-  covers(site, floods) and every field in 0..site.fields.size { stays_dry(site, floods, field) }
+  covers(site, floods) and every field in 0..site.fields.size { is_spared(site, floods, field) }
 }
 
 // In every design flood, no water crosses the road, and neither the headwater nor the stream at the
@@ -168,7 +104,7 @@ pub spec fn spares_road(site: Site, floods: [FloodResult]) -> Bool {
 
 // The positions of the fields that don't stay dry, each once.
 pub spec fn flooded_fields(site: Site, floods: [FloodResult]) -> [Int] {
-  range_list(0, site.fields.size).filter(field => not stays_dry(site, floods, field))
+  range_list(0, site.fields.size).filter(field => not is_spared(site, floods, field))
 }
 
 // Each field that's lower than the headwater of a design flood counts as flooded.
@@ -177,7 +113,7 @@ pub spec fn loses_fields_below_pond(site: Site, floods: [FloodResult]) -> Bool {
     every field in 0..site.fields.size {
       if not flood.check_only
           and site.fields[field].elevation < floods[at].passage.headwater.level {
-        not stays_dry(site, floods, field)
+        not is_spared(site, floods, field)
       }
     }
   }
@@ -389,7 +325,7 @@ pub fn lost_fields(site: Site, floods: [FloodResult]) -> List<Int> {
 
 fn is_lost(site: Site, floods: [FloodResult], field: Int) -> Bool {
   claim if covers(site, floods) and 0 <= field < site.fields.size {
-    result != stays_dry(site, floods, field)
+    result != is_spared(site, floods, field)
   }
 
   for at, flood in site.floods {

@@ -1,8 +1,9 @@
 // Ranks every option for a site, and picks the one to recommend.
 import ./assessment {
-  Assessment, Conditions, assess, drains_downhill, flooded_fields, has_own_numbers, keeps_gravel,
+  Assessment, assess, drains_downhill, flooded_fields, has_own_numbers, keeps_gravel,
   lets_fish_pass, loses_fields_below_pond, spares_fields, spares_road,
 }
+import ./conditions { Conditions }
 import ./layout { Layout, all_that_fit, is_listed_before, is_tried_and_fits }
 import ./site { Site }
 
