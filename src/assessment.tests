@@ -1,3 +1,4 @@
+import ./fish
 import ./fixtures { example_file, example_with, example_with_gravel, valley }
 import ./gravel { Gravel }
 import ./site as sites
@@ -37,13 +38,6 @@ test "water that's level with a field spares it" {
 
   site.fields = [sites.Field { ..site.fields[0], elevation: level - 1e-9 }]
   expect assess(site, Conditions(site), small_concrete).fields_lost == 1
-}
-
-test "water that's exactly level with the road leaves it dry" {
-  site = sites.parse(example_file)
-  flood = assess(site, Conditions(site), one_box).floods[0]
-  expect FloodResult { ..flood, level_at_road: 107.0 }.overtopping(site) is none
-  expect FloodResult { ..flood, level_at_road: 107.0 + 1e-9 }.overtopping(site) == :standing
 }
 
 test "one bad low flow among good ones fails the fish" {

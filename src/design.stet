@@ -1,10 +1,11 @@
 // Ranks every option for a site, and picks the one to recommend.
-import ./assessment {
-  Assessment, assess, drains_downhill, flooded_fields, has_own_numbers, keeps_gravel,
-  lets_fish_pass, loses_fields_below_pond, spares_fields, spares_road,
-}
+import ./assessment { Assessment, assess, has_own_numbers }
 import ./conditions { Conditions }
 import ./layout { Layout, all_that_fit, is_listed_before, is_tried_and_fits }
+import ./rules {
+  drains_downhill, flooded_fields, keeps_gravel, lets_fish_pass, loses_fields_below_pond,
+  spares_fields, spares_road,
+}
 import ./site { Site }
 
 // The options are in order of rank, so a recommended one is the first.
