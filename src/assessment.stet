@@ -1,23 +1,22 @@
 // Puts one option through every flood and every low flow, and judges it.
-import ./conditions { Conditions, rise_to }
+import ./conditions { Conditions }
 import ./crossing { Crossing }
 import ./layout { Layout }
 import ./opening { Area }
-import ./quantities { Distance }
-import ./results {
-  FloodResult, LowFlowResult, flood_result, is_result_of, low_flow_result, rising_speed,
-}
+import ./results { FloodResult, LowFlowResult, flood_result, is_result_of, low_flow_result }
 import ./rules {
-  covers, drains_downhill, flooded_fields, is_spared, keeps_gravel, lets_fish_pass,
-  loses_fields_below_pond, never_runs_faster, spares_fields, spares_road,
+  covers, crossing_of, drains_downhill, flooded_fields, is_spared, keeps_gravel, lets_fish_pass,
+  loses_fields_below_pond, spares_fields, spares_road,
 }
 import ./site { Site }
+import ./washout { GravelResult, gravel_results, has_speeds_of }
 
 // Its lists are in the order of the site's floods, low flows and fields.
 pub data Assessment {
   layout: Layout,
   area: Area,
   floods: List<FloodResult>,
+  gravel: List<GravelResult>,  // One for each flood if the pipes are sunk, and else none.
   low_flows: List<LowFlowResult>,
   passes_fish: Bool,
   loses_gravel: Bool,    // Whether it washes out in a design flood.
@@ -29,24 +28,24 @@ pub fn Assessment.is_acceptable(self) -> Bool {
   @passes_fish and not @loses_gravel and @fields_lost == 0
 }
 
+// Whether the flood at this position washes the gravel out. Bare pipes have none.
+pub fn Assessment.washes_out_in(self, flood: Int) -> Bool {
+  @layout.sunk is not none and @gravel[flood].washes_out
+}
+
 // An option's area, levels and profiles are those of its own pipe, count and sinking, at each of
 // the site's flows and with the stream at that same flow.
 pub spec fn has_own_numbers(site: Site, option: Assessment) -> Bool {
   pipe = site.catalog.get(option.layout.pipe) else return false
-  count = option.layout.count
-  conduit = option.layout.conduit(site)
-  crossing = Crossing { conduit, count, road: site.road, units: site.units }
-  option.area == pipe.opening.total_area(count)
+  crossing = crossing_of(site, option.layout)
+  option.area == pipe.opening.total_area(option.layout.count)
     and covers(site, option.floods)
     and every at, flood in site.floods {
       tailwater = site.stream.tailwater(flood.flow, site.units)
       upstream = site.stream.upstream_side(flood.flow, site.units)
       is_result_of(site, crossing.pass(flood.flow, tailwater.level), upstream, option.floods[at])
-        and identical(
-          option.floods[at].rising_speed,
-          rising_speed(crossing, rise_to(site, flood.flow)),
-        )
     }
+    and (option.layout.sunk is none or has_speeds_of(option.gravel, site, crossing, option.floods))
     and option.low_flows.size == site.fish.low_flows.size
     and every at, flow in site.fish.low_flows {
       tailwater = site.stream.low_tailwater(flow, site.units)
@@ -77,6 +76,12 @@ pub fn assess(site: Site, conditions: Conditions, layout: Layout) -> Assessment 
     flood.passage.headwater.level >= conditions.floods[at].tailwater.level
   }
 
+  gravel = if layout.sunk is none {
+    []
+  } else {
+    gravel_results(site, conditions, crossing, site.sunk_gravel(), floods)
+  }
+
   low_flows = List.filled_by(site.fish.low_flows.size, at => {
     low_flow_result(crossing, site.fish.low_flows[at], conditions.low_flows[at])
   })
@@ -87,43 +92,23 @@ pub fn assess(site: Site, conditions: Conditions, layout: Layout) -> Assessment 
     passes_fish: low_flows.all(
       low => site.fish.barriers(low.passage.profile, low.inlet_drop).is_empty()
     ),
-    loses_gravel: loses_gravel(site, layout, floods),
+    loses_gravel: loses_gravel(site, gravel),
     fields_lost: lost_fields(site, floods).size,
     keeps_road_dry: keeps_road_dry(site, floods),
     floods,
+    gravel,
     low_flows,
   }
 }
 
-// The greatest speed anywhere in a sunk pipe, at any flow up to that of one of these floods.
-pub fn top_speed(floods: [FloodResult], flow: F64) -> F64 {
-  claim every limit: Distance { (result <= limit) == never_runs_faster(floods, flow, limit) }
+fn loses_gravel(site: Site, gravel: [GravelResult]) -> Bool {
+  require gravel.size <= site.floods.size
 
-  var top = 0.0
-  for at, flood in floods {
-    invariant every limit: Distance {
-      (top <= limit) == never_runs_faster(floods[..at], flow, limit)
-    }
+  claim result
+    == any at in 0..gravel.size { not site.floods[at].check_only and gravel[at].washes_out }
 
-    if flood.passage.flow <= flow {
-      top = max(top, max(flood.rising_speed else 0.0, flood.passage.profile.top_speed()))
-    }
-  }
-
-  top
-}
-
-// Whether the flood at this position washes the gravel out of these pipes. Bare ones have none.
-pub fn washes_out(site: Site, layout: Layout, floods: [FloodResult], at: Int) -> Bool {
-  if layout.sunk is none { return false }
-  not (top_speed(floods, floods[at].passage.flow) <= site.sunk_gravel().max_speed)
-}
-
-fn loses_gravel(site: Site, layout: Layout, floods: [FloodResult]) -> Bool {
-  claim if covers(site, floods) { result != keeps_gravel(site, layout, floods) }
-
-  for at, flood in site.floods {
-    if not flood.check_only and washes_out(site, layout, floods, at) { return true }
+  for at, flood in gravel {
+    if not site.floods[at].check_only and flood.washes_out { return true }
   }
 
   false

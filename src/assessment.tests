@@ -74,14 +74,12 @@ test "every flood above a pipe's fastest flow has that speed, in any order, and 
     sites.Flood { name: "{at}", flow: flows[at], check_only: is_check }
   }) + [sites.Flood { name: "small", flow: 30.0 }]
 
-  layout = Layout { pipe: 0, count: 1, sunk: 30 }
-  option = assess(site, Conditions(site), layout)
-  for at, flow in flows {
-    expect top_speed(option.floods, flow).is_near(5.0, 0.005)
-    expect washes_out(site, layout, option.floods, at)
+  option = assess(site, Conditions(site), Layout { pipe: 0, count: 1, sunk: 30 })
+  for at in 0..flows.size {
+    expect option.gravel[at].speed.is_near(5.0, 0.005) and option.washes_out_in(at)
   }
 
-  expect not washes_out(site, layout, option.floods, flows.size)
+  expect not option.washes_out_in(flows.size)
   expect option.loses_gravel != is_check
 }
 

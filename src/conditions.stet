@@ -4,16 +4,15 @@ import ./rise { Rise }
 import ./site { Site }
 import ./stream { Place, Side, Tailwater }
 
-// Its lists are in the order of the site's floods and low flows.
-pub data Conditions { floods: List<FloodConditions>, low_flows: List<LowFlowConditions> }
-
-pub data FloodConditions {
-  tailwater: Tailwater,
-  upstream: Side,
-  inlet: Place,
-  fields: List<Place>,
-  rise: Rise?,
+// Its lists are in the order of the site's floods and low flows. Only gravel is judged while a
+// flood rises, so a site without gravel has no `rises`.
+pub data Conditions {
+  floods: List<FloodConditions>,
+  rises: List<Rise>,
+  low_flows: List<LowFlowConditions>,
 }
+
+pub data FloodConditions { tailwater: Tailwater, upstream: Side, inlet: Place, fields: List<Place> }
 
 pub data LowFlowConditions { tailwater: Tailwater, brink: F64 }
 
@@ -25,13 +24,18 @@ pub spec fn Conditions.are_for(self, site: Site) -> Bool {
       identical(@floods[at].tailwater, site.stream.tailwater(flood.flow, site.units))
         and @floods[at].tailwater.tops_every_section()
         and identical(@floods[at].upstream, site.stream.upstream_side(flood.flow, site.units))
-        and identical(@floods[at].rise, rise_to(site, flood.flow))
         and @floods[at].has_places_of(site)
     }
+    and (site.gravel is none or @has_rises_of(site))
     and every at, flow in site.fish.low_flows {
       identical(@low_flows[at].tailwater, site.stream.low_tailwater(flow, site.units))
         and identical(@low_flows[at].brink, site.stream.brink(flow, site.units))
     }
+}
+
+pub spec fn Conditions.has_rises_of(self, site: Site) -> Bool {
+  @rises.size == site.floods.size
+    and every at, flood in site.floods { identical(@rises[at], rise_to(site, flood.flow)) }
 }
 
 pub spec fn FloodConditions.has_places_of(self, site: Site) -> Bool {
@@ -49,8 +53,7 @@ pub fn Conditions.new(site: Site) -> Conditions {
     upstream = site.stream.upstream_side(flood.flow, site.units)
     fields = site.fields.map(field => upstream.place_at(field.distance))
     tailwater = site.stream.tailwater(flood.flow, site.units)
-    rise = rise_to(site, flood.flow)
-    FloodConditions { tailwater, upstream, inlet: upstream.place_at(0.0), fields, rise }
+    FloodConditions { tailwater, upstream, inlet: upstream.place_at(0.0), fields }
   })
 
   low_flows = site.fish.low_flows.map(flow => LowFlowConditions {
@@ -58,13 +61,12 @@ pub fn Conditions.new(site: Site) -> Conditions {
     brink: site.stream.brink(flow, site.units),
   })
 
-  Conditions { floods, low_flows }
+  rises = if site.gravel is none { [] } else { site.floods.map(flood => rise_to(site, flood.flow)) }
+  Conditions { floods, rises, low_flows }
 }
 
 // A flood passes through every smaller one, so each only has to be followed up from the next below.
-// Only gravel is judged on the way.
-pub fn rise_to(site: Site, flow: Flow) -> Rise? {
-  if site.gravel is none { return none }
+pub fn rise_to(site: Site, flow: Flow) -> Rise {
   below = site.floods.map(flood => flood.flow).filter(other => other < flow).max()
   Rise(site.stream, below else least_flow, flow, site.units)
 }

@@ -1,6 +1,6 @@
 // The report's text.
 import unicode { Align }
-import ./assessment { Assessment, lost_fields, top_headwater, top_speed, washes_out }
+import ./assessment { Assessment, lost_fields, top_headwater }
 import ./conduit { Conduit }
 import ./crossing { Passage }
 import ./design { Design }
@@ -66,7 +66,7 @@ fn flood_notes(site: Site, chosen: Assessment) -> Text {
       }
     }
 
-    if washes_out(site, chosen.layout, chosen.floods, at) {
+    if chosen.washes_out_in(at) {
       text.add("In the {flood.name} flood, which is only a check, the gravel washes out.\n")
     }
   }
@@ -250,12 +250,8 @@ fn fish_table(site: Site, option: Assessment) -> Text {
 
 fn gravel_table(site: Site, option: Assessment) -> Text {
   var rows: List<List<Text>> = [["Flood", "Top speed", "Gravel"]]
-  for at, outcome in option.floods {
-    rows.push([
-      site.floods[at].name,
-      number(top_speed(option.floods, outcome.passage.flow)),
-      gravel_verdict(washes_out(site, option.layout, option.floods, at)),
-    ])
+  for at, gravel in option.gravel {
+    rows.push([site.floods[at].name, number(gravel.speed), gravel_verdict(gravel.washes_out)])
   }
 
   columns(rows, "lrl")

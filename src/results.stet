@@ -3,19 +3,16 @@ import ./conditions { FloodConditions, LowFlowConditions }
 import ./crossing { Crossing, Passage }
 import ./fish
 import ./quantities { Flow }
-import ./rise { Rise }
 import ./site { Site }
 import ./stream { Place, Side, Surface }
 
 // `level_at_road` is the level that a field at distance 0 would get. `overfull_sections` are those
-// upstream where the water is above an end of the survey. `rising_speed` is the greatest speed in
-// a sunk pipe on the way up from the next smaller flood.
+// upstream where the water is above an end of the survey.
 pub type FloodResult {
   pub readonly passage: Passage,
   pub readonly level_at_road: F64,
   pub readonly field_levels: List<F64>,
   pub readonly overfull_sections: List<F64>,
-  pub readonly rising_speed: F64?,
 }
   // In any flood, the water at a field is never lower than the pond behind the road.
   claim every level in @field_levels { not (level < @passage.headwater.level) }
@@ -49,7 +46,6 @@ pub fn flood_result(
 
   claim result.passage.headwater.level >= conditions.tailwater.level
   claim identical(result.passage.flow, flow) and result.field_levels.size == site.fields.size
-  claim identical(result.rising_speed, rising_speed(crossing, conditions.rise))
   claim is_result_of(
     site,
     crossing.pass(flow, conditions.tailwater.level),
@@ -66,13 +62,7 @@ pub fn flood_result(
       place => slack_level(conditions.upstream, surface, place, passage)
     ),
     overfull_sections: conditions.upstream.overfull(surface),
-    rising_speed: rising_speed(crossing, conditions.rise),
   }
-}
-
-pub fn rising_speed(crossing: Crossing, rise: Rise?) -> F64? {
-  if crossing.conduit.gravel_roughness is none { return none }
-  (rise else panic("pipes are only sunk at a site with gravel")).top_speed(crossing)
 }
 
 // The current dips at a narrows, but the slack water on a field doesn't.

@@ -63,8 +63,8 @@ const speed_tolerance = 0.002
 // Where the speed only rises or only falls, flows that differ by this ratio are close enough.
 const steady_ratio = 1.04
 
-// The greatest speed anywhere in the pipes, at any of these flows.
-pub fn Rise.top_speed(self, crossing: Crossing) -> F64 {
+// Searches these flows for the greatest speed anywhere in the pipes.
+pub fn Rise.fastest_found(self, crossing: Crossing) -> F64 {
   ends = [@stages[0], @stages[@stages.size - 1]]
   var trials = ends.map(stage => @trial(crossing, stage.flow))
   loop {

@@ -68,7 +68,7 @@ test "a brief peak is found, though the pipe is speeding up again at the flood's
   crossing = box_under(Road { elevation, overflow_length: 50, weir_coefficient: none }, inlet)
   fastest = by_brute_force(stream, crossing, from, to)
   for flood in [to, 4.0 * to] {
-    expect Rise(stream, least_flow, flood, :si).top_speed(crossing).is_near(fastest, 0.005)
+    expect Rise(stream, least_flow, flood, :si).fastest_found(crossing).is_near(fastest, 0.005)
   }
 }
 
@@ -76,6 +76,6 @@ test "the least flood has nothing to rise through" {
   stream = stream_of(valley(0.0, 0.0), 0.001)
   crossing = box_under(Road { elevation: 2, overflow_length: 50, weir_coefficient: none }, 0.0)
   passage = crossing.pass(least_flow, stream.tailwater(least_flow, :si).level)
-  expect Rise(stream, least_flow, least_flow, :si).top_speed(crossing)
+  expect Rise(stream, least_flow, least_flow, :si).fastest_found(crossing)
     == passage.profile.top_speed()
 }

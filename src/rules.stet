@@ -1,7 +1,10 @@
 // The owner's rules, as claims state them. Nothing here runs: the code that decides each of them is
-// in assessment.stet, and is proved to agree.
+// elsewhere, and is proved to agree.
+import ./conditions { rise_to }
+import ./crossing { Crossing }
 import ./fish
 import ./layout { Layout }
+import ./quantities { Flow }
 import ./results { FloodResult, LowFlowResult }
 import ./site { Site }
 
@@ -18,18 +21,47 @@ pub spec fn lets_fish_pass(site: Site, low_flows: [LowFlowResult]) -> Bool {
 pub spec fn keeps_gravel(site: Site, layout: Layout, floods: [FloodResult]) -> Bool {
   if layout.sunk is none { return true }
   gravel = site.gravel else return false
-  covers(site, floods) and every at, flood in site.floods {
-    flood.check_only or never_runs_faster(floods, floods[at].passage.flow, gravel.max_speed)
+  covers(site, floods) and every flood in site.floods {
+    flood.check_only
+      or never_runs_faster(site, crossing_of(site, layout), floods, flood.flow, gravel.max_speed)
   }
 }
 
 // No flood of up to this flow is faster than the limit, at its peak or on its way there.
-pub spec fn never_runs_faster(floods: [FloodResult], flow: F64, limit: F64) -> Bool {
-  every flood in floods {
-    if flood.passage.flow <= flow {
-      (flood.rising_speed else 0.0) <= limit
-        and every sample in flood.passage.profile.samples { sample.speed <= limit }
+pub spec fn never_runs_faster(
+  site: Site,
+  crossing: Crossing,
+  floods: [FloodResult],
+  flow: F64,
+  limit: F64,
+) -> Bool {
+  covers(site, floods) and every at, flood in site.floods {
+    if flood.flow <= flow {
+      rises_no_faster(site, crossing, flood.flow, floods[at], limit)
     }
+  }
+}
+
+// The water is within the limit at this flood's peak, and on its way up from the next smaller one.
+pub spec fn rises_no_faster(
+  site: Site,
+  crossing: Crossing,
+  flow: Flow,
+  flood: FloodResult,
+  limit: F64,
+) -> Bool {
+  opaque
+
+  rise_to(site, flow).fastest_found(crossing) <= limit
+    and every sample in flood.passage.profile.samples { sample.speed <= limit }
+}
+
+pub spec fn crossing_of(site: Site, layout: Layout) -> Crossing {
+  Crossing {
+    conduit: layout.conduit(site),
+    count: layout.count,
+    road: site.road,
+    units: site.units,
   }
 }
 
