@@ -1,7 +1,7 @@
 // One pipe as it's laid: all that the water in it depends on.
 import ./gravel { Beds, Percent }
 import ./inlet { Inlet }
-import ./opening { Bore }
+import ./opening { Bore, Fill }
 import ./pipe { Pipe, Trench }
 import ./units { Units }
 
@@ -10,7 +10,6 @@ pub data Conduit {
   bore: Bore,
   inlet: Inlet,
   wall_roughness: F64,
-  gravel_roughness: F64?,
   length: F64,
   inlet_floor: F64,
   outlet_floor: F64,
@@ -23,7 +22,6 @@ pub fn Conduit.bare(pipe: Pipe, trench: Trench) -> Conduit {
     bore: Bore { opening: pipe.opening },
     inlet: pipe.inlet,
     wall_roughness: pipe.roughness,
-    gravel_roughness: none,
     length: F64(trench.length),
     inlet_floor: F64(trench.inlet_invert),
     outlet_floor: F64(trench.outlet_invert),
@@ -39,11 +37,11 @@ pub fn Conduit.sunk(
   length: F64,
   beds: Beds,
 ) -> Conduit {
+  fill = Fill { depth: F64(pipe.opening.rise() * percent) / 100.0, roughness }
   Conduit {
-    bore: Bore { opening: pipe.opening, gravel_depth: F64(pipe.opening.rise() * percent) / 100.0 },
+    bore: Bore { opening: pipe.opening, fill },
     inlet: pipe.inlet,
     wall_roughness: pipe.roughness,
-    gravel_roughness: roughness,
     length,
     inlet_floor: beds.inlet,
     outlet_floor: beds.outlet,
@@ -53,9 +51,9 @@ pub fn Conduit.sunk(
 
 // Manning's n for water that wets this much perimeter. With gravel, it's by Horton's formula.
 pub fn Conduit.roughness(self, perimeter: F64) -> F64 {
-  gravel = @gravel_roughness else return @wall_roughness
+  gravel = @bore.fill else return @wall_roughness
   share = @bore.floor_width() / perimeter
-  (share * gravel.pow(1.5) + (1.0 - share) * @wall_roughness.pow(1.5)).pow(2.0 / 3.0)
+  (share * gravel.roughness.pow(1.5) + (1.0 - share) * @wall_roughness.pow(1.5)).pow(2.0 / 3.0)
 }
 
 // The headwater's elevation under inlet control.

@@ -16,12 +16,11 @@ pub fn Layout.conduit(self, site: Site) -> Conduit {
     result.inlet_floor == F64(site.trench.inlet_invert)
       and result.outlet_floor == F64(site.trench.outlet_invert)
       and identical(result.slope, site.trench.slope())
-      and result.bore.gravel_depth == 0.0
-      and result.gravel_roughness is none
+      and result.bore.fill is none
   } else {
     result.inlet_floor == site.stream.upstream[0].bed()
       and result.outlet_floor == site.stream.downstream[0].bed()
-      and result.gravel_roughness == site.gravel?.roughness
+      and result.bore.fill?.roughness == site.gravel?.roughness
   }
 
   // Whichever it is, it's that pipe of the catalog, at the trench's length.

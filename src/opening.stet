@@ -34,17 +34,23 @@ pub fn Opening.total_area(self, count: Int) -> Area {
   Area.from_float(F64(count) * area, :half_even) else panic("the pipes fit in a trench")
 }
 
-// The part of an opening that carries water, which is all that's above any gravel.
-pub data Bore { opening: Opening, gravel_depth: F64 = 0.0 }
+// The part of an opening that carries water, which is all that's above any fill.
+pub data Bore { opening: Opening, fill: Fill? = none }
 
-pub fn Bore.height(self) -> F64 { F64(@opening.rise()) - @gravel_depth }
+// The gravel in the bottom of a sunk pipe.
+pub data Fill { depth: F64, roughness: F64 }
+
+// How far the water's floor is above the invert.
+pub fn Bore.fill_depth(self) -> F64 { @fill?.depth else 0.0 }
+
+pub fn Bore.height(self) -> F64 { F64(@opening.rise()) - @fill_depth() }
 
 pub fn Bore.full_area(self) -> F64 { @wetted(@height()).area }
 
 // The width of the flat that the water runs on.
 pub fn Bore.floor_width(self) -> F64 {
   match @opening {
-    :circle(_) => 2.0 * (@gravel_depth * @height()).sqrt()
+    :circle(_) => 2.0 * (@fill_depth() * @height()).sqrt()
     :box(box) => F64(box.span)
   }
 }
@@ -61,7 +67,7 @@ pub fn Bore.wetted(self, depth: F64) -> Wetted {
   (span, height) = (F64(@opening.span()), @height())
   filled = min(depth, height)
   match @opening {
-    :circle(_) if @gravel_depth > 0.0 => @wetted_band(depth)
+    :circle(_) if @fill is not none => @wetted_band(depth)
     :circle(_) => {
       angle = 4.0 * (filled / height).sqrt().asin()
       area = height * height / 8.0 * angle_less_its_sine(angle)
@@ -82,14 +88,14 @@ pub fn Bore.wetted(self, depth: F64) -> Wetted {
 // the gravel from the circle's wetted area would round a trickle's to nothing.
 fn Bore.wetted_band(self, depth: F64) -> Wetted {
   (diameter, filled) = (F64(@opening.rise()), min(depth, @height()))
-  (bottom, top) = (@floor_width(), 2.0 * ((@gravel_depth + filled) * (@height() - filled)).sqrt())
+  (bottom, top) = (@floor_width(), 2.0 * ((@fill_depth() + filled) * (@height() - filled)).sqrt())
   side_squared = filled * filled + ((top - bottom) / 2.0).powi(2)
   angle = 2.0 * (side_squared.sqrt() / diameter).asin()
   trapezoid = filled * (bottom + top) / 2.0
   bulges = diameter * diameter / 4.0 * angle_less_its_sine(angle)
   moment = trapezoid * depth
     - filled * filled * (bottom + 2.0 * top) / 6.0
-    + bulges * (@gravel_depth + depth - diameter / 2.0)
+    + bulges * (@fill_depth() + depth - diameter / 2.0)
     + side_squared * (top - bottom) / 12.0
   Wetted {
     area: trapezoid + bulges,

@@ -49,8 +49,12 @@ test "critical depths" {
   expect square.critical_depth(1000.0, :us) == 2.0
 }
 
+fn Bore.filled_to(self, depth: F64) -> Bore {
+  Bore { ..self, fill: Fill { depth, roughness: 0.04 } }
+}
+
 test "a circle that's half full of gravel leaves a half circle" {
-  bore = Bore { ..round, gravel_depth: 1.0 }
+  bore = round.filled_to(1.0)
   full = bore.wetted(3.0)
   expect bore.height() == 1.0 and bore.floor_width() == 2.0 and full.surface_width == 0.0
   expect full.area.is_near(pi / 2.0, 1e-12) and full.perimeter.is_near(pi + 2.0, 1e-12)
@@ -69,7 +73,7 @@ test "the water on the gravel in a circle is what thin slices add up to, even fo
     walls += 2.0 * slice / half_width
   }
 
-  wetted = Bore { ..round, gravel_depth }.wetted(depth)
+  wetted = round.filled_to(gravel_depth).wetted(depth)
   floor = 2.0 * (1.0 - (gravel_depth - 1.0).powi(2)).sqrt()
   expect wetted.area.is_near(area, 1e-5 * area) and wetted.moment.is_near(moment, 1e-5 * moment)
   expect wetted.perimeter.is_near(floor + walls, 1e-5 * walls)
@@ -78,13 +82,13 @@ test "the water on the gravel in a circle is what thin slices add up to, even fo
 test "gravel in a box leaves a lower box" {
   lower = Bore { opening: Opening.box(Rectangle { span: 3, rise: 1.5 }) }
   depth = each(0.1, 1.48, 1.5, 4.0)
-  expect Bore { ..square, gravel_depth: 0.5 }.wetted(depth) == lower.wetted(depth)
+  expect square.filled_to(0.5).wetted(depth) == lower.wetted(depth)
 }
 
 test "a critical depth is measured from the gravel, and ends at the roof" {
   // From a quarter of the way up the circle to its middle.
   area = pi / 6.0 + 3.0.sqrt() / 4.0
   flow = (9.80665 * area.powi(3) / 2.0).sqrt()
-  expect Bore { ..round, gravel_depth: 0.5 }.critical_depth(flow, :si).is_near(0.5, 1e-9)
-  expect Bore { ..square, gravel_depth: 0.5 }.critical_depth(1000.0, :us) == 1.5
+  expect round.filled_to(0.5).critical_depth(flow, :si).is_near(0.5, 1e-9)
+  expect square.filled_to(0.5).critical_depth(1000.0, :us) == 1.5
 }

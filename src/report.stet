@@ -183,7 +183,7 @@ pub fn details(site: Site, option: Assessment, rank: Int) -> Text {
 }
 
 fn inverts(conduit: Conduit) -> Text {
-  depth = conduit.bore.gravel_depth
+  depth = conduit.bore.fill_depth()
   (inlet, outlet) = (number(conduit.inlet_floor - depth), number(conduit.outlet_floor - depth))
   "Inverts are {inlet} at the inlet and {outlet} at the outlet, under {number(depth)} of gravel.\n"
 }
