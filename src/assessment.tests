@@ -1,37 +1,38 @@
 import ./fish
-import ./fixtures { example_file, example_with, example_with_gravel, valley }
+import ./fixtures { valley }
 import ./gravel { Gravel }
 import ./site as sites
+import ./site_files { SiteFile, case_site, example, example_with_gravel }
 import ./stream { Stream }
 
 const small_concrete = Layout { pipe: 0, count: 1 }
 const one_box = Layout { pipe: 4, count: 1 }
 
-fn assessed(file: Str, layout: Layout) -> Assessment {
-  site = sites.parse(file)
+fn assessed(file: SiteFile, layout: Layout) -> Assessment {
+  site = file.parse()
   assess(site, Conditions(site), layout)
 }
 
 test "an undersized pipe floods both fields, and is too fast for fish" {
-  option = assessed(example_file, small_concrete)
+  option = assessed(example, small_concrete)
   expect option.fields_lost == 2 and not option.passes_fish
   expect option.floods.all(flood => flood.passage.over_road > 0.0)
 }
 
 test "the water rises going upstream from the culvert" {
-  for flood in assessed(example_file, small_concrete).floods {
+  for flood in assessed(example, small_concrete).floods {
     expect flood.passage.headwater.level < flood.field_levels[0] < flood.field_levels[1]
   }
 }
 
 test "a check flood doesn't count against an option" {
-  option = assessed(example_file, one_box)
+  option = assessed(example, one_box)
   expect option.floods[2].field_levels[0] > 106.2 and option.fields_lost == 0
-  expect assessed(example_with("true", "false"), one_box).fields_lost > 0
+  expect assessed(example.set("floods[2].check_only", "false"), one_box).fields_lost > 0
 }
 
 test "water that's level with a field spares it" {
-  var site = sites.parse(example_file)
+  var site = example.parse()
   level = assess(site, Conditions(site), small_concrete).floods[1].field_levels[0]
   site.fields = [sites.Field { ..site.fields[0], elevation: level }]
   expect assess(site, Conditions(site), small_concrete).fields_lost == 0
@@ -41,17 +42,15 @@ test "water that's level with a field spares it" {
 }
 
 test "one bad low flow among good ones fails the fish" {
-  expect assessed(example_file, one_box).passes_fish
-  expect not assessed(
-    example_with("[3, 12]", each("[3, 0.1, 12]", "[3, 200]")),
-    one_box,
-  ).passes_fish
+  expect assessed(example, one_box).passes_fish
+  file = example.set("fish.low_flows", each("[3, 0.1, 12]", "[3, 200]"))
+  expect not assessed(file, one_box).passes_fish
 }
 
 const two_sunk_boxes = Layout { pipe: 4, count: 2, sunk: 20 }
 
 fn with_gravel_limit(max_speed: F64, layout: Layout = two_sunk_boxes) -> Assessment {
-  var site = sites.parse(example_with_gravel())
+  var site = example_with_gravel().parse()
   site.gravel = Gravel { ..site.sunk_gravel(), max_speed }
   assess(site, Conditions(site), layout)
 }
@@ -63,11 +62,9 @@ test "gravel stays at exactly its limit, and a faster check flood doesn't count 
   expect with_gravel_limit(speeds[1] - 1e-9).loses_gravel
 }
 
-const rising_flood: Str = embed "../cases/rising-flood.json"
-
 test "every flood above a pipe's fastest flow has that speed, in any order, and in a check too" {
   // This pipe runs at 5.00 as the road begins to spill, at 53 cfs. At 30 cfs it's below its limit.
-  var site = sites.parse(rising_flood)
+  var site = case_site("rising-flood").parse()
   flows = each([110.5, 60.0, 80.0], [60.0, 110.5, 110.5], [400.0, 54.0, 200.0])
   is_check = each(false, true)
   site.floods = List.filled_by(flows.size, at => {
@@ -86,7 +83,7 @@ test "every flood above a pipe's fastest flow has that speed, in any order, and 
 test "a bare pipe has no gravel to lose" { expect with_gravel_limit(0.0, one_box).is_acceptable() }
 
 test "gravel washes out ahead of a jump, though the water is slow at both ends" {
-  var site = sites.parse(example_with_gravel())
+  var site = example_with_gravel().parse()
   site.stream = Stream {
     slope: 0.0001,
     downstream: [valley(0.0, 100.0, 3.0)],
@@ -109,7 +106,7 @@ const trickle_critical = ((trickle / 6.0).powi(2) / 32.174).cbrt()
 // The example's box lies level, and opens onto the bed of a steep channel that's just as wide. The
 // stream above is level with it, so nothing falls into the inlet.
 fn above_steep_stream(max_drop: F64) -> Assessment {
-  var site = sites.parse(example_with("99.8", "99.6"))
+  var site = example.set("trench.inlet_invert", "99.6").parse()
   channel = valley(0.0, 99.6, 3.0)
   site.stream = Stream { slope: 0.1, downstream: [channel], upstream: [channel] }
   site.fields = []

@@ -1,17 +1,18 @@
-import ./fixtures { box_pipe, example_file, example_with, round_pipe, valley }
+import ./fixtures { box_pipe, round_pipe, valley }
 import ./gravel { Gravel }
 import ./pipe { Trench }
 import ./quantities { Measure }
 import ./road { Road }
 import ./section { Section }
 import ./site as sites
+import ./site_files { example }
 import ./stream { Stream }
 import ./units { Units }
 
 fn choice(site: Site) -> Layout? { Design(site).recommended()?.layout }
 
 test "the example's options are ranked" {
-  ranked = Design(sites.parse(example_file)).options
+  ranked = Design(example.parse()).options
     .map(option => { (option.layout.pipe, Int(option.layout.count)) })
 
   acceptable: List<(Size, Int)> = [(0, 3), (4, 1), (1, 2), (1, 3), (2, 2), (4, 2)]
@@ -21,29 +22,25 @@ test "the example's options are ranked" {
 }
 
 test "the smallest pipe that spares the fields is passed over if it's too fast for fish" {
-  expect choice(sites.parse(example_file)) == Layout { pipe: 0, count: 3 }
-  expect choice(sites.parse(example_with(`"max_speed": 3`, `"max_speed": 4.5`)))
-    == Layout { pipe: 2, count: 1 }
+  expect choice(example.parse()) == Layout { pipe: 0, count: 3 }
+  expect choice(example.set("fish.max_speed", "4.5").parse()) == Layout { pipe: 2, count: 1 }
 }
 
 test "nothing is recommended if nothing passes fish, spares the fields, or fits" {
-  (original, replacement) = each(
-    (`"min_depth": 0.5`, `"min_depth": 2`),
-    (`"elevation": 106.2`, `"elevation": 103`),
-    (`"min_cover": 1`, `"min_cover": 6`),
-  )
-  expect choice(sites.parse(example_with(original, replacement))) is none
+  (path, value) =
+    each(("fish.min_depth", "2"), ("fields[0].elevation", "103"), ("trench.min_cover", "6"))
+  expect choice(example.set(path, value).parse()) is none
 }
 
 test "of equal areas, fewer pipes win, and then the catalog's order" {
-  var site = sites.parse(example_with(`"elevation": 106.2`, `"elevation": 105.2`))
+  var site = example.set("fields[0].elevation", "105.2").parse()
   site.catalog = [box_pipe(3, 4), box_pipe(6, 4), box_pipe(8, 3)]
   expect Design(site).options.first_items(3).map(option => option.layout)
     == [Layout { pipe: 1, count: 1 }, Layout { pipe: 2, count: 1 }, Layout { pipe: 0, count: 2 }]
 }
 
 test "only after those does a tie go to bare, and then to the lower percent" {
-  var site = sites.parse(example_with(`"max_speed": 3`, `"max_speed": 100`))
+  var site = example.set("fish.max_speed", "100").parse()
   site.fish.min_depth = 0.0
   site.fields = []
   site.gravel = Gravel { percents: [30, 10], roughness: 0.04, max_speed: 100.0 }
@@ -54,7 +51,7 @@ test "only after those does a tie go to bare, and then to the lower percent" {
 }
 
 test "an option that floods fewer fields ranks above a smaller one that floods more" {
-  var site = sites.parse(example_with(`"max_speed": 3`, `"max_speed": 6`))
+  var site = example.set("fish.max_speed", "6").parse()
   site.catalog = [site.catalog[0]]
 
   // In the 25-year flood, three pipes raise the water here to 105.06, two to 106.98 and one to
@@ -72,7 +69,7 @@ test "an option that floods fewer fields ranks above a smaller one that floods m
 }
 
 test "a larger option is recommended if the smallest loses its gravel, and none if all do" {
-  var site = sites.parse(example_with("[3, 12]", "[12]"))
+  var site = example.set("fish.low_flows", "[12]").parse()
   site.catalog = [site.catalog[4]]
   site.fish.min_depth = 0.1
   (max_speed, count) = each((9.0, 1), (6.0, 2), (3.0, 0))
@@ -81,7 +78,7 @@ test "a larger option is recommended if the smallest loses its gravel, and none 
 }
 
 test "losing gravel ranks below flooding fields, and above blocking fish" {
-  var site = sites.parse(example_with(`"min_depth": 0.5`, `"min_depth": 0.3`))
+  var site = example.set("fish.min_depth", "0.3").parse()
   site.gravel = Gravel { percents: [10], roughness: 0.04, max_speed: 0.0 }
   var verdicts = Design(site).options.map(option => {
     if not option.passes_fish {
@@ -100,21 +97,21 @@ test "losing gravel ranks below flooding fields, and above blocking fish" {
 }
 
 test "a field that several floods reach is lost only once" {
-  options = Design(sites.parse(example_with("106.2", "103").replace("106.9", "110"))).options
-  expect options.all(option => option.fields_lost == 1)
+  site = example.set("fields[0].elevation", "103").set("fields[1].elevation", "110").parse()
+  expect Design(site).options.all(option => option.fields_lost == 1)
 }
 
 test "a pipe that's perched above a low flow isn't saved by a level bar beside the water" {
   // This flow runs 0.86 deep in a channel that's 2 wide, beside a bar that's 1 high.
-  var site = sites.parse(
-    example_with("99.8", "100.8")
-      .replace("99.6", "100.8")
-      .replace("106.2", "108")
-      .replace("106.9", "108")
-      .replace("[3, 12]", "[1.2]")
-      .replace(`"min_depth": 0.5`, `"min_depth": 0.2`)
-      .replace(`"max_drop": 0.25`, `"max_drop": 0.1`)
-  )
+  var site = example
+    .set("trench.inlet_invert", "100.8")
+    .set("trench.outlet_invert", "100.8")
+    .set("fields[0].elevation", "108")
+    .set("fields[1].elevation", "108")
+    .set("fish.low_flows", "[1.2]")
+    .set("fish.min_depth", "0.2")
+    .set("fish.max_drop", "0.1")
+    .parse()
   bar = Section {
     distance: 0.0,
     points: [(0.0, 103.0), (2.0, 101.0), (22.0, 101.0), (22.0, 100.0), (24.0, 100.0)],
@@ -130,7 +127,7 @@ test "a pipe that's perched above a low flow isn't saved by a level bar beside t
 }
 
 test "a field beside the pond behind the road is flooded, though the stream narrows above it" {
-  var site = sites.parse(example_file)
+  var site = example.parse()
   cut = Section {
     distance: 100.0,
     points: [(0.0, 100.6), (6.0, 100.6)],
@@ -152,7 +149,7 @@ fn dry_choice(site: Site) -> Layout? {
 
 // The example, with nothing but its road to rule an option out.
 fn only_a_road() -> Site {
-  var site = sites.parse(example_file)
+  var site = example.parse()
   site.fields = []
   site.fish.min_depth = 0.0
   site.fish.max_speed = 100.0
@@ -171,7 +168,7 @@ test "a dry road takes a larger option, which only has to be dry in the design f
 
 test "a dry option is passed over if it floods a field or blocks fish" {
   var site = only_a_road()
-  site.fields = sites.parse(example_file).fields
+  site.fields = example.parse().fields
   expect dry_choice(site) == Layout { pipe: 2, count: 1 }
 
   site.fish.max_speed = 3.0
@@ -228,9 +225,9 @@ fn Sketch.site(self, units: Units, foot: Measure) -> Site {
   flow = (2.0 + F64(@flood * @flood) / 25.0) * scale.powi(3)
   sections = [0.0, 150.0, 600.0].map(feet => (feet * scale, feet * scale * slope))
   size = foot.div(20, :down) * (30 + @pipe)
-  example = sites.parse(example_file)
+  miller_lane = example.parse()
   Site {
-    ..example,
+    ..miller_lane,
     units,
     stream: Stream {
       slope,
@@ -243,7 +240,7 @@ fn Sketch.site(self, units: Units, foot: Measure) -> Site {
       weir_coefficient: none,
     },
     trench: Trench {
-      ..example.trench,
+      ..miller_lane.trench,
       length: foot * 40,
       inlet_invert: foot.div(100, :down) * @tilt,
       outlet_invert: 0,
@@ -300,7 +297,7 @@ test "sunk pipes have the same water in feet and in meters" (
 }
 
 test "a file with one byte changed is refused, or else solved" (position: u16, byte: u8) {
-  var source = copy example_file.bytes
+  var source = copy example.text.bytes
   source[Int(position) % source.size] = if byte < 128 { byte } else { '0' + byte % 10 }
   site = sites.parse(source) catch _ { return }
   for option in Design(site).options {

@@ -1,4 +1,5 @@
-// Parts of a site, in meters, that the tests of several modules share.
+// Parts of a site that the tests of several modules share. Their sizes are in whichever units the
+// test uses. Whole sites are in site_files.tests.
 import ./inlet { Inlet }
 import ./opening { Circle, Opening, Rectangle }
 import ./pipe { Pipe, Trench }
@@ -83,18 +84,4 @@ pub fn Terrain.section(self) -> Section {
   flood_plain = points[1..].get(@bank)
     .map(bank => FloodPlain { left_bank: 0.0, right_bank: bank.0, roughness: 0.06 })
   Section { distance: 0.0, points, roughness: 0.03, flood_plain }
-}
-
-pub const example_file: Str = embed "../examples/miller-lane.json"
-
-// The example site's file, with one piece of its text replaced.
-pub fn example_with(original: Str, replacement: Str) -> Text {
-  (before, some(after)) = example_file.cut_text(original) else panic("the example has that text")
-  "{before}{replacement}{after}"
-}
-
-// The example site's file, with pipes sunk by 20% and 40% as well.
-pub fn example_with_gravel() -> Text {
-  gravel = `"gravel": {"percents": [40, 20], "roughness": 0.035, "max_speed": 8}`
-  example_with(`"catalog"`, "{gravel},\n\"catalog\"")
 }

@@ -1,13 +1,13 @@
-import ./fixtures { box_pipe, example_file, round_pipe, trench_from, valley }
+import ./fixtures { box_pipe, round_pipe, trench_from, valley }
 import ./gravel { Gravel }
 import ./pipe { Trench }
 import ./road { Road }
-import ./site as sites
+import ./site_files { example }
 import ./stream { Stream }
 
 const lane = Road { elevation: 102, overflow_length: 20, weir_coefficient: none }
 
-fn site_with(trench: Trench) -> Site { Site { ..sites.parse(example_file), trench, road: lane } }
+fn site_with(trench: Trench) -> Site { Site { ..example.parse(), trench, road: lane } }
 
 fn most_bare(pipe: Pipe, trench: Trench) -> Int { most_that_fit(site_with(trench), pipe, none) }
 

@@ -1,9 +1,14 @@
 // These tests run the real main on a simulated machine.
 import server/scenarios { CommandResult, run_command, start_command, write_file }
-import ./fixtures { example_file, example_with }
+import ./site_files { SiteFile, case_site, case_text, example }
 
 fn with_tool(scene: fn()) {
-  scenarios.run(main, autostart: false, files: [("site.json", example_file)], scene)
+  scenarios.run(main, autostart: false, files: [("site.json", example.text)], scene)
+}
+
+// Gives the site on standard input.
+fn run_on(site: SiteFile, flags: Str = "") -> CommandResult {
+  run_command("{flags} -".trim(), input: site.text)
 }
 
 const example_report: Str = embed "../examples/miller-lane.txt"
@@ -11,35 +16,28 @@ const example_report: Str = embed "../examples/miller-lane.txt"
 test "the example's report, from a file or from standard input" with scenarios {
   with_tool(() => {
     expect run_command("site.json") == CommandResult { stdout: example_report }
-    expect run_command("-", input: example_file) == CommandResult { stdout: example_report }
+    expect run_on(example) == CommandResult { stdout: example_report }
   })
 }
 
-// Other sites. NAME.json should get the report in NAME.txt, or with --OPTION, in NAME.OPTION.txt.
-const cases = embed "../cases/"
-
-fn case_file(name: Str) -> Text {
-  (_, contents) = cases.first_where(file => file.0 == name) else panic("there's such a case")
-  contents.utf8_lossy()
-}
-
+// cases/NAME.json should get the report in NAME.txt, or with --OPTION, the one in NAME.OPTION.txt.
 fn expect_report(name: Str, exit_code: u8 = 0, option: Str? = none) {
-  (flag, suffix) = if option is some(word) { ("--{word} ", ".{word}") } else { ("", "") }
-  site = case_file("{name}.json")
-  expected = CommandResult { exit_code, stdout: case_file("{name}{suffix}.txt") }
-  write_file("case.json", site)
-  expect run_command("{flag}case.json") == expected
-  expect run_command("{flag}-", input: site) == expected
+  (flag, suffix) = if option is some(word) { ("--{word}", ".{word}") } else { ("", "") }
+  site = case_site(name)
+  expected = CommandResult { exit_code, stdout: case_text("{name}{suffix}.txt") }
+  write_file("case.json", site.text)
+  expect run_command("{flag} case.json".trim()) == expected
+  expect run_on(site, flag) == expected
 }
 
 test "inverts that are typed 2 ft too low are refused" with scenarios {
-  low_outlet = example_with("99.6", "97.6")
+  low_outlet = example.set("trench.outlet_invert", "97.6")
   (site, name, bed) = each(
-    (low_outlet.replace("99.8", "97.8"), "inlet_invert", "100.2"),
+    (low_outlet.set("trench.inlet_invert", "97.8"), "inlet_invert", "100.2"),
     (low_outlet, "outlet_invert", "100"),
   )
   with_tool(() => {
-    expect run_command("-", input: site) == CommandResult {
+    expect run_on(site) == CommandResult {
       exit_code: 2,
       stderr: "culvert: trench.{name}: puts every pipe too deep below the stream's bed, at {bed}\n",
     }
@@ -47,12 +45,14 @@ test "inverts that are typed 2 ft too low are refused" with scenarios {
 }
 
 test "inverts below the channel's bed are refused, though a ditch is as low" with scenarios {
-  site = example_with("99.8", "98.4")
-    .replace("99.6", "98.2")
-    .replace("[30, 103.6]", "[30, 103.6], [40, 103.5], [45, 98.5], [50, 103.3]")
-    .replace("[40, 104.4]", "[40, 104.4], [60, 104], [65, 98.7], [70, 103.8]")
+  // Each ditch follows the second point of its section.
+  site = example
+    .set("trench.inlet_invert", "98.4")
+    .set("trench.outlet_invert", "98.2")
+    .set("stream.downstream[0].points[1]", "[30, 103.6], [40, 103.5], [45, 98.5], [50, 103.3]")
+    .set("stream.upstream[0].points[1]", "[40, 104.4], [60, 104], [65, 98.7], [70, 103.8]")
   with_tool(() => {
-    expect run_command("-", input: site) == CommandResult {
+    expect run_on(site) == CommandResult {
       exit_code: 2,
       stderr: "culvert: trench.inlet_invert: puts every pipe too deep below the stream's bed, at 100.2\n",
     }
@@ -97,10 +97,10 @@ test "a flood's pond is above the drain that the outlet's ditch opens into" with
 }
 
 test "in meters, a weir coefficient of 2 is used, and the one for feet is refused" with scenarios {
-  for_feet = case_file("low-lane.json").replace(`"weir_coefficient": 2`, `"weir_coefficient": 2.6`)
+  for_feet = case_site("low-lane").set("road.weir_coefficient", "2.6")
   with_tool(() => {
     expect_report("low-lane")
-    expect run_command("-", input: for_feet) == CommandResult {
+    expect run_on(for_feet) == CommandResult {
       exit_code: 2,
       stderr: "culvert: road.weir_coefficient: must be at most 2 in meters\n",
     }
@@ -114,10 +114,10 @@ test "a sunk pipe passes fish on a steep stream, and a check flood's washout is 
 
 test "if gravel is required, bare pipes aren't listed and buried inverts are accepted"
     with scenarios {
-  optional = case_file("mill-race.json").replace(`, "required": true`, "")
+  optional = case_site("mill-race").rewrite(`, "required": true`, "")
   with_tool(() => {
     expect_report("mill-race")
-    expect run_command("-", input: optional) == CommandResult {
+    expect run_on(optional) == CommandResult {
       exit_code: 2,
       stderr: "culvert: trench.inlet_invert: puts every pipe too deep below the stream's bed, at 100.24\n",
     }
@@ -146,14 +146,12 @@ test "a bare pipe wins a tie, and one that's too deep is still tried sunk" with 
 
 test "a percent above 50 is refused, and so is a pipe that's shorter than the bed's fall"
     with scenarios {
-  site = case_file("steep-brook.json")
-  short = site
-    .replace(`"length": 40`, `"length": 0.4`)
-    .replace(`"inlet_invert": 100.6`, `"inlet_invert": 100`)
+  site = case_site("steep-brook")
+  short = site.set("trench.length", "0.4").set("trench.inlet_invert", "100")
   (file, name) =
-    each((site.replace("[40, 20]", "[20, 51]"), "gravel.percents"), (short, "trench.length"))
+    each((site.set("gravel.percents", "[20, 51]"), "gravel.percents"), (short, "trench.length"))
   with_tool(() => {
-    run = run_command("-", input: file)
+    run = run_on(file)
     expect run.exit_code == 2 and run.stdout == "" and run.stderr.contains(name)
   })
 }
@@ -168,8 +166,7 @@ test "--profiles follows a sunk option's gravel, and measures depths from it" wi
           0.00  102.18   2.10   3.82
     """
   with_tool(() => {
-    expect run_command("--profiles -", input: case_file("sunk-under-low-lane.json")).stdout
-      .contains(full_box)
+    expect run_on(case_site("sunk-under-low-lane"), "--profiles").stdout.contains(full_box)
   })
 }
 
@@ -186,12 +183,11 @@ test "a sunk pipe can keep the road dry, and a check flood may still cross it" w
 }
 
 test "the dry road's paragraph is printed in full for the same option" with scenarios {
-  required =
-    case_file("steep-brook.json").replace(`"max_speed": 8`, `"max_speed": 8, "required": true`)
+  required = case_site("steep-brook").set("gravel.required", "true")
   with_tool(() => {
     expect_report("dairy-lane", option: "dry-road")
-    expect run_command("--dry-road -", input: required)
-      == CommandResult { stdout: case_file("steep-brook-required.dry-road.txt") }
+    expect run_on(required, "--dry-road")
+      == CommandResult { stdout: case_text("steep-brook-required.dry-road.txt") }
   })
 }
 
@@ -210,24 +206,24 @@ test "if nothing is recommended or nothing fits, there's none for a dry road eit
 }
 
 test "with --dry-road, a mistake in the site file is refused as it is without" with scenarios {
-  site = case_file("twin-drains.json").replace("104.7", "99")
+  site = case_site("twin-drains").set("road.elevation", "99")
   with_tool(() => {
-    run = run_command("--dry-road -", input: site)
+    run = run_on(site, "--dry-road")
     expect run.exit_code == 2 and run.stdout == "" and run.stderr.contains("road.elevation")
-    expect run == run_command("-", input: site)
+    expect run == run_on(site)
   })
 }
 
 test "--dry-road only adds its paragraph, on either side of --profiles" with scenarios {
   name = each("twin-drains", "low-lane", "ford-lane")
-  paragraph = case_file("{name}.dry-road.txt").split_text("\n\n").map(part => Text(part))[2]
-  site = case_file("{name}.json")
+  paragraph = case_text("{name}.dry-road.txt").split_text("\n\n").map(part => Text(part))[2]
+  site = case_site(name)
   with_tool(() => {
-    plain = run_command("--profiles -", input: site)
+    plain = run_on(site, "--profiles")
     stdout = plain.stdout.replace("\nOptions, each", "\n{paragraph}\n\nOptions, each")
     expect stdout != plain.stdout and stdout.contains("\nProfile in")
-    for args in ["--dry-road --profiles -", "--profiles --dry-road -"] {
-      expect run_command(args, input: site) == CommandResult { ..plain, stdout }
+    for flags in ["--dry-road --profiles", "--profiles --dry-road"] {
+      expect run_on(site, flags) == CommandResult { ..plain, stdout }
     }
   })
 }
@@ -239,17 +235,17 @@ test "--help describes --dry-road" with scenarios {
 }
 
 test "with no recommendation, it says why and exits with 1" with scenarios {
-  no_fish = example_with(`"min_depth": 0.5`, `"min_depth": 2`)
-  low_box = example_with(`"max_pipes": 3`, `"max_pipes": 1`).replace(`"rise": 4`, `"rise": 2`)
+  no_fish = example.set("fish.min_depth", "2")
+  low_box = example.set("trench.max_pipes", "1").set("catalog[4].opening.rise", "2")
   (site, reason) = each(
     (no_fish, "every option blocks fish"),
-    (example_with("106.2", "103"), "every option floods a field"),
-    (no_fish.replace("106.2", "103"), "every option floods a field and blocks fish"),
+    (example.set("fields[0].elevation", "103"), "every option floods a field"),
+    (no_fish.set("fields[0].elevation", "103"), "every option floods a field and blocks fish"),
     (low_box, "every option that spares the fields blocks fish"),
-    (example_with(`"width": 20`, `"width": 2`), "no pipe in the catalog fits under the road"),
+    (example.set("trench.width", "2"), "no pipe in the catalog fits under the road"),
   )
   with_tool(() => {
-    run = run_command("-", input: site)
+    run = run_on(site)
     expect run.exit_code == 1 and not run.stdout.contains("Recommended")
     expect run.stdout.contains("\nNo recommendation: {reason}.\n")
   })
@@ -261,16 +257,18 @@ test "if one option floods a field and the other blocks fish, both are ranked" w
 
 test "a pipe that doesn't fit is named, with the reason" with scenarios {
   with_tool(() => {
-    report = run_command("-", input: example_with(`"width": 20`, `"width": 7`)).stdout
+    report = run_on(example.set("trench.width", "7")).stdout
     expect report.contains("Left out: 6 x 4 ft box is too wide for the trench.\n")
     expect report.contains("Left out: 84 in corrugated is too tall")
   })
 }
 
 test "a survey that's too low for the water gets a warning" with scenarios {
-  low = example_with("[0, 108]", "[0, 103.6]").replace("[0, 110]", "[0, 105]")
+  low = example
+    .set("stream.downstream[0].points[0]", "[0, 103.6]")
+    .set("stream.upstream[0].points[0]", "[0, 105]")
   with_tool(() => {
-    report = run_command("-", input: low).stdout
+    report = run_on(low).stdout
     expect report.contains("Warning: water rises above an end of the survey at 0 ft downstream.")
     expect report.contains("Warning: water rises above an end of the survey at 0 ft upstream.")
   })
@@ -301,7 +299,7 @@ test "--profiles follows the roof of a full pipe, and the surface of a low flow"
 
 test "a field that's just beyond the survey is refused" with scenarios {
   with_tool(() => {
-    expect run_command("-", input: case_file("far-field.json")) == CommandResult {
+    expect run_on(case_site("far-field")) == CommandResult {
       exit_code: 2,
       stderr: "culvert: fields[0].distance: is beyond the last section upstream, at 200\n",
     }
@@ -312,7 +310,7 @@ test "bad input exits with 2, and prints no report" with scenarios {
   with_tool(() => {
     expect run_command("x")
       == CommandResult { exit_code: 2, stderr: "culvert: \"x\": no such file or folder\n" }
-    expect run_command("-", input: example_with(`"us"`, `"metric"`))
+    expect run_on(example.set("units", `"metric"`))
       == CommandResult { exit_code: 2, stderr: "culvert: line 3: units: must be si or us\n" }
     expect run_command("").exit_code == 2
     expect run_command("--help").stdout.contains("usage")

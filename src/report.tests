@@ -1,12 +1,13 @@
 import json
 import ./crossing { Crossing }
 import ./fish
-import ./fixtures { box_pipe, example_file, example_with, example_with_gravel, round_pipe, valley }
+import ./fixtures { box_pipe, round_pipe, valley }
 import ./gravel { Gravel }
 import ./pipe { Trench }
 import ./quantities { Coordinate, Elevation, Measure }
 import ./section { Section }
 import ./site as sites
+import ./site_files { SiteFile, example, example_with_gravel }
 import ./stream { Stream }
 
 // The words of each row of the table whose heading starts with this text.
@@ -18,26 +19,27 @@ fn rows_under(heading: Str, text: Str) -> List<List<Text>> {
 
 fn value_of(word: Str) -> F64 { word.to_float() else panic("the word is a number") }
 
-fn summary_of(file: Str) -> Text {
-  site = sites.parse(file)
+fn summary_of(file: SiteFile) -> Text {
+  site = file.parse()
   summary(site, Design(site))
 }
 
 test "the ranking has each option's worst flood, whichever is listed first" {
-  var site = sites.parse(example_file)
+  var site = example.parse()
   smallest_first = ranking(site, Design(site))
   site.floods = site.floods.reversed()
   expect ranking(site, Design(site)) == smallest_first
 }
 
 test "the ranking names just the fields that are flooded" {
-  (high_field, name) = each(("106.9", "Miller's hayfield"), ("106.2", "North orchard"))
-  expect summary_of(example_with(high_field, "110")).contains("dry         pass     {name}\n")
+  (high_field, name) = each((1, "Miller's hayfield"), (0, "North orchard"))
+  file = example.set("fields[{high_field}].elevation", "110")
+  expect summary_of(file).contains("dry         pass     {name}\n")
 }
 
 test "a perched outlet's drop is printed, and named as the barrier" {
   // The outlet is at 101, the critical depth in the box is 0.20, and the tailwater is at 100.40.
-  site = sites.parse(example_with("99.8", "101").replace("99.6", "101"))
+  site = example.set("trench.inlet_invert", "101").set("trench.outlet_invert", "101").parse()
   option = Design(site).options
       .first_where(option => option.layout.pipe == 4 and option.layout.count == 1)
     else panic("one box fits")
@@ -46,7 +48,7 @@ test "a perched outlet's drop is printed, and named as the barrier" {
 
 test "too tall and too wide come before too deep" {
   // Only a pipe of 8 ft would be high enough, and the one that's added is too tall.
-  var site = sites.parse(example_with(`"min_cover": 1`, `"min_cover": 2`))
+  var site = example.set("trench.min_cover", "2").parse()
   site.trench = Trench { ..site.trench, inlet_invert: 98.6, width: 7 }
   site.catalog = [site.catalog[0], site.catalog[3], site.catalog[4], round_pipe(8)]
   expect summary(site, Design(site)).ends_with("""
@@ -61,7 +63,7 @@ test "too tall and too wide come before too deep" {
 }
 
 test "a sunk pipe is left out on a line of its own, and never as too deep" {
-  file = example_with_gravel().replace("99.8", "99.1").replace(`"width": 20`, `"width": 7.15`)
+  file = example_with_gravel().set("trench.inlet_invert", "99.1").set("trench.width", "7.15")
   bare = [
     "Left out: 36 in concrete is too deep below the stream's bed.",
     "Left out: 48 in corrugated is too deep below the stream's bed.",
@@ -73,12 +75,12 @@ test "a sunk pipe is left out on a line of its own, and never as too deep" {
     "Left out: 6 x 4 ft box sunk 20% is too wide for the trench.",
     "Left out: 6 x 4 ft box sunk 40% is too wide for the trench.",
   ].join("\n")
-  expect pipes_left_out(sites.parse(file)) == "{bare}\n{sunk}\n"
-  expect pipes_left_out(sites.parse(file.replace(": 8}", `: 8, "required": true}`))) == "{sunk}\n"
+  expect pipes_left_out(file.parse()) == "{bare}\n{sunk}\n"
+  expect pipes_left_out(file.set("gravel.required", "true").parse()) == "{sunk}\n"
 }
 
 test "a sunk option's details begin with its inverts, which the trench's don't move" {
-  site = sites.parse(example_with_gravel().replace("99.8", each("99.8", "101")))
+  site = example_with_gravel().set("trench.inlet_invert", each("99.8", "101")).parse()
   option = Design(site).options
       .first_where(option => title(site, option) == "2 x 36 in concrete sunk 40%")
     else panic("two fit")
@@ -87,16 +89,19 @@ test "a sunk option's details begin with its inverts, which the trench's don't m
 }
 
 test "each low section is named once, in order, and on its own side" {
-  low = example_with("[0, 108]", "[0, 102]")
-    .replace("[0, 107]", "[0, 101]")
-    .replace("[0, 111]", "[0, 105]")
+  low = example
+    .set("stream.downstream[0].points[0]", "[0, 102]")
+    .set("stream.downstream[1].points[0]", "[0, 101]")
+    .set("stream.upstream[1].points[0]", "[0, 105]")
   report = summary_of(low)
   expect report.contains("survey at 0, 150 ft downstream.")
   expect report.contains("survey at 300 ft upstream.")
 }
 
 test "a low flow that's above the survey gets a warning too" {
-  report = summary_of(example_with("[0, 107]", "[0, 104]").replace("[3, 12]", "[3, 1000]"))
+  report = summary_of(
+    example.set("stream.downstream[1].points[0]", "[0, 104]").set("fish.low_flows", "[3, 1000]")
+  )
   expect report.contains("survey at 150 ft downstream.") and not report.contains("upstream.")
 }
 
@@ -109,7 +114,7 @@ data Variation { perch: Tenths, tilt: Tenths, road: Tenths, field: Tenths, speed
 
 // Its names are single words, and it has one field and one design flood.
 fn Variation.site(self) -> Site {
-  var site = sites.parse(example_file)
+  var site = example.parse()
   outlet_invert = Elevation.units(99_400_000 + @perch * 40_000)
   inlet_invert = outlet_invert + Elevation.units(@tilt * 40_000)
   site.trench = Trench { ..site.trench, inlet_invert, outlet_invert, max_pipes: 2 }
@@ -213,7 +218,7 @@ test "gravel that washes out in a design flood is never recommended, and the sma
 data Rising { is_box: Bool, fall: Few, road: Few, slope: Few, narrowness: Few, flood: Tenths }
 
 fn Rising.site(self) -> Site {
-  var site = sites.parse(example_file)
+  var site = example.parse()
   (inlet_bed, scale) = (100.0 + F64(@fall * @fall) / 20.0, 6.0 / F64(1 + @narrowness))
   site.stream = Stream {
     slope: 0.0002 * 2.0.powi(@slope),
@@ -343,7 +348,7 @@ test "a road is overtopped just if water crosses it or stands above it, and each
 
 test "a trickle that stands above the road overtops it" {
   // A sill downstream holds the water at 108, and the road is at 107.
-  var site = sites.parse(example_file)
+  var site = example.parse()
   site.stream = Stream { ..site.stream, downstream: [valley(0.0, 100.0), valley(150.0, 108.0)] }
   site.floods = [sites.Flood { name: "seep", flow: 1e-6 }]
   site.fields = []
@@ -354,8 +359,8 @@ test "a trickle that stands above the road overtops it" {
 
 test "the distance below the road is rounded last" {
   // The headwater is 105.017, so rounding it first would give 1.98.
-  file = example_with(`"elevation": 107`, `"elevation": 107.0049`)
-  site = sites.parse(file.replace(`"flow": 160`, `"flow": 159.88`))
+  file = example.set("road.elevation", "107.0049")
+  site = file.set("floods[1].flow", "159.88").parse()
   design = Design(site)
   expect number(top_headwater(site, design.options[0].floods), 3) == "105.017"
   expect dry_road_recommendation(site, design).contains("stays 1.99 below the road.\n")
@@ -381,7 +386,7 @@ test "a pipe is an option unless more than a fifth of it is below the bed, at an
   base = Measure.units(Int(datum) * 130_000)
   (inlet_bed, outlet_bed) = (inlet.bed_above(base), outlet.bed_above(base))
   rises = [first, second].map(size => Measure.units((size + 1) * 500_000))
-  var drawn = sites.parse(example_file)
+  var drawn = example.parse()
   drawn.stream = Stream {
     slope: 0.004,
     upstream: [valley(0.0, F64(inlet_bed))],
@@ -400,7 +405,7 @@ test "a pipe is an option unless more than a fifth of it is below the bed, at an
   drawn.fields = []
   drawn.catalog = [round_pipe(rises[0]), box_pipe(4, rises[1])]
 
-  file = json.encode(drawn)
+  file = SiteFile { text: json.encode(drawn) }
   is_deep = rises.map(rise => max(inlet.burial(), outlet.burial()) * 5 > rise)
   if is_deep.all(deep => deep) {
     end = if rises.all(rise => inlet.burial() * 5 > rise) { "inlet" } else { "outlet" }
@@ -453,7 +458,7 @@ test "ditches beyond the banks change nothing but the floods" (
   road: Few,
   low_flow: Few,
 ) {
-  var site = sites.parse(example_with_gravel())
+  var site = example_with_gravel().parse()
   sections = [valley(0.0, 100.2, 3.0), valley(0.0, 100.0, 3.0), valley(50.0, 99.8, 3.0)]
   site.stream = Stream { slope: 0.004, upstream: sections[..1], downstream: sections[1..] }
   invert = Elevation.units(100_400_000 - burial * 200_000)
@@ -478,7 +483,7 @@ test "a drop at either end, at any low flow, is printed and is held to the limit
   limit: Few,
   flows: (Tenths, Tenths),
 ) {
-  var site = sites.parse(example_file)
+  var site = example.parse()
   invert = Elevation.units(99_800_000 + perch * 100_000)
   (bed, span) = (F64(invert) + F64(step) / 8.0, F64(2 + 3 * width))
   flume = Section {
