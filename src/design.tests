@@ -1,11 +1,11 @@
-import ./fixtures { box_pipe, round_pipe, valley }
+import ./fixtures { box_pipe, flat, round_pipe, valley }
 import ./gravel { Gravel }
 import ./pipe { Trench }
 import ./quantities { Measure }
 import ./road { Road }
 import ./section { Section }
 import ./site as sites
-import ./site_files { example }
+import ./site_files { example, with_seep_behind_sill }
 import ./stream { Stream }
 import ./units { Units }
 
@@ -128,13 +128,7 @@ test "a pipe that's perched above a low flow isn't saved by a level bar beside t
 
 test "a field beside the pond behind the road is flooded, though the stream narrows above it" {
   var site = example.parse()
-  cut = Section {
-    distance: 100.0,
-    points: [(0.0, 100.6), (6.0, 100.6)],
-    roughness: 0.04,
-    flood_plain: none,
-  }
-
+  cut = flat(100.0, 100.6, 6.0)
   site.stream = Stream { ..site.stream, upstream: [site.stream.upstream[0], cut] }
   site.fields = [sites.Field { name: "hay", distance: 50.0, elevation: 104.95 }]
 
@@ -196,10 +190,7 @@ test "for a dry road too, a tie goes to fewer pipes, the catalog's order, and th
 }
 
 test "a road that's under still water isn't dry, though none crosses it" {
-  // A sill downstream holds the water at 108, and the road is at 107.
-  var site = only_a_road()
-  site.stream = Stream { ..site.stream, downstream: [valley(0.0, 100.0), valley(150.0, 108.0)] }
-  site.floods = [sites.Flood { name: "seep", flow: 1e-6 }]
+  site = with_seep_behind_sill(only_a_road())
   smallest = Design(site).options[0]
   expect smallest.is_acceptable() and smallest.floods[0].passage.over_road == 0.0
   expect assessment.top_headwater(site, smallest.floods).is_near(108.0, 0.01)

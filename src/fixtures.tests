@@ -1,7 +1,9 @@
 // Parts of a site that the tests of several modules share. Their sizes are in whichever units the
 // test uses. Whole sites are in site_files.tests.
+import json
 import ./inlet { Inlet }
 import ./opening { Circle, Opening, Rectangle }
+import ./outline { Outline }
 import ./pipe { Pipe, Trench }
 import ./quantities { Coordinate, Dimension, Elevation }
 import ./section { FloodPlain, Section }
@@ -36,6 +38,21 @@ pub fn trench_from(inlet_invert: Elevation) -> Trench {
     min_cover: 0.3,
     max_pipes: none,
   }
+}
+
+// A level bed, which makes a rectangle with the walls that are assumed at its ends.
+pub fn flat(distance: F64, bed: F64, width: F64, roughness: F64 = 0.04) -> Section {
+  Section { distance, points: [(0.0, bed), (width, bed)], roughness, flood_plain: none }
+}
+
+// Reads a section with these points, in JSON. Its roughness is 0.03, and 0.06 beyond any banks.
+pub fn outline_of(points: Str, banks: (F64, F64)? = none) -> Outline {
+  plain = banks.map(((left, right)) => {
+    ", \"flood_plain\": \{\"left_bank\": {left}, \"right_bank\": {right}, \"roughness\": 0.06}"
+  })
+
+  text = "\{\"distance\": 0, \"roughness\": 0.03, \"points\": {points}{plain else ""}}"
+  Outline(json.decode_strict<Section>(text))
 }
 
 // A channel that's 2 wide and 1 deep, between two level fields that are 50 wide, times `scale`.

@@ -1,13 +1,13 @@
 import json
 import ./crossing { Crossing }
 import ./fish
-import ./fixtures { box_pipe, round_pipe, valley }
+import ./fixtures { box_pipe, flat, round_pipe, valley }
 import ./gravel { Gravel }
 import ./pipe { Trench }
 import ./quantities { Coordinate, Elevation, Measure }
 import ./section { Section }
 import ./site as sites
-import ./site_files { SiteFile, example, example_with_gravel }
+import ./site_files { SiteFile, example, example_with_gravel, with_seep_behind_sill }
 import ./stream { Stream }
 
 // The words of each row of the table whose heading starts with this text.
@@ -305,13 +305,7 @@ test "a road is overtopped just if water crosses it or stands above it, and each
   floods: (Tenths, Tenths),
 ) {
   var site = Variation { perch: 5, tilt: 0, road: 0, field: 0, speed: 20 }.site()
-  ditch = Section {
-    distance: 0.0,
-    points: [(0.0, 99.6), (F64(2 + width), 99.6)],
-    roughness: 0.04,
-    flood_plain: none,
-  }
-
+  ditch = flat(0.0, 99.6, F64(2 + width))
   site.stream = Stream { slope: 0.01, upstream: [ditch], downstream: [valley(0.0, 99.6, 10.0)] }
   site.road.elevation = Elevation.units(102_005_000 + road * 100_000)
   site.trench.min_cover = 0
@@ -347,11 +341,7 @@ test "a road is overtopped just if water crosses it or stands above it, and each
 }
 
 test "a trickle that stands above the road overtops it" {
-  // A sill downstream holds the water at 108, and the road is at 107.
-  var site = example.parse()
-  site.stream = Stream { ..site.stream, downstream: [valley(0.0, 100.0), valley(150.0, 108.0)] }
-  site.floods = [sites.Flood { name: "seep", flow: 1e-6 }]
-  site.fields = []
+  site = with_seep_behind_sill(example.parse())
   front = summary(site, Design(site))
   expect not front.contains(" dry ") and not front.contains("crosses")
   expect front.contains("\nIn the seep flood, water stands above the road.\n")
@@ -486,14 +476,7 @@ test "a drop at either end, at any low flow, is printed and is held to the limit
   var site = example.parse()
   invert = Elevation.units(99_800_000 + perch * 100_000)
   (bed, span) = (F64(invert) + F64(step) / 8.0, F64(2 + 3 * width))
-  flume = Section {
-    distance: 0.0,
-    points: [(0.0, bed), (span, bed)],
-    roughness: 0.04,
-    flood_plain: none,
-  }
-
-  site.stream = Stream { ..site.stream, upstream: [flume] }
+  site.stream = Stream { ..site.stream, upstream: [flat(0.0, bed, span)] }
   site.trench = Trench { ..site.trench, inlet_invert: invert, outlet_invert: invert, max_pipes: 2 }
   site.floods = [site.floods[0]]
   site.fields = []

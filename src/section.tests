@@ -1,17 +1,14 @@
-import ./fixtures { Terrain }
+import ./fixtures { Terrain, flat, outline_of }
 
-fn outline_of(points: Str, more: Str = "") -> Outline {
-  text = "\{\"distance\": 0, \"roughness\": 0.03, \"points\": {points}{more}}"
-  Outline(json.decode_strict<Section>(text))
+fn ground(points: Str, banks: (F64, F64)? = none) -> Ground {
+  Ground(outline_of(points, banks), :si)
 }
-
-fn ground(points: Str, more: Str = "") -> Ground { Ground(outline_of(points, more), :si) }
 
 const trapezoid = "[[0, 12], [4, 10], [7, 10], [11, 12]]"
 
 // A channel that's 2 wide and 1 deep, between two level fields that are 50 wide.
 const valley = "[[0, 3], [0, 1], [50, 1], [50, 0], [52, 0], [52, 1], [102, 1], [102, 3]]"
-const fields = `, "flood_plain": {"left_bank": 50, "right_bank": 52, "roughness": 0.06}`
+const valley_banks = (50.0, 52.0)
 
 fn manning(area: F64, perimeter: F64, roughness: F64) -> F64 {
   area * (area / perimeter).pow(2.0 / 3.0) / roughness
@@ -43,7 +40,7 @@ test "a crack with no width isn't the bed" {
 test "the flood plain carries its water separately" {
   (channel, field) = (manning(3.0, 4.0, 0.03), manning(25.0, 50.5, 0.06))
   total = channel + 2.0 * field
-  wetted = ground(valley, fields).wetted(1.5)
+  wetted = ground(valley, valley_banks).wetted(1.5)
   expect wetted.conveyance.is_near(total, 1e-9)
 
   factor = (channel.powi(3) / 9.0 + 2.0 * field.powi(3) / 625.0) * 53.0 * 53.0 / total.powi(3)
@@ -51,20 +48,14 @@ test "the flood plain carries its water separately" {
 }
 
 test "a bank between two points cuts the ground there" {
-  banks = `, "flood_plain": {"left_bank": 1, "right_bank": 3, "roughness": 0.06}`
+  banks = (1.0, 3.0)
   cut = ground("[[0, 4], [4, 0]]", banks).wetted(3.5)
   surveyed = ground("[[0, 4], [1, 3], [3, 1], [4, 0]]", banks).wetted(3.5)
   expect cut.conveyance.is_near(surveyed.conveyance, 1e-9)
 }
 
 test "between two rectangles, the bed, the width and the roughness change evenly" {
-  rough = Section {
-    distance: 0.0,
-    points: [(0.0, 9.0), (10.0, 9.0)],
-    roughness: 0.07,
-    flood_plain: none,
-  }
-
+  rough = flat(0.0, 9.0, 10.0, 0.07)
   between = Ground(outline_of("[[0, 5], [2, 5]]").toward(Outline(rough), 0.25), :si)
   expect between.bottom == 6.0
   expect between.wetted(1.0).conveyance.is_near(manning(4.0, 6.0, 0.04), 1e-9)
@@ -92,5 +83,5 @@ test "deeper water never carries less" (terrain: Terrain) {
 
 test "a section that makes no sense is refused" {
   expect ground(each("[]", "[[0, 1]]", "[[0, 1], [0, 2]]", "[[0, 1], [5, 0], [4, 1]]")) fails _
-  expect ground(trapezoid, fields) fails _
+  expect ground(trapezoid, valley_banks) fails _
 }

@@ -1,6 +1,7 @@
 // Site files for the tests: the example, which is in feet, and a way to change a value in one.
 import json
-import ./site { Site }
+import ./fixtures { valley }
+import ./site { Flood, Site }
 
 pub data SiteFile { text: Text }
 
@@ -12,6 +13,14 @@ pub const example = SiteFile { text: example_text }
 pub fn example_with_gravel() -> SiteFile {
   gravel = `"gravel": {"percents": [40, 20], "roughness": 0.035, "max_speed": 8}`
   example.rewrite(`"catalog"`, "{gravel},\n\"catalog\"")
+}
+
+// A sill downstream holds the least flood at 108, over the example's road at 107. It has no fields.
+pub fn with_seep_behind_sill(take site: Site) -> Site {
+  site.stream.downstream = [valley(0.0, 100.0), valley(150.0, 108.0)]
+  site.floods = [Flood { name: "seep", flow: 1e-6 }]
+  site.fields = []
+  site
 }
 
 const cases = embed "../cases/"
