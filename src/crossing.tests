@@ -1,9 +1,10 @@
 import ./barrel { Regime }
 import ./fixtures { box_pipe, round_pipe, trench_from }
-import ./gravel { Beds }
+import ./gravel { Beds, Percent }
 import ./inlet { Inlet }
 import ./pipe { Pipe, Trench }
 import ./quantities { Dimension, Elevation }
+import ./ranges { ThreeTo25, ZeroTo100, OneTo8 }
 
 const lane = Road { elevation: 103, overflow_length: 20, weir_coefficient: 1.5 }
 
@@ -53,20 +54,17 @@ test "a flood divides between a full pipe and the road as it does by hand" {
   expect passage.through_pipes.is_near(through, 1e-4) and passage.over_road.is_near(3.75, 1e-4)
 }
 
-type Tenths = Int where 3 <= it <= 25
-type Percent = Int where 0 <= it <= 100
-
 test "no water is lost, and the pipes and the road share one level" (
   is_box: Bool,
-  size: Tenths,
-  count: Tenths,
-  steepness: Percent,
-  flood: Percent,
-  drowning: Percent,
+  size: ThreeTo25,
+  count: OneTo8,
+  steepness: ZeroTo100,
+  flood: ZeroTo100,
+  drowning: ZeroTo100,
 ) {
   rise = Elevation.units(size * 100_000)
   pipe = if is_box { box_pipe(1, rise) } else { round_pipe(rise, 0.02) }
-  crossing = crossing_of(pipe, count / 3, Elevation.units(99_800_000 + steepness * 10_000))
+  crossing = crossing_of(pipe, count, Elevation.units(99_800_000 + steepness * 10_000))
   (flow, tailwater) = (0.01 + F64(flood * flood) / 100.0, 99.0 + F64(drowning) / 20.0)
   passage = crossing.pass(flow, tailwater)
   level = passage.headwater.level
@@ -127,9 +125,9 @@ data Odd {
   is_form_2: Bool,
   is_mitered: Bool,
   is_in_feet: Bool,
-  slope: Percent,
-  tailwater: Percent,
-  sunk: gravel.Percent?,
+  slope: ZeroTo100,
+  tailwater: ZeroTo100,
+  sunk: Percent?,
 }
 
 fn Odd.crossing(self) -> Crossing {

@@ -1,7 +1,8 @@
 import ./fixtures { box_pipe, flat, round_pipe, valley }
-import ./gravel { Gravel }
+import ./gravel { Gravel, Percent }
 import ./pipe { Trench }
 import ./quantities { Measure }
+import ./ranges { ZeroTo100 }
 import ./road { Road }
 import ./section { Section }
 import ./site as sites
@@ -197,15 +198,13 @@ test "a road that's under still water isn't dry, though none crosses it" {
   expect dry_choice(site) is none
 }
 
-type Percent = Int where 0 <= it <= 100
-
 // A site in a valley, which a test can lay out in either system of units.
 data Sketch {
-  slope: Percent,
-  flood: Percent,
-  pipe: Percent,
-  tilt: Percent,
-  road: Percent,
+  slope: ZeroTo100,
+  flood: ZeroTo100,
+  pipe: ZeroTo100,
+  tilt: ZeroTo100,
+  road: ZeroTo100,
   is_box: Bool,
 }
 
@@ -273,10 +272,7 @@ test "a site has the same water in feet and in meters" (sketch: Sketch) {
   }
 }
 
-test "sunk pipes have the same water in feet and in meters" (
-  sketch: Sketch,
-  percent: gravel.Percent,
-) {
+test "sunk pipes have the same water in feet and in meters" (sketch: Sketch, percent: Percent) {
   required = Gravel { percents: [percent], roughness: 0.04, max_speed: 5.0, required: true }
   feet = levels_by_count(Site { ..sketch.site(:us, 1), gravel: required })
   meters = levels_by_count(Site { ..sketch.site(:si, 0.3048), gravel: required })

@@ -6,6 +6,7 @@ import ./opening { Circle, Opening, Rectangle }
 import ./outline { Outline }
 import ./pipe { Pipe, Trench }
 import ./quantities { Coordinate, Dimension, Elevation }
+import ./ranges { ZeroTo20 }
 import ./section { FloodPlain, Section }
 
 const square_edge = Inlet { form: 1, k: 0.0098, m: 2.0, c: 0.0398, y: 0.67, entrance_loss: 0.5 }
@@ -77,14 +78,12 @@ pub fn valley(distance: F64, bed: F64, scale: F64 = 1.0) -> Section {
   }
 }
 
-type Tenths = Int where 0 <= it <= 20
-
 // A piece of ground: how far it runs, and the height that it ends at. It may be level or upright.
-pub data Stretch { run: Tenths, height: Tenths, is_level: Bool }
+pub data Stretch { run: ZeroTo20, height: ZeroTo20, is_level: Bool }
 type Stretches = List<Stretch> where it.size <= 6
 
 // Any ground beside a channel that's 1 wide, with the bank at any of its points or at none.
-pub data Terrain { stretches: Stretches, bank: Tenths }
+pub data Terrain { stretches: Stretches, bank: ZeroTo20 }
 
 pub fn Terrain.section(self) -> Section {
   var points: List<(Coordinate, Coordinate)> = [(0.0, 0.0), (1.0, 0.0), (1.0, 0.5)]

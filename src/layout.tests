@@ -1,6 +1,7 @@
 import ./fixtures { box_pipe, round_pipe, trench_from, valley }
 import ./gravel { Gravel }
 import ./pipe { Trench }
+import ./ranges { OneTo40 }
 import ./road { Road }
 import ./site_files { example }
 import ./stream { Stream }
@@ -30,11 +31,9 @@ test "every count up to the user's limit is an option, once" {
   expect all_that_fit(site).map(layout => (layout.pipe, layout.count)) == [(0, 1), (0, 2), (2, 1)]
 }
 
-type Tenths = Int where 1 <= it <= 40
-
 test "a sunk pipe needs its cover at the higher bed, and an exact fit is kept, at any datum" (
   datum: i16,
-  size: Tenths,
+  size: OneTo40,
   percent: Percent,
   is_uphill: Bool,
 ) {

@@ -5,6 +5,7 @@ import ./fixtures { box_pipe, flat, round_pipe, valley }
 import ./gravel { Gravel }
 import ./pipe { Trench }
 import ./quantities { Coordinate, Elevation, Measure }
+import ./ranges { ZeroTo20, ZeroTo6 }
 import ./section { Section }
 import ./site as sites
 import ./site_files { SiteFile, example, example_with_gravel, with_seep_behind_sill }
@@ -107,10 +108,8 @@ test "a low flow that's above the survey gets a warning too" {
 
 test "a number that rounds to zero has no sign" { expect number(-0.001) == "0.00" }
 
-type Tenths = Int where 0 <= it <= 20
-
 // Changes to the example, which between them give every verdict.
-data Variation { perch: Tenths, tilt: Tenths, road: Tenths, field: Tenths, speed: Tenths }
+data Variation { perch: ZeroTo20, tilt: ZeroTo20, road: ZeroTo20, field: ZeroTo20, speed: ZeroTo20 }
 
 // Its names are single words, and it has one field and one design flood.
 fn Variation.site(self) -> Site {
@@ -173,7 +172,7 @@ test "the printed report keeps the rules, and agrees with itself" (variation: Va
 test "gravel that washes out in a design flood is never recommended, and the smallest that will do is" (
   variation: Variation,
   percent: Percent,
-  limit: Tenths,
+  limit: ZeroTo20,
   required: Bool,
 ) {
   var site = variation.site()
@@ -215,7 +214,14 @@ test "gravel that washes out in a design flood is never recommended, and the sma
 }
 
 // A sunk pipe that a rising flood may drown, with a road that it may cross and then drown too.
-data Rising { is_box: Bool, fall: Few, road: Few, slope: Few, narrowness: Few, flood: Tenths }
+data Rising {
+  is_box: Bool,
+  fall: ZeroTo6,
+  road: ZeroTo6,
+  slope: ZeroTo6,
+  narrowness: ZeroTo6,
+  flood: ZeroTo20,
+}
 
 fn Rising.site(self) -> Site {
   var site = example.parse()
@@ -266,8 +272,8 @@ test "a flood's top speed is the greatest on its way up, and gravel that can't s
 test "the dry road's paragraph names the smallest dry option that will do, and is all that's added" (
   variation: Variation,
   percent: Percent,
-  limit: Tenths,
-  other_flood: Tenths,
+  limit: ZeroTo20,
+  other_flood: ZeroTo20,
 ) {
   var site = variation.site()
   site.floods += [sites.Flood { name: "other", flow: 100.0 + 5.0 * F64(other_flood) }]
@@ -300,9 +306,9 @@ test "the dry road's paragraph names the smallest dry option that will do, and i
 // This too reads nothing but the report's text. The stream comes down a ditch that may be far
 // narrower than the pipes, to a field that's at the inlet.
 test "a road is overtopped just if water crosses it or stands above it, and each line says which" (
-  width: Few,
-  road: Tenths,
-  floods: (Tenths, Tenths),
+  width: ZeroTo6,
+  road: ZeroTo20,
+  floods: (ZeroTo20, ZeroTo20),
 ) {
   var site = Variation { perch: 5, tilt: 0, road: 0, field: 0, speed: 20 }.site()
   ditch = flat(0.0, 99.6, F64(2 + width))
@@ -356,11 +362,10 @@ test "the distance below the road is rounded last" {
   expect dry_road_recommendation(site, design).contains("stays 1.99 below the road.\n")
 }
 
-type Few = Int where 0 <= it <= 6
 type Hair = Int where -1 <= it <= 1
 
 // One end of the pipes. A depth is often just a fifth of a rise, or a millionth to either side.
-data End { bed: Few, depth: Few, hair: Hair }
+data End { bed: ZeroTo6, depth: ZeroTo6, hair: Hair }
 
 fn End.bed_above(self, datum: Measure) -> Measure { datum + Measure.units(@bed * 70_000) }
 
@@ -370,8 +375,8 @@ test "a pipe is an option unless more than a fifth of it is below the bed, at an
   datum: i16,
   inlet: End,
   outlet: End,
-  first: Few,
-  second: Few,
+  first: ZeroTo6,
+  second: ZeroTo6,
 ) {
   base = Measure.units(Int(datum) * 130_000)
   (inlet_bed, outlet_bed) = (inlet.bed_above(base), outlet.bed_above(base))
@@ -413,7 +418,7 @@ test "a pipe is an option unless more than a fifth of it is below the bed, at an
 }
 
 // A ditch in one of a valley's fields. With no gap, only a wall parts it from the channel.
-data Ditch { is_left: Bool, gap: Few, width: Few, depth: Few }
+data Ditch { is_left: Bool, gap: ZeroTo6, width: ZeroTo6, depth: ZeroTo6 }
 
 fn Ditch.dug_in(self, section: Section) -> Section {
   (at, away) = if @is_left { (2, -1.0) } else { (5, 1.0) }
@@ -444,9 +449,9 @@ fn apart_from_floods(drawn: Site) -> List<Text> {
 
 test "ditches beyond the banks change nothing but the floods" (
   ditches: [Ditch; 3],
-  burial: Few,
-  road: Few,
-  low_flow: Few,
+  burial: ZeroTo6,
+  road: ZeroTo6,
+  low_flow: ZeroTo6,
 ) {
   var site = example_with_gravel().parse()
   sections = [valley(0.0, 100.2, 3.0), valley(0.0, 100.0, 3.0), valley(50.0, 99.8, 3.0)]
@@ -467,11 +472,11 @@ test "ditches beyond the banks change nothing but the floods" (
 
 // The stream above the road is a rectangle, whose critical depth has a formula.
 test "a drop at either end, at any low flow, is printed and is held to the limit" (
-  step: Few,
-  perch: Few,
-  width: Few,
-  limit: Few,
-  flows: (Tenths, Tenths),
+  step: ZeroTo6,
+  perch: ZeroTo6,
+  width: ZeroTo6,
+  limit: ZeroTo6,
+  flows: (ZeroTo20, ZeroTo20),
 ) {
   var site = example.parse()
   invert = Elevation.units(99_800_000 + perch * 100_000)

@@ -1,5 +1,6 @@
 import ./fixtures { Terrain, valley }
 import ./quantities { Coordinate }
+import ./ranges { OneTo9, OneTo30, OneTo50 }
 import ./section { FloodPlain, Ground }
 
 // A rectangle whose walls are 3 high.
@@ -89,11 +90,9 @@ test "for fish, a narrows on a gentle slope isn't raised to its normal depth" {
   expect stream.low_tailwater(1.0, :si).level.is_near(10.0 + (1.0 / 9.80665).cbrt(), 1e-6)
 }
 
-type Gentleness = Int where 1 <= it <= 50
-
 test "fish never get a higher tailwater than one that would carry their flow" (
   terrain: Terrain,
-  gentleness: Gentleness,
+  gentleness: OneTo50,
 ) {
   (section, slope) = (terrain.section(), 0.01 / F64(gentleness))
   stream = Stream { ..even_stream(), slope, downstream: [section] }
@@ -131,11 +130,8 @@ test "water that speeds up into a narrows is lower there, by its velocity head" 
   expect side.level_by_distance(side.trace_from(12.0), 0.001).is_near(12.0 + 0.5 / 9.80665, 1e-4)
 }
 
-type Tenths = Int where 1 <= it <= 9
-type Breadth = Int where 1 <= it <= 30
-
 // A trapezoid, as its bed's width and how far each side leans out for a unit of height.
-data Trough { width: Breadth, lean: Tenths }
+data Trough { width: OneTo30, lean: OneTo9 }
 
 fn Trough.area(self, depth: F64) -> F64 { depth * (F64(@width) + F64(@lean - 1) * depth) }
 
@@ -152,8 +148,8 @@ fn Trough.section(self, distance: F64, bed: F64) -> Section {
 test "between unlike sections, the water has the speed of the shape that's there" (
   lower: Trough,
   upper: Trough,
-  step: Tenths,
-  flood: Breadth,
+  step: OneTo9,
+  flood: OneTo30,
 ) {
   (rise, spill) = (F64(step - 5) / 10.0, F64(flood) / 2.0)
   upstream = [lower.section(0.0, 0.0), upper.section(0.001, rise)]
@@ -173,7 +169,7 @@ test "between unlike sections, the water has the speed of the shape that's there
 
 // A channel between two fields. Its ground is straight from each end to its bank, and on to the
 // bed, so the ground between two of them is found by averaging their points.
-data Vale { width: Tenths, depth: Tenths, field: Tenths, tilt: Tenths, roughness: Tenths }
+data Vale { width: OneTo9, depth: OneTo9, field: OneTo9, tilt: OneTo9, roughness: OneTo9 }
 
 fn Vale.points(self, bank: F64) -> [(F64, F64); 6] {
   (half, field) = (F64(@width) / 2.0, 8.0 * F64(@field))
@@ -222,9 +218,9 @@ fn Stream.levels(self, spill: F64, headwater: F64) -> List<F64> {
 test "surveying the ground between two sections changes no level, on either side of the road" (
   near: Vale,
   far: Vale,
-  grade: Tenths,
-  flood: Breadth,
-  pond: Tenths,
+  grade: OneTo9,
+  flood: OneTo30,
+  pond: OneTo9,
 ) {
   [sparse, close] = [1, 50].map(intervals => {
     Stream {
@@ -251,8 +247,8 @@ test "at a low flow, the ground between two sections is filled to its own banks"
 // The water at a section is the tailwater of a road that's moved down to it.
 test "a flood's tailwater is no lower than it would be at any section downstream" (
   troughs: [Trough; 3],
-  gap: Tenths,
-  flood: Breadth,
+  gap: OneTo9,
+  flood: OneTo30,
 ) {
   levels = List.filled_by(3, first => {
     downstream =
