@@ -6,19 +6,13 @@ import ./gravel { Gravel }
 import ./pipe { Trench }
 import ./quantities { Coordinate, Elevation, Measure }
 import ./ranges { ZeroTo20, ZeroTo6 }
+import ./read_back/tables {
+  expect_smallest_is_recommended, ranking_in, rows_under, smallest_that_will_do,
+}
 import ./section { Section }
 import ./site as sites
 import ./site_files { SiteFile, example, example_with_gravel, with_seep_behind_sill }
 import ./stream { Stream }
-
-// The words of each row of the table whose heading starts with this text.
-fn rows_under(heading: Str, text: Str) -> List<List<Text>> {
-  (_, some(rest)) = text.cut_text("\n{heading}") else panic("the report has that table")
-  (table_text, _) = rest.cut_text("\n\n")
-  table_text.lines()[1..].map(line => line.words().map(word => Text(word)))
-}
-
-fn value_of(word: Str) -> F64 { word.to_float() else panic("the word is a number") }
 
 fn summary_of(file: SiteFile) -> Text {
   site = file.parse()
@@ -111,7 +105,7 @@ test "a number that rounds to zero has no sign" { expect number(-0.001) == "0.00
 // Changes to the example, which between them give every verdict.
 data Variation { perch: ZeroTo20, tilt: ZeroTo20, road: ZeroTo20, field: ZeroTo20, speed: ZeroTo20 }
 
-// Its names are single words, and it has one field and one design flood.
+// It has one field, a design flood and a check flood.
 fn Variation.site(self) -> Site {
   var site = example.parse()
   outlet_invert = Elevation.units(99_400_000 + @perch * 40_000)
@@ -133,39 +127,34 @@ test "the printed report keeps the rules, and agrees with itself" (variation: Va
   site = variation.site()
   design = Design(site)
   front = summary(site, design)
-  ranked = rows_under("Rank", front)
+  ranked = ranking_in(front)
 
   // The bed is at 100.2, so a lower inlet leaves only the box.
   expect ranked.size == if site.trench.inlet_invert >= 99.6 { 4 } else { 2 }
 
   for at, row in ranked {
-    [rank, count, _, name, _, headwater, speed, road, fish, flooded] =
-      row else panic("a row has ten words")
     page = details(site, design.options[at], at + 1)
-    expect page.starts_with("\n{rank}. {count} x {name}\n")
+    expect page.starts_with("\n{row.rank}. {row.option}\n") and row.gravel is none
 
-    flows =
-      rows_under("Flow", page).map(words => if words[0] == "low" { copy words[1..] } else { words })
-    for words in flows {
-      expect (value_of(words[2]) + value_of(words[3])).is_near(value_of(words[1]), 0.0011)
-      (inlet, outlet) = (value_of(words[5]), value_of(words[6]))
-      expect inlet == outlet or words[7] == if inlet > outlet { "inlet" } else { "outlet" }
+    flows = rows_under("Flow", page)
+    for flow in flows {
+      expect (flow.number("Pipes") + flow.number("Road")).is_near(flow.number("Total"), 0.0011)
+      (inlet, outlet) = (flow.number("Inlet"), flow.number("Outlet"))
+      expect inlet == outlet
+        or flow.text("Governs") == if inlet > outlet { "inlet" } else { "outlet" }
     }
 
     flood = flows[0]
-    expect value_of(headwater) == max(value_of(flood[5]), value_of(flood[6]))
-    expect speed == flood[flood.size - 1]
-    expect value_of(flood[3]) == 0.0 or road == "overtopped"
-    expect (fish == "pass") == rows_under("Low flow", page).all(words => words[4] == "pass")
-    expect (flooded == "hay") == (rows_under("Field", page)[0].get(3) == "flooded")
+    expect row.headwater == max(flood.number("Inlet"), flood.number("Outlet"))
+    expect row.outlet_speed == flood.number("Outlet speed")
+    expect flood.number("Road") == 0.0 or row.road == "overtopped"
+    expect (row.fish == "pass")
+      == rows_under("Low flow", page).all(low => low.text("Fish") == "pass")
+    expect (row.flooded_fields == "hay")
+      == rows_under("Field", page)[0].text("25-year").ends_with(" flooded")
   }
 
-  will_do = ranked.filter(row => row[8] == "pass" and row[9] == "none")
-  if will_do.min_by(row => value_of(row[4])) is some(smallest) {
-    expect front.contains("\nRecommended: {smallest[1]} x {smallest[3]}\n")
-  } else {
-    expect front.contains("\nNo recommendation: ") and not front.contains("Recommended")
-  }
+  expect_smallest_is_recommended(front)
 }
 
 // This too reads nothing but the report's text.
@@ -182,35 +171,26 @@ test "gravel that washes out in a design flood is never recommended, and the sma
   design = Design(site)
   front = summary(site, design)
 
-  var will_do = List<(F64, Text)>()
-  for at, row in rows_under("Rank", front.replace("washes out", "washes")) {
-    (name, verdicts) = (row[1..row.size - 7].join(" "), row[row.size - 3..])
-    if verdicts[0] == "pass" and verdicts[1] != "washes" and verdicts[2] == "none" {
-      will_do.push((value_of(row[row.size - 7]), name))
-    }
-
-    if not name.ends_with(" sunk {percent}%") {
-      expect verdicts[1] == "none" and not required
+  for at, row in ranking_in(front) {
+    if not row.option.ends_with(" sunk {percent}%") {
+      expect row.gravel == "none" and not required
       continue
     }
 
     floods = rows_under("Flood", details(site, design.options[at], at + 1))
-    expect verdicts[1] == floods[0][2]
+    expect row.gravel == floods[0].text("Gravel")
     for flood in floods {
-      excess = value_of(flood[1]) - max_speed
-      expect excess.abs() <= 0.005 or (flood[2] == "washes") == (excess > 0.0)
+      excess = flood.number("Top speed") - max_speed
+      expect excess.abs() <= 0.005 or (flood.text("Gravel") == "washes out") == (excess > 0.0)
     }
 
-    if front.contains("\nRecommended: {name}\n") {
-      expect front.contains("only a check, the gravel washes out.") == (floods[1][2] == "washes")
+    if front.contains("\nRecommended: {row.option}\n") {
+      expect front.contains("only a check, the gravel washes out.")
+        == (floods[1].text("Gravel") == "washes out")
     }
   }
 
-  if will_do.min_by(option => option.0) is some((_, smallest)) {
-    expect front.contains("\nRecommended: {smallest}\n")
-  } else {
-    expect front.contains("\nNo recommendation: ") and not front.contains("Recommended")
-  }
+  expect_smallest_is_recommended(front)
 }
 
 // A sunk pipe that a rising flood may drown, with a road that it may cross and then drown too.
@@ -261,7 +241,7 @@ test "a flood's top speed is the greatest on its way up, and gravel that can't s
   })
 
   fastest = speeds.max() else panic("there are flows")
-  printed = value_of(rows_under("Flood", details(site, option, 1))[0][1])
+  printed = rows_under("Flood", details(site, option, 1))[0].number("Top speed")
   expect fastest - 0.01 <= printed <= fastest / 0.94 + 0.01
 
   site.gravel = Gravel { ..site.sunk_gravel(), max_speed: fastest - 0.005 }
@@ -285,21 +265,18 @@ test "the dry road's paragraph names the smallest dry option that will do, and i
   front = paragraphs.join("\n\n")
   expect front == summary(site, design)
 
-  will_do = rows_under("Rank", front).filter(row => {
-    row.last_items(4).join(" ") is "dry pass none none" | "dry pass stays none"
-  })
-
-  smallest = will_do.min_by(row => value_of(row[row.size - 7])) else {
+  smallest = smallest_that_will_do(ranking_in(front).filter(row => row.road == "dry")) else {
     expect added == "No recommendation for a dry road."
     return
   }
 
   lines = added.lines()
-  expect lines[0] == "Recommended for a dry road: {smallest[1..smallest.size - 7].join(" ")}"
-  expect lines[1].starts_with("It's ranked {smallest[0]}, and its headwater stays ")
-  freeboard = value_of(lines[1].words().list()[7])
-  headwater = value_of(smallest[smallest.size - 6])
-  expect freeboard >= 0.0 and (headwater + freeboard).is_near(F64(site.road.elevation), 0.0101)
+  expect lines[0] == "Recommended for a dry road: {smallest.option}"
+  distance = lines[1].strip_prefix("It's ranked {smallest.rank}, and its headwater stays ")
+    else panic("the line gives the option's rank")
+  freeboard = distance.trim_suffix(" below the road.").to_float() else panic("it gives a distance")
+  expect freeboard >= 0.0
+    and (smallest.headwater + freeboard).is_near(F64(site.road.elevation), 0.0101)
   expect lines[2..].all(line => line.starts_with("In the 100-year flood, "))
 }
 
@@ -323,16 +300,16 @@ test "a road is overtopped just if water crosses it or stands above it, and each
   site.catalog = [Pipe { ..box_pipe(8, 2), name: "box" }]
   design = Design(site)
   front = summary(site, design, dry_road: true)
-  ranked = rows_under("Rank", front)
+  ranked = ranking_in(front)
   for at, row in ranked {
     page = details(site, design.options[at], at + 1)
     verdicts = [0, 1].map(flood => {
-      if value_of(rows_under("Flow", page)[flood][3]) > 0.0 { return "crosses" }
-      level = value_of(rows_under("Field", page)[0][2 + flood])
+      if rows_under("Flow", page)[flood].number("Road") > 0.0 { return "crosses" }
+      level = rows_under("Field", page)[0].number(site.floods[flood].name)
       if level > F64(site.road.elevation) { "stands above" } else { "" }
     })
 
-    expect row[7] == if verdicts[0] == "" { "dry" } else { "overtopped" }
+    expect row.road == if verdicts[0] == "" { "dry" } else { "overtopped" }
     if at == 0 {
       notes = front.split_text("\n\n").list()[1].lines()[2..].join("\n")
       for flood, verdict in verdicts {
@@ -343,7 +320,7 @@ test "a road is overtopped just if water crosses it or stands above it, and each
     }
   }
 
-  expect front.contains("Recommended for a dry road") == ranked.any(row => row[7] == "dry")
+  expect front.contains("Recommended for a dry road") == ranked.any(row => row.road == "dry")
 }
 
 test "a trickle that stands above the road overtops it" {
@@ -503,8 +480,8 @@ test "a drop at either end, at any low flow, is printed and is held to the limit
       brink = bed + ((passage.flow / span).powi(2) / 32.174).cbrt()
       (inlet, outlet) = (brink - passage.headwater.level, passage.profile.drop)
       worst = max(worst, max(inlet, outlet))
-      expect value_of(row[3]).is_near(max(inlet, outlet), 0.00501)
-      expect row[4..].join(" ") == match (outlet > max_drop, inlet > max_drop) {
+      expect row.number("Drop").is_near(max(inlet, outlet), 0.00501)
+      expect row.text("Fish") == match (outlet > max_drop, inlet > max_drop) {
         (false, false) => "pass"
         (true, false) => "drop too high"
         (false, true) => "inlet drop too high"
