@@ -1,10 +1,5 @@
 import ./site_files { SiteFile, example, example_with_gravel }
 
-fn SiteFile.mistake(self) -> Text {
-  _ = @parse() catch mistake { return mistake.message }
-  "accepted"
-}
-
 test "the example is read" {
   site = example.parse()
   expect site.units == :us and site.catalog.size == 5 and site.trench.inlet_invert == 99.8

@@ -35,6 +35,12 @@ pub fn case_site(name: Str) -> SiteFile { SiteFile { text: case_text("{name}.jso
 
 pub fn SiteFile.parse(self) -> Site { site.parse(@text) }
 
+// The message that it's refused with, or "accepted".
+pub fn SiteFile.mistake(self) -> Text {
+  _ = @parse() catch mistake { return mistake.message }
+  "accepted"
+}
+
 // Writes this JSON at a path such as `fields[0].elevation`, and adds the last name if it's missing.
 // The rest of the text stays as it is, since a mistake's message gives its line.
 pub fn SiteFile.set(self, path: Str, value: Str) -> SiteFile {
