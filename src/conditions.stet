@@ -1,8 +1,9 @@
 // What the stream does at each of a site's flows. That's the same for every option.
 import ./quantities { Flow, least_flow }
 import ./rise { Rise }
+import ./side { Place, Side }
 import ./site { Site }
-import ./stream { Place, Side, Tailwater }
+import ./stream { Tailwater }
 
 // Its lists are in the order of the site's floods and low flows. Only gravel is judged while a
 // flood rises, so a site without gravel has no `rises`.

@@ -3,8 +3,8 @@ import ./conditions { FloodConditions, LowFlowConditions }
 import ./crossing { Crossing, Passage }
 import ./fish
 import ./quantities { Flow }
+import ./side { Place, Side, Surface }
 import ./site { Site }
-import ./stream { Place, Side, Surface }
 
 // `level_at_road` is the level that a field at distance 0 would get. `overfull_sections` are those
 // upstream where the water is above an end of the survey.

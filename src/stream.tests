@@ -2,6 +2,7 @@ import ./fixtures { Terrain, valley }
 import ./quantities { Coordinate }
 import ./ranges { OneTo9, OneTo30, OneTo50 }
 import ./section { FloodPlain, Ground }
+import ./side { Surface }
 
 // A rectangle whose walls are 3 high.
 fn flume(distance: F64, bed: F64, width: F64 = 5.0) -> Section {
