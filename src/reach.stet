@@ -39,6 +39,14 @@ const relative_tolerance = 3e-4
 // Each depth that's compared is this many times the one below.
 const depth_ratio = 1.03
 
+// How many reaches in a row are taken to have the same error in their friction, since halving makes
+// neighbors that are alike. It's an allowance, not a derived number. More would add stations.
+const reaches_in_a_row = 100.0
+
+// By Manning's formula, the friction slope falls as about this power of the depth (10/3 in a wide
+// channel). So water settles at its normal depth over about the depth divided by this many slopes.
+const friction_exponent = 3.0
+
 // Whether the reach has the energy and the friction of this station within it, at every level from
 // the critical one to well above the ground.
 pub fn Reach.is_close_to(self, station: Station) -> Bool {
@@ -52,7 +60,8 @@ pub fn Reach.is_close_to(self, station: Station) -> Bool {
     energy_error = @bed(distance) + own_depth + own.velocity_head - (level + real.velocity_head)
 
     // Wrong friction adds up over many such reaches, until the water is at another normal depth.
-    run = min(100.0 * (@upper.distance - @lower.distance), depth / (3.0 * real.friction_slope))
+    settling = depth / (friction_exponent * real.friction_slope)
+    run = min(reaches_in_a_row * (@upper.distance - @lower.distance), settling)
     error = energy_error.abs() + run * (own.friction_slope - real.friction_slope).abs()
     if error > absolute_tolerance + relative_tolerance * depth { return false }
     depth *= depth_ratio

@@ -7,6 +7,7 @@ import ./design { Design }
 import ./gravel { Percent }
 import ./layout { is_too_tall, most_that_fit, sinkings }
 import ./pipe { Pipe }
+import ./side { overfull }
 import ./site { Site }
 
 // The recommendation and the ranking. `dry_road` adds the recommendation for a dry road.
@@ -151,8 +152,8 @@ fn pipes_left_out(site: Site) -> Text {
 // Names the sections whose survey doesn't reach as high as the water.
 fn survey_warnings(site: Site, design: Design) -> Text {
   var downstream = List<F64>(), upstream = List<F64>()
-  for flood in design.conditions.floods { downstream.extend(flood.tailwater.overfull_sections) }
-  for low in design.conditions.low_flows { downstream.extend(low.tailwater.overfull_sections) }
+  for flood in design.conditions.floods { downstream.extend(overfull(flood.tailwater.sections)) }
+  for low in design.conditions.low_flows { downstream.extend(overfull(low.tailwater.sections)) }
   for option in design.options {
     for outcome in option.floods {
       for distance in outcome.overfull_sections { upstream.push_unique(distance) }

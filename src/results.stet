@@ -3,7 +3,7 @@ import ./conditions { FloodConditions, LowFlowConditions }
 import ./crossing { Crossing, Passage }
 import ./fish
 import ./quantities { Flow }
-import ./side { Place, Side, Surface }
+import ./side { Place, Side, Surface, overfull }
 import ./site { Site }
 
 // `level_at_road` is the level that a field at distance 0 would get. `overfull_sections` are those
@@ -61,7 +61,7 @@ pub fn flood_result(
     field_levels: conditions.fields.map(
       place => slack_level(conditions.upstream, surface, place, passage)
     ),
-    overfull_sections: conditions.upstream.overfull(surface),
+    overfull_sections: overfull(conditions.upstream.section_levels(surface)),
   }
 }
 

@@ -117,8 +117,8 @@ pub spec fn loses_fields_below_pond(site: Site, floods: [FloodResult]) -> Bool {
 // In no flood is the pond behind the road lower than the water at a surveyed section below it.
 pub spec fn drains_downhill(site: Site, floods: [FloodResult]) -> Bool {
   covers(site, floods) and every at, flood in site.floods {
-    every level in site.stream.tailwater(flood.flow, site.units).section_levels {
-      floods[at].passage.headwater.level >= level
+    every section in site.stream.tailwater(flood.flow, site.units).sections {
+      floods[at].passage.headwater.level >= section.level
     }
   }
 }

@@ -96,27 +96,27 @@ pub fn Side.level_at(self, surface: Surface, place: Place) -> F64 {
     + place.station.depth_from(@stations[place.below], surface.depths[place.below])
 }
 
-pub fn Side.section_levels(self, surface: Surface) -> List<F64> {
-  var levels = List<F64>()
+// The water at a surveyed section. It's overfull if it's above an end of the survey.
+pub data SectionLevel { from_road: F64, level: F64, is_overfull: Bool }
+
+// They're in order, going upstream.
+pub fn Side.section_levels(self, surface: Surface) -> List<SectionLevel> {
+  var sections = List<SectionLevel>()
   for i, station in @stations {
-    if station.is_surveyed { levels.push(@level_of(i, surface)) }
+    if not station.is_surveyed { continue }
+    ground = station.water.ground
+    level = ground.bottom + surface.depths[i]
+    sections.push(SectionLevel {
+      from_road: station.distance.abs(),
+      level,
+      is_overfull: level > ground.brim,
+    })
   }
 
-  levels
+  sections
 }
 
-// The distances from the road of the sections where the water is above an end of the survey.
-pub fn Side.overfull(self, surface: Surface) -> List<F64> {
-  var distances = List<F64>()
-  for i, station in @stations {
-    if station.is_surveyed and @level_of(i, surface) > station.water.ground.brim {
-      distances.push(station.distance.abs())
-    }
-  }
-
-  distances
-}
-
-pub fn Side.level_of(self, station: Int, surface: Surface) -> F64 {
-  @stations[station].water.ground.bottom + surface.depths[station]
+// How far from the road each overfull section is.
+pub fn overfull(sections: [SectionLevel]) -> List<F64> {
+  sections.filter(section => section.is_overfull).map(section => section.from_road)
 }

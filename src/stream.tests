@@ -2,7 +2,7 @@ import ./fixtures { Terrain, valley }
 import ./quantities { Coordinate }
 import ./ranges { OneTo9, OneTo30, OneTo50 }
 import ./section { FloodPlain, Ground }
-import ./side { Surface }
+import ./side { Surface, overfull }
 
 // A rectangle whose walls are 3 high.
 fn flume(distance: F64, bed: F64, width: F64 = 5.0) -> Section {
@@ -28,6 +28,12 @@ fn Side.level_by_distance(self, surface: Surface, distance: F64) -> F64 {
   @level_at(surface, @place_at(distance))
 }
 
+// The outlet's own level on a flood's ground, with neither kind of tailwater's rule applied.
+fn Stream.as_traced(self, spill: F64) -> Tailwater {
+  sections = @trace_to_outlet(:flood, spill, :si)
+  Tailwater { level: level_at_outlet(sections), sections }
+}
+
 // The flow that runs 1 deep in that stream.
 const flow = 5.0 * (5.0 / 7.0).pow(2.0 / 3.0) / 0.03 * 0.002.sqrt()
 
@@ -48,7 +54,7 @@ fn distance_between_depths(from: F64, to: F64) -> F64 {
 test "an even stream's tailwater is at its normal depth" {
   tailwater = even_stream().tailwater(flow, :si)
   expect tailwater.level.is_near(11.0, 1e-4)
-  expect tailwater.overfull_sections.is_empty()
+  expect overfull(tailwater.sections).is_empty()
 }
 
 test "a sill downstream raises the tailwater" {
@@ -71,7 +77,7 @@ test "for fish, a steep stream runs at its normal depth, unless something backs 
   expect steep.low_tailwater(shallow_flow, :si).level.is_near(10.1, 1e-6)
 
   pool = Stream { ..steep, downstream: [flume(0.0, 10.0), flume(5.0, 9.5), flume(6.0, 10.5)] }
-  expect pool.low_tailwater(shallow_flow, :si) == pool.trace_to_outlet(:flood, shallow_flow, :si)
+  expect pool.low_tailwater(shallow_flow, :si) == pool.as_traced(shallow_flow)
 }
 
 test "for fish, even a slight backwater on a steep stream counts" {
@@ -83,7 +89,7 @@ test "for fish, even a slight backwater on a steep stream counts" {
   }
 
   expect 10.6 < stream.tailwater(flow, :si).level < 10.75
-  expect stream.low_tailwater(flow, :si) == stream.trace_to_outlet(:flood, flow, :si)
+  expect stream.low_tailwater(flow, :si) == stream.as_traced(flow)
 }
 
 test "for fish, a narrows on a gentle slope isn't raised to its normal depth" {
@@ -213,7 +219,7 @@ fn Stream.levels(self, spill: F64, headwater: F64) -> List<F64> {
   side = @upstream_side(spill, :si)
   surface = side.trace_from(headwater)
   fields = [70.0, 250.0, 400.0].map(distance => side.level_by_distance(surface, distance))
-  [@trace_to_outlet(:flood, spill, :si).level] + fields + [@low_tailwater(spill / 10.0, :si).level]
+  [@as_traced(spill).level] + fields + [@low_tailwater(spill / 10.0, :si).level]
 }
 
 test "surveying the ground between two sections changes no level, on either side of the road" (
@@ -270,8 +276,8 @@ test "a crack that opens between two sections doesn't choke the stream" {
 
 test "water above the ends of a survey is noticed" {
   side = even_stream().upstream_side(flow, :si)
-  expect side.overfull(side.trace_from(13.2)) == [0.0]
-  expect even_stream().tailwater(100.0, :si).overfull_sections == [500.0, 100.0, 0.0]
+  expect overfull(side.section_levels(side.trace_from(13.2))) == [0.0]
+  expect overfull(even_stream().tailwater(100.0, :si).sections) == [500.0, 100.0, 0.0]
 }
 
 test "water just over the banks settles at one depth, whatever the culvert does" {
