@@ -1,7 +1,10 @@
 // Ranks every option for a site, and picks the one to recommend.
 import ./assessment { Assessment, assess, has_own_numbers }
 import ./conditions { Conditions }
-import ./layout { Layout, all_that_fit, is_listed_before, is_tried_and_fits }
+import ./layout {
+  Layout, LeftOut, can_be_laid, is_listed_before, is_sunk_or_mostly_above_bed, layouts_for,
+  left_out_of,
+}
 import ./rules {
   drains_downhill, flooded_fields, keeps_gravel, lets_fish_pass, loses_fields_below_pond,
   spares_fields, spares_road,
@@ -9,7 +12,7 @@ import ./rules {
 import ./site { Site }
 
 // The options are in order of rank, so a recommended one is the first.
-pub data Design { conditions: Conditions, options: List<Assessment> }
+pub data Design { conditions: Conditions, options: List<Assessment>, left_out: List<LeftOut> }
 
 pub fn Design.recommended(self) -> read Assessment? {
   best = try @options.first()
@@ -26,25 +29,6 @@ spec fn meets_needs(site: Site, option: Assessment) -> Bool {
   lets_fish_pass(site, option.low_flows)
     and spares_fields(site, option.floods)
     and keeps_gravel(site, option.layout, option.floods)
-}
-
-spec fn can_be_laid(site: Site, layout: Layout) -> Bool {
-  opaque
-
-  is_tried_and_fits(site, layout)
-    and (layout.sunk is not none or not site.is_too_deep(site.catalog[layout.pipe]))
-}
-
-// At neither end is more than a fifth of a bare pipe's rise below the bed, beyond a float's
-// rounding.
-spec fn is_sunk_or_mostly_above_bed(site: Site, layout: Layout) -> Bool {
-  opaque
-
-  if layout.sunk is not none { return true }
-  pipe = site.catalog.get(layout.pipe) else return false
-  most = F64(pipe.opening.rise()) / 5.0 + 1e-9
-  site.stream.upstream[0].bed() <= F64(site.trench.inlet_invert) + most
-    and site.stream.downstream[0].bed() <= F64(site.trench.outlet_invert) + most
 }
 
 // The first thing in which two options differ decides between them.
@@ -135,29 +119,7 @@ pub fn Design.new(site: Site) -> Design {
   var options = layouts.map(layout => assess(site, conditions, layout))
   prove every option in options { has_own_numbers(site, option) }
   rank(edit options)
-  Design { conditions, options }
-}
-
-// In the catalog's order.
-fn layouts_for(site: Site) -> List<Layout> {
-  claim every layout in result {
-    can_be_laid(site, layout) and is_sunk_or_mostly_above_bed(site, layout)
-  }
-
-  claim every layout in result {
-    if layout.sunk is none { not site.requires_gravel() } else { site.gravel is not none }
-  }
-
-  claim every layout: Layout {
-    if can_be_laid(site, layout) { result.has(layout) }
-  }
-
-  claim every later in 0..result.size {
-    every earlier in 0..later { is_listed_before(result[earlier], result[later]) }
-  }
-
-  all_that_fit(site)
-    .filter(layout => layout.sunk is not none or not site.is_too_deep(site.catalog[layout.pipe]))
+  Design { conditions, options, left_out: left_out_of(site) }
 }
 
 // Options that pass fish come first, and then those that lose no gravel, those that lose fewer

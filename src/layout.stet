@@ -41,7 +41,7 @@ pub spec fn is_tried(site: Site, sunk: Percent?) -> Bool {
 }
 
 // Bare comes first, and then the rising percents.
-pub fn sinkings(site: Site) -> List<Percent?> {
+fn sinkings(site: Site) -> List<Percent?> {
   claim every sunk: Percent? { result.has(sunk) == is_tried(site, sunk) }
   claim every later in 0..result.size {
     every earlier in 0..later { (result[earlier] else 0) < (result[later] else 0) }
@@ -81,7 +81,7 @@ pub spec fn fits(site: Site, pipe: Pipe, sunk: Percent?, count: Int) -> Bool {
 }
 
 // The largest number of this pipe that fits, which may be 0.
-pub fn most_that_fit(site: Site, pipe: Pipe, sunk: Percent?) -> Int {
+fn most_that_fit(site: Site, pipe: Pipe, sunk: Percent?) -> Int {
   claim result >= 0
   claim every count: Int { fits(site, pipe, sunk, count) == (1 <= count <= result) }
 
@@ -91,7 +91,7 @@ pub fn most_that_fit(site: Site, pipe: Pipe, sunk: Percent?) -> Int {
   min(side_by_side, site.trench.max_pipes else side_by_side)
 }
 
-pub fn is_too_tall(site: Site, pipe: Pipe, sunk: Percent?) -> Bool {
+fn is_too_tall(site: Site, pipe: Pipe, sunk: Percent?) -> Bool {
   rise = pipe.opening.rise()
   highest_invert: Measure = site.road.elevation - site.trench.min_cover - pipe.wall - rise
   percent =
@@ -104,23 +104,80 @@ pub fn is_too_tall(site: Site, pipe: Pipe, sunk: Percent?) -> Bool {
   beds.inlet > highest_bed or beds.outlet > highest_bed
 }
 
+pub table Exclusion | label: Str {
+  too_tall          | "too tall to have its cover under the road"
+  too_wide          | "too wide for the trench"
+  too_deep          | "too deep below the stream's bed"
+}
+
+// The first reason that a pipe is no option in any number, when it's bare or sunk by this much.
+fn why_left_out(site: Site, pipe: Pipe, sunk: Percent?) -> Exclusion? {
+  spec is_bare_and_deep = sunk is none and site.is_too_deep(pipe)
+  claim (result is none) == (fits(site, pipe, sunk, 1) and not is_bare_and_deep)
+  claim if result == :too_deep { is_bare_and_deep }
+
+  if is_too_tall(site, pipe, sunk) { return :too_tall }
+  if most_that_fit(site, pipe, sunk) == 0 { return :too_wide }
+  if sunk is none and site.is_too_deep(pipe) { :too_deep } else { none }
+}
+
+// `pipe` is a position in the catalog.
+pub data LeftOut { pipe: Size, sunk: Percent?, reason: Exclusion }
+
+// What's tried but has no layout, in the catalog's order.
+pub fn left_out_of(site: Site) -> List<LeftOut> {
+  var left_out = List<LeftOut>()
+  for at, pipe in site.catalog {
+    for sunk in sinkings(site) {
+      if why_left_out(site, pipe, sunk) is some(reason) {
+        left_out.push(LeftOut { pipe: at, sunk, reason })
+      }
+    }
+  }
+
+  left_out
+}
+
 pub spec fn is_listed_before(a: Layout, b: Layout) -> Bool {
   if a.pipe != b.pipe { return a.pipe < b.pipe }
   if a.sunk != b.sunk { return (a.sunk else 0) < (b.sunk else 0) }
   a.count < b.count
 }
 
-pub spec fn is_tried_and_fits(site: Site, layout: Layout) -> Bool {
+// It's tried, it fits, and it isn't bare and too deep.
+pub spec fn can_be_laid(site: Site, layout: Layout) -> Bool {
+  opaque
+
   layout.pipe < site.catalog.size
     and is_tried(site, layout.sunk)
     and fits(site, site.catalog[layout.pipe], layout.sunk, layout.count)
+    and (layout.sunk is not none or not site.is_too_deep(site.catalog[layout.pipe]))
+}
+
+// At neither end is more than a fifth of a bare pipe's rise below the bed, beyond a float's
+// rounding.
+pub spec fn is_sunk_or_mostly_above_bed(site: Site, layout: Layout) -> Bool {
+  opaque
+
+  if layout.sunk is not none { return true }
+  pipe = site.catalog.get(layout.pipe) else return false
+  most = F64(pipe.opening.rise()) / 5.0 + 1e-9
+  site.stream.upstream[0].bed() <= F64(site.trench.inlet_invert) + most
+    and site.stream.downstream[0].bed() <= F64(site.trench.outlet_invert) + most
 }
 
 // Lists the layouts in the catalog's order.
-pub fn all_that_fit(site: Site) -> List<Layout> {
-  claim every layout in result { is_tried_and_fits(site, layout) }
+pub fn layouts_for(site: Site) -> List<Layout> {
+  claim every layout in result {
+    can_be_laid(site, layout) and is_sunk_or_mostly_above_bed(site, layout)
+  }
+
+  claim every layout in result {
+    if layout.sunk is none { not site.requires_gravel() } else { site.gravel is not none }
+  }
+
   claim every layout: Layout {
-    if is_tried_and_fits(site, layout) { result.has(layout) }
+    if can_be_laid(site, layout) { result.has(layout) }
   }
 
   claim every later in 0..result.size {
@@ -135,9 +192,9 @@ pub fn all_that_fit(site: Site) -> List<Layout> {
 fn layouts_of(site: Site, pipe: Size) -> List<Layout> {
   require pipe < site.catalog.size
 
-  claim every layout in result { layout.pipe == pipe and is_tried_and_fits(site, layout) }
+  claim every layout in result { layout.pipe == pipe and can_be_laid(site, layout) }
   claim every layout: Layout {
-    if layout.pipe == pipe and is_tried_and_fits(site, layout) { result.has(layout) }
+    if layout.pipe == pipe and can_be_laid(site, layout) { result.has(layout) }
   }
 
   claim every later in 0..result.size {
@@ -149,12 +206,14 @@ fn layouts_of(site: Site, pipe: Size) -> List<Layout> {
   for at, sunk in tried {
     invariant every layout in layouts { tried[..at].has(layout.sunk) }
     invariant every layout: Layout {
-      if layout.pipe == pipe and tried[..at].has(layout.sunk) and is_tried_and_fits(site, layout) {
+      if layout.pipe == pipe and tried[..at].has(layout.sunk) and can_be_laid(site, layout) {
         layouts.has(layout)
       }
     }
 
-    layouts.append(counts_of(pipe, sunk, most_that_fit(site, site.catalog[pipe], sunk)))
+    if why_left_out(site, site.catalog[pipe], sunk) is none {
+      layouts.append(counts_of(pipe, sunk, most_that_fit(site, site.catalog[pipe], sunk)))
+    }
   }
 
   layouts

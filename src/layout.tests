@@ -26,9 +26,9 @@ test "cover is needed at the higher end, whichever that is" {
 }
 
 test "every count up to the user's limit is an option, once" {
-  var site = site_with(Trench { ..trench_from(100), max_pipes: 2 })
+  var site = site_with(Trench { ..trench_from(100.2), max_pipes: 2 })
   site.catalog = [round_pipe(0.5), round_pipe(3), box_pipe(4, 1)]
-  expect all_that_fit(site).map(layout => (layout.pipe, layout.count)) == [(0, 1), (0, 2), (2, 1)]
+  expect layouts_for(site).map(layout => (layout.pipe, layout.count)) == [(0, 1), (0, 2), (2, 1)]
 }
 
 test "a sunk pipe needs its cover at the higher bed, and an exact fit is kept, at any datum" (
@@ -62,6 +62,6 @@ test "each pipe is tried bare unless gravel is required, and then by rising perc
 
   // The round pipe only has its cover when it's sunk by 40%, and only one box fits across.
   all: List<(Size, Int, Int)> = [(0, 40, 1), (0, 40, 2), (1, 0, 1), (1, 10, 1), (1, 40, 1)]
-  expect all_that_fit(site).map(layout => (layout.pipe, Int(layout.sunk else 0), Int(layout.count)))
+  expect layouts_for(site).map(layout => (layout.pipe, Int(layout.sunk else 0), Int(layout.count)))
     == all.filter(row => row.1 > 0 or not required)
 }

@@ -5,7 +5,7 @@ import ./conduit { Conduit }
 import ./crossing { Passage }
 import ./design { Design }
 import ./gravel { Percent }
-import ./layout { is_too_tall, most_that_fit, sinkings }
+import ./layout { LeftOut }
 import ./pipe { Pipe }
 import ./side { overfull }
 import ./site { Site }
@@ -20,9 +20,7 @@ pub fn summary(site: Site, design: Design, dry_road: Bool = false) -> Text {
   text.add("\n{recommendation(site, design)}")
   if dry_road { text.add("\n{dry_road_recommendation(site, design)}") }
   if not design.options.is_empty() { text.add("\n{ranking(site, design)}") }
-
-  left_out = pipes_left_out(site)
-  if not left_out.is_empty() { text.add("\n{left_out}") }
+  if not design.left_out.is_empty() { text.add("\n{left_out_lines(site, design.left_out)}") }
 
   warnings = survey_warnings(site, design)
   if not warnings.is_empty() { text.add("\n{warnings}") }
@@ -128,22 +126,12 @@ fn ranking(site: Site, design: Design) -> Text {
   "Options, each at its worst in the design floods:\n{columns(rows, "rlrrr")}"
 }
 
-fn pipes_left_out(site: Site) -> Text {
+fn left_out_lines(site: Site, left_out: [LeftOut]) -> Text {
   var text = ""
-  for pipe in site.catalog {
-    for sunk in sinkings(site) {
-      reason = if is_too_tall(site, pipe, sunk) {
-        "too tall to have its cover under the road"
-      } else if most_that_fit(site, pipe, sunk) == 0 {
-        "too wide for the trench"
-      } else if sunk is none and site.is_too_deep(pipe) {
-        "too deep below the stream's bed"
-      } else {
-        continue
-      }
-
-      text.add("Left out: {pipe_name(pipe, sunk)} is {reason}.\n")
-    }
+  for entry in left_out {
+    text.add(
+      "Left out: {pipe_name(site.catalog[entry.pipe], entry.sunk)} is {entry.reason.label}.\n"
+    )
   }
 
   text

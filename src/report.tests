@@ -46,6 +46,11 @@ test "too tall and too wide come before too deep" {
     """)
 }
 
+fn left_out_in(file: SiteFile) -> Text {
+  site = file.parse()
+  left_out_lines(site, layout.left_out_of(site))
+}
+
 test "a sunk pipe is left out on a line of its own, and never as too deep" {
   file = example_with_gravel().set("trench.inlet_invert", "99.1").set("trench.width", "7.15")
   bare = [
@@ -59,8 +64,8 @@ test "a sunk pipe is left out on a line of its own, and never as too deep" {
     "Left out: 6 x 4 ft box sunk 20% is too wide for the trench.",
     "Left out: 6 x 4 ft box sunk 40% is too wide for the trench.",
   ].join("\n")
-  expect pipes_left_out(file.parse()) == "{bare}\n{sunk}\n"
-  expect pipes_left_out(file.set("gravel.required", "true").parse()) == "{sunk}\n"
+  expect left_out_in(file) == "{bare}\n{sunk}\n"
+  expect left_out_in(file.set("gravel.required", "true")) == "{sunk}\n"
 }
 
 test "a sunk option's details begin with its inverts, which the trench's don't move" {
