@@ -19,13 +19,13 @@ pub data Assessment {
   gravel: List<GravelResult>,  // One for each flood if the pipes are sunk, and else none.
   low_flows: List<LowFlowResult>,
   passes_fish: Bool,
-  loses_gravel: Bool,    // Whether it washes out in a design flood.
-  fields_lost: Size,     // How many are flooded in a design flood.
-  keeps_road_dry: Bool,  // In every design flood.
+  loses_gravel: Bool,      // Whether it washes out in a design flood.
+  lost_fields: List<Int>,  // The positions of those that are flooded in a design flood.
+  keeps_road_dry: Bool,    // In every design flood.
 }
 
 pub fn Assessment.is_acceptable(self) -> Bool {
-  @passes_fish and not @loses_gravel and @fields_lost == 0
+  @passes_fish and not @loses_gravel and @lost_fields.is_empty()
 }
 
 // Whether the flood at this position washes the gravel out. Bare pipes have none.
@@ -59,8 +59,8 @@ pub fn assess(site: Site, conditions: Conditions, layout: Layout) -> Assessment 
   claim result.layout == layout and has_own_numbers(site, result)
   claim result.passes_fish == lets_fish_pass(site, result.low_flows)
   claim result.loses_gravel != keeps_gravel(site, layout, result.floods)
-  claim (result.fields_lost == 0) == spares_fields(site, result.floods)
-  claim result.fields_lost == flooded_fields(site, result.floods).size
+  claim result.lost_fields.is_empty() == spares_fields(site, result.floods)
+  claim result.lost_fields == flooded_fields(site, result.floods)
   claim loses_fields_below_pond(site, result.floods) and drains_downhill(site, result.floods)
   claim result.keeps_road_dry == spares_road(site, result.floods)
 
@@ -93,7 +93,7 @@ pub fn assess(site: Site, conditions: Conditions, layout: Layout) -> Assessment 
       low => site.fish.barriers(low.passage.profile, low.inlet_drop).is_empty()
     ),
     loses_gravel: loses_gravel(site, gravel),
-    fields_lost: lost_fields(site, floods).size,
+    lost_fields: lost_fields(site, floods),
     keeps_road_dry: keeps_road_dry(site, floods),
     floods,
     gravel,
@@ -115,7 +115,7 @@ fn loses_gravel(site: Site, gravel: [GravelResult]) -> Bool {
 }
 
 // The positions of the fields that any design flood puts under water.
-pub fn lost_fields(site: Site, floods: [FloodResult]) -> List<Int> {
+fn lost_fields(site: Site, floods: [FloodResult]) -> List<Int> {
   claim if covers(site, floods) { result.is_empty() == spares_fields(site, floods) }
   claim if covers(site, floods) { result == flooded_fields(site, floods) }
 
@@ -175,6 +175,16 @@ pub fn top_headwater(site: Site, floods: [FloodResult]) -> F64 {
     }
 
     if not flood.check_only { top = max(top, floods[at].passage.headwater.level) }
+  }
+
+  top
+}
+
+// The greatest outlet speed in the design floods.
+pub fn top_outlet_speed(site: Site, floods: [FloodResult]) -> F64 {
+  var top = 0.0
+  for at, flood in site.floods {
+    if not flood.check_only { top = max(top, floods[at].passage.profile.outlet().speed) }
   }
 
   top

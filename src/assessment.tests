@@ -15,7 +15,7 @@ fn assessed(file: SiteFile, layout: Layout) -> Assessment {
 
 test "an undersized pipe floods both fields, and is too fast for fish" {
   option = assessed(example, small_concrete)
-  expect option.fields_lost == 2 and not option.passes_fish
+  expect option.lost_fields.size == 2 and not option.passes_fish
   expect option.floods.all(flood => flood.passage.over_road > 0.0)
 }
 
@@ -27,18 +27,18 @@ test "the water rises going upstream from the culvert" {
 
 test "a check flood doesn't count against an option" {
   option = assessed(example, one_box)
-  expect option.floods[2].field_levels[0] > 106.2 and option.fields_lost == 0
-  expect assessed(example.set("floods[2].check_only", "false"), one_box).fields_lost > 0
+  expect option.floods[2].field_levels[0] > 106.2 and option.lost_fields.size == 0
+  expect assessed(example.set("floods[2].check_only", "false"), one_box).lost_fields.size > 0
 }
 
 test "water that's level with a field spares it" {
   var site = example.parse()
   level = assess(site, Conditions(site), small_concrete).floods[1].field_levels[0]
   site.fields = [sites.Field { ..site.fields[0], elevation: level }]
-  expect assess(site, Conditions(site), small_concrete).fields_lost == 0
+  expect assess(site, Conditions(site), small_concrete).lost_fields.size == 0
 
   site.fields = [sites.Field { ..site.fields[0], elevation: level - 1e-9 }]
-  expect assess(site, Conditions(site), small_concrete).fields_lost == 1
+  expect assess(site, Conditions(site), small_concrete).lost_fields.size == 1
 }
 
 test "one bad low flow among good ones fails the fish" {

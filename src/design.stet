@@ -19,6 +19,31 @@ pub fn Design.recommended(self) -> read Assessment? {
   if best.is_acceptable() { best } else { none }
 }
 
+pub table Obstacle | label: Str {
+  nothing_fits     | "no pipe in the catalog fits under the road"
+  gravel           | "every option that spares the fields and lets fish pass loses its gravel"
+  fields_or_fish   | "every option that spares the fields blocks fish"
+  fields           | "every option floods a field"
+  fish             | "every option blocks fish"
+  fields_and_fish  | "every option floods a field and blocks fish"
+}
+
+// Why nothing is recommended, in a design where nothing is.
+pub fn Design.obstacle(self) -> Obstacle {
+  if @options.is_empty() { return :nothing_fits }
+  if @options.any(option => option.passes_fish and option.lost_fields.is_empty()) { return :gravel }
+
+  match (
+    @options.any(option => option.passes_fish),
+    @options.any(option => option.lost_fields.is_empty()),
+  ) {
+    (true, true) => :fields_or_fish
+    (true, false) => :fields
+    (false, true) => :fish
+    (false, false) => :fields_and_fish
+  }
+}
+
 // The position of the option that's recommended for a dry road. It has to do all that any
 // recommended option does, and those that do are ranked by size.
 pub fn Design.find_for_dry_road(self) -> Int? {
@@ -35,7 +60,7 @@ spec fn meets_needs(site: Site, option: Assessment) -> Bool {
 spec fn outranks(a: Assessment, b: Assessment) -> Bool {
   if a.passes_fish != b.passes_fish { return a.passes_fish }
   if a.loses_gravel != b.loses_gravel { return b.loses_gravel }
-  if a.fields_lost != b.fields_lost { return a.fields_lost < b.fields_lost }
+  if a.lost_fields.size != b.lost_fields.size { return a.lost_fields.size < b.lost_fields.size }
   if a.area != b.area { return a.area < b.area }
   if a.layout.count != b.layout.count { return a.layout.count < b.layout.count }
   if a.layout.pipe != b.layout.pipe { return a.layout.pipe < b.layout.pipe }
@@ -111,7 +136,7 @@ pub fn Design.new(site: Site) -> Design {
   claim every option in result.options {
     option.passes_fish == lets_fish_pass(site, option.low_flows)
       and option.loses_gravel != keeps_gravel(site, option.layout, option.floods)
-      and option.fields_lost == flooded_fields(site, option.floods).size
+      and option.lost_fields == flooded_fields(site, option.floods)
   }
 
   conditions = Conditions(site)
@@ -138,7 +163,7 @@ fn rank(edit options: List<Assessment>) {
     option => (
       not option.passes_fish,
       option.loses_gravel,
-      option.fields_lost,
+      option.lost_fields.size,
       option.area,
       option.layout.count,
     )

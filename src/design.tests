@@ -65,7 +65,7 @@ test "an option that floods fewer fields ranks above a smaller one that floods m
 
   options = Design(site).options
   expect options.all(option => option.passes_fish)
-  expect options.map(option => (option.layout.count, option.fields_lost))
+  expect options.map(option => (option.layout.count, option.lost_fields.size))
     == [(3, 1), (2, 2), (1, 3)]
 }
 
@@ -86,7 +86,7 @@ test "losing gravel ranks below flooding fields, and above blocking fish" {
       "fish"
     } else if option.loses_gravel {
       "gravel"
-    } else if option.fields_lost > 0 {
+    } else if option.lost_fields.size > 0 {
       "fields"
     } else {
       "fine"
@@ -99,7 +99,7 @@ test "losing gravel ranks below flooding fields, and above blocking fish" {
 
 test "a field that several floods reach is lost only once" {
   site = example.set("fields[0].elevation", "103").set("fields[1].elevation", "110").parse()
-  expect Design(site).options.all(option => option.fields_lost == 1)
+  expect Design(site).options.all(option => option.lost_fields.size == 1)
 }
 
 test "a pipe that's perched above a low flow isn't saved by a level bar beside the water" {

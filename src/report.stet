@@ -1,6 +1,6 @@
 // The report's text.
 import unicode { Align }
-import ./assessment { Assessment, lost_fields, top_headwater }
+import ./assessment { Assessment, top_headwater, top_outlet_speed }
 import ./conduit { Conduit }
 import ./crossing { Passage }
 import ./design { Design }
@@ -28,7 +28,7 @@ pub fn summary(site: Site, design: Design, dry_road: Bool = false) -> Text {
 }
 
 fn recommendation(site: Site, design: Design) -> Text {
-  chosen = design.recommended() else return "No recommendation: {why_none(design)}.\n"
+  chosen = design.recommended() else return "No recommendation: {design.obstacle().label}.\n"
   var text = "Recommended: {title(site, chosen)}\n"
   text.add(
     if site.gravel is none {
@@ -73,23 +73,6 @@ fn flood_notes(site: Site, chosen: Assessment) -> Text {
   text
 }
 
-fn why_none(design: Design) -> Str {
-  if design.options.is_empty() { return "no pipe in the catalog fits under the road" }
-  if design.options.any(option => option.passes_fish and option.fields_lost == 0) {
-    return "every option that spares the fields and lets fish pass loses its gravel"
-  }
-
-  match (
-    design.options.any(option => option.passes_fish),
-    design.options.any(option => option.fields_lost == 0),
-  ) {
-    (true, true) => "every option that spares the fields blocks fish"
-    (true, false) => "every option floods a field"
-    (false, true) => "every option blocks fish"
-    (false, false) => "every option floods a field and blocks fish"
-  }
-}
-
 fn ranking(site: Site, design: Design) -> Text {
   var rows: List<List<Text>> = [
     [
@@ -98,19 +81,13 @@ fn ranking(site: Site, design: Design) -> Text {
     ],
   ]
   for at, option in design.options {
-    var speed = 0.0
-    for flood_at, outcome in option.floods {
-      if site.floods[flood_at].check_only { continue }
-      speed = max(speed, outcome.passage.profile.outlet().speed)
-    }
-
-    lost = lost_fields(site, option.floods).map(field => Text(site.fields[field].name))
+    lost = option.lost_fields.map(field => Text(site.fields[field].name))
     rows.push([
       "{at + 1}",
       title(site, option),
       number(F64(option.area)),
       number(top_headwater(site, option.floods)),
-      number(speed),
+      number(top_outlet_speed(site, option.floods)),
       if option.keeps_road_dry { "dry" } else { "overtopped" },
       if option.passes_fish { "pass" } else { "blocked" },
       if option.layout.sunk is none { "none" } else { gravel_verdict(option.loses_gravel) },
