@@ -1,6 +1,6 @@
 // The report's text.
-import unicode { Align }
 import ./assessment { Assessment, top_headwater, top_outlet_speed }
+import ./columns { Cell, left, right, table_of }
 import ./conduit { Conduit }
 import ./crossing { Passage }
 import ./design { Design }
@@ -74,33 +74,28 @@ fn flood_notes(site: Site, chosen: Assessment) -> Text {
 }
 
 fn ranking(site: Site, design: Design) -> Text {
-  var rows: List<List<Text>> = [
-    [
-      "Rank", "Option", "Area", "Headwater", "Outlet speed", "Road", "Fish", "Gravel",
-      "Flooded fields",
-    ],
+  rows = List.filled_by(design.options.size, at => ranking_row(site, design.options[at], at + 1))
+  "Options, each at its worst in the design floods:\n{table_of(rows)}"
+}
+
+fn ranking_row(site: Site, option: Assessment, rank: Int) -> List<Cell> {
+  var row: List<Cell> = [
+    right("Rank", "{rank}"),
+    left("Option", title(site, option)),
+    right("Area", number(F64(option.area))),
+    right("Headwater", number(top_headwater(site, option.floods))),
+    right("Outlet speed", number(top_outlet_speed(site, option.floods))),
+    left("Road", if option.keeps_road_dry { "dry" } else { "overtopped" }),
+    left("Fish", if option.passes_fish { "pass" } else { "blocked" }),
   ]
-  for at, option in design.options {
-    lost = option.lost_fields.map(field => Text(site.fields[field].name))
-    rows.push([
-      "{at + 1}",
-      title(site, option),
-      number(F64(option.area)),
-      number(top_headwater(site, option.floods)),
-      number(top_outlet_speed(site, option.floods)),
-      if option.keeps_road_dry { "dry" } else { "overtopped" },
-      if option.passes_fish { "pass" } else { "blocked" },
-      if option.layout.sunk is none { "none" } else { gravel_verdict(option.loses_gravel) },
-      if lost.is_empty() { "none" } else { lost.join(", ") },
-    ])
+  if site.gravel is not none {
+    verdict = if option.layout.sunk is none { "none" } else { gravel_verdict(option.loses_gravel) }
+    row.push(left("Gravel", verdict))
   }
 
-  if site.gravel is none {
-    column = rows[0].find("Gravel") else panic("the heading has that column")
-    for edit row in rows { _ = row.remove(column) }
-  }
-
-  "Options, each at its worst in the design floods:\n{columns(rows, "rlrrr")}"
+  lost = option.lost_fields.map(field => Text(site.fields[field].name))
+  row.push(left("Flooded fields", if lost.is_empty() { "none" } else { lost.join(", ") }))
+  row
 }
 
 fn left_out_lines(site: Site, left_out: [LeftOut]) -> Text {
@@ -155,72 +150,71 @@ fn inverts(conduit: Conduit) -> Text {
 }
 
 fn flow_table(site: Site, option: Assessment) -> Text {
-  var rows: List<List<Text>> = [
-    [
-      "Flow", "Total", "Pipes", "Road", "Tailwater", "Inlet", "Outlet", "Governs", "Profile",
-      "Outlet speed",
-    ],
-  ]
+  var rows = List<List<Cell>>()
   for at, flood in site.floods { rows.push(flow_row(flood.name, option.floods[at].passage)) }
   for low in option.low_flows { rows.push(flow_row("low flow", low.passage)) }
-  columns(rows, "lrrrrrrllr")
+  table_of(rows)
 }
 
-fn flow_row(name: Str, passage: Passage) -> List<Text> {
+fn flow_row(name: Str, passage: Passage) -> List<Cell> {
   [
-    name,
-    flow_number(passage.flow),
-    flow_number(passage.through_pipes),
-    flow_number(passage.over_road),
-    number(passage.tailwater),
-    number(passage.headwater.inlet),
-    number(passage.headwater.outlet),
-    passage.headwater.control.name,
-    passage.profile.regime.label,
-    number(passage.profile.outlet().speed),
+    left("Flow", name),
+    right("Total", flow_number(passage.flow)),
+    right("Pipes", flow_number(passage.through_pipes)),
+    right("Road", flow_number(passage.over_road)),
+    right("Tailwater", number(passage.tailwater)),
+    right("Inlet", number(passage.headwater.inlet)),
+    right("Outlet", number(passage.headwater.outlet)),
+    left("Governs", passage.headwater.control.name),
+    left("Profile", passage.profile.regime.label),
+    right("Outlet speed", number(passage.profile.outlet().speed)),
   ]
 }
 
 fn field_table(site: Site, option: Assessment) -> Text {
-  var rows: List<List<Text>> = [["Field", "Ground"]]
-  for flood in site.floods { rows[0].push(flood.name) }
-  for at, field in site.fields {
-    var row: List<Text> = [field.name, number(field.elevation)]
-    for outcome in option.floods {
-      level = outcome.field_levels[at]
-      row.push(if field.is_flooded_at(level) { "{number(level)} flooded" } else { number(level) })
+  var rows = List<List<Cell>>()
+  for field_at, field in site.fields {
+    var row: List<Cell> = [left("Field", field.name), right("Ground", number(field.elevation))]
+    for at, flood in site.floods {
+      level = option.floods[at].field_levels[field_at]
+      mark = if field.is_flooded_at(level) { " flooded" } else { "" }
+      row.push(left(flood.name, "{number(level)}{mark}"))
     }
 
     rows.push(row)
   }
 
-  columns(rows, "lr")
+  table_of(rows)
 }
 
 fn fish_table(site: Site, option: Assessment) -> Text {
-  var rows: List<List<Text>> = [["Low flow", "Least depth", "Top speed", "Drop", "Fish"]]
+  var rows = List<List<Cell>>()
   for low in option.low_flows {
     water = low.passage.profile
     barriers = site.fish.barriers(water, low.inlet_drop).map(barrier => barrier.label)
     rows.push([
-      flow_number(low.passage.flow),
-      number(water.least_depth()),
-      number(water.top_speed()),
-      number(max(water.drop, low.inlet_drop)),
-      if barriers.is_empty() { "pass" } else { barriers.join(", ") },
+      right("Low flow", flow_number(low.passage.flow)),
+      right("Least depth", number(water.least_depth())),
+      right("Top speed", number(water.top_speed())),
+      right("Drop", number(max(water.drop, low.inlet_drop))),
+      left("Fish", if barriers.is_empty() { "pass" } else { barriers.join(", ") }),
     ])
   }
 
-  columns(rows, "rrrr")
+  table_of(rows)
 }
 
 fn gravel_table(site: Site, option: Assessment) -> Text {
-  var rows: List<List<Text>> = [["Flood", "Top speed", "Gravel"]]
+  var rows = List<List<Cell>>()
   for at, gravel in option.gravel {
-    rows.push([site.floods[at].name, number(gravel.speed), gravel_verdict(gravel.washes_out)])
+    rows.push([
+      left("Flood", site.floods[at].name),
+      right("Top speed", number(gravel.speed)),
+      left("Gravel", gravel_verdict(gravel.washes_out)),
+    ])
   }
 
-  columns(rows, "lrl")
+  table_of(rows)
 }
 
 fn gravel_verdict(is_lost: Bool) -> Text {
@@ -242,14 +236,17 @@ pub fn profiles(site: Site, option: Assessment) -> Text {
 }
 
 fn profile_table(passage: Passage) -> Text {
-  var rows: List<List<Text>> = [["From inlet", "Level", "Depth", "Speed"]]
+  var rows = List<List<Cell>>()
   for sample in passage.profile.samples {
-    rows.push(
-      [sample.from_inlet, sample.level, sample.depth, sample.speed].map(value => number(value))
-    )
+    rows.push([
+      right("From inlet", number(sample.from_inlet)),
+      right("Level", number(sample.level)),
+      right("Depth", number(sample.depth)),
+      right("Speed", number(sample.speed)),
+    ])
   }
 
-  columns(rows, "rrrr")
+  table_of(rows)
 }
 
 fn title(site: Site, option: Assessment) -> Text {
@@ -265,12 +262,3 @@ fn number(value: F64, places: Int = 2) -> Text { value.round_to(places).to_fixed
 
 // A low flow in cubic meters can be a few thousandths.
 fn flow_number(flow: F64) -> Text { number(flow, 3) }
-
-// `sides` has an r for each column that's aligned right, and an l for each that isn't.
-fn columns(rows: [List<Text>], sides: Str) -> Text {
-  unicode.format_table(rows, sides.bytes.map(side => if side == 'r' {
-    Align.right
-  } else {
-    Align.left
-  }))
-}
