@@ -1,6 +1,6 @@
 import math { pi }
+import ./beds { Beds }
 import ./fixtures { box_pipe, round_pipe, trench_from }
-import ./gravel { Beds }
 import ./quantities { Elevation }
 
 const gravity = 9.80665

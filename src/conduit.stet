@@ -1,5 +1,6 @@
 // One pipe as it's laid: all that the water in it depends on.
-import ./gravel { Beds, Percent }
+import ./beds { Beds }
+import ./gravel { Percent }
 import ./inlet { Inlet }
 import ./opening { Bore, Fill }
 import ./pipe { Pipe, Trench }

@@ -1,6 +1,7 @@
 import ./barrel { Regime }
+import ./beds { Beds }
 import ./fixtures { box_pipe, round_pipe, trench_from }
-import ./gravel { Beds, Percent }
+import ./gravel { Percent }
 import ./inlet { Inlet }
 import ./pipe { Pipe, Trench }
 import ./quantities { Dimension, Elevation }

@@ -1,6 +1,6 @@
+import ./beds { Beds }
 import ./conduit { Conduit }
 import ./fixtures { Stretch, Terrain, box_pipe, valley }
-import ./gravel { Beds }
 import ./quantities { Elevation, least_flow }
 import ./road { Road }
 import ./section { Section }

@@ -1,7 +1,8 @@
 // The site file: all that the engineer enters. Each value is checked by its type as it's read.
 import json { Json }
+import ./beds { Beds }
 import ./fish
-import ./gravel { Beds, Gravel }
+import ./gravel { Gravel }
 import ./pipe { Pipe, Trench }
 import ./quantities { Coordinate, Distance, Elevation, Flow, Name }
 import ./road { Road }
@@ -48,6 +49,8 @@ Site is Json
 pub data Mistake { message: Text }
 
 pub fn Site.beds(self) -> Beds {
+  claim result.inlet == @stream.upstream[0].bed() and result.outlet == @stream.downstream[0].bed()
+
   Beds { inlet: @stream.upstream[0].bed(), outlet: @stream.downstream[0].bed() }
 }
 
@@ -64,18 +67,19 @@ pub fn Site.is_too_deep(self, pipe: Pipe) -> Bool {
   // No pipe is too deep without a fifth of its rise below the bed, but for a float's rounding.
   spec least = F64(pipe.opening.rise()) / 5.0 - 1e-9
   claim if result {
-    @stream.upstream[0].bed() > F64(@trench.inlet_invert) + least
-      or @stream.downstream[0].bed() > F64(@trench.outlet_invert) + least
+    @beds().inlet > F64(@trench.inlet_invert) + least
+      or @beds().outlet > F64(@trench.outlet_invert) + least
   }
 
   // Nor is one kept that has more.
   spec most = F64(pipe.opening.rise()) / 5.0 + 1e-9
   claim result
-    or (@stream.upstream[0].bed() <= F64(@trench.inlet_invert) + most
-      and @stream.downstream[0].bed() <= F64(@trench.outlet_invert) + most)
+    or (@beds().inlet <= F64(@trench.inlet_invert) + most
+      and @beds().outlet <= F64(@trench.outlet_invert) + most)
 
-  pipe.is_too_deep_at(@trench.inlet_invert, @stream.upstream[0].bed())
-    or pipe.is_too_deep_at(@trench.outlet_invert, @stream.downstream[0].bed())
+  beds = @beds()
+  pipe.is_too_deep_at(@trench.inlet_invert, beds.inlet)
+    or pipe.is_too_deep_at(@trench.outlet_invert, beds.outlet)
 }
 
 // Every field is within the survey, the road is above the stream's bed at both ends of the pipes,
@@ -83,10 +87,11 @@ pub fn Site.is_too_deep(self, pipe: Pipe) -> Bool {
 // weir coefficient suits the units.
 pub spec fn Site.parts_agree(self) -> Bool {
   surveyed = @stream.upstream[@stream.upstream.size - 1].distance
+  beds = @beds()
   every field in @fields { field.distance <= surveyed }
-    and F64(@road.elevation) > @stream.upstream[0].bed()
-    and F64(@road.elevation) > @stream.downstream[0].bed()
-    and (@gravel is none or @beds().differ_by_less_than(@trench.length))
+    and F64(@road.elevation) > beds.inlet
+    and F64(@road.elevation) > beds.outlet
+    and (@gravel is none or beds.differ_by_less_than(@trench.length))
     and (@requires_gravel() or any pipe in @catalog { not @is_too_deep(pipe) })
     and (@units is :us or (@road.weir_coefficient else @units.weir) <= 2.0)
 }
@@ -121,8 +126,10 @@ fn Site.check_parts_agree(self) {
     }
   }
 
+  beds = @beds()
+
   // This is usually a sign that the road and the stream were surveyed from different datums.
-  bed = max(@stream.upstream[0].bed(), @stream.downstream[0].bed())
+  bed = max(beds.inlet, beds.outlet)
   if F64(@road.elevation) <= bed {
     fail Mistake { message: "road.elevation: must be above the stream's bed, at {bed}" }
   }
@@ -132,7 +139,7 @@ fn Site.check_parts_agree(self) {
     fail Mistake { message: "road.weir_coefficient: must be at most 2 in meters" }
   }
 
-  if @gravel is not none and not @beds().differ_by_less_than(@trench.length) {
+  if @gravel is not none and not beds.differ_by_less_than(@trench.length) {
     fail Mistake {
       message: "trench.length: with gravel, the beds at the two ends must differ by less than this",
     }
@@ -145,11 +152,11 @@ fn Site.check_some_pipe_is_high_enough(self) {
   claim succeeds == any pipe in @catalog { not @is_too_deep(pipe) }
 
   if @catalog.any(pipe => not @is_too_deep(pipe)) { return }
-  inlet_bed = @stream.upstream[0].bed()
-  (name, bed) = if @catalog.all(pipe => pipe.is_too_deep_at(@trench.inlet_invert, inlet_bed)) {
-    ("inlet_invert", inlet_bed)
+  beds = @beds()
+  (name, bed) = if @catalog.all(pipe => pipe.is_too_deep_at(@trench.inlet_invert, beds.inlet)) {
+    ("inlet_invert", beds.inlet)
   } else {
-    ("outlet_invert", @stream.downstream[0].bed())
+    ("outlet_invert", beds.outlet)
   }
 
   fail Mistake {
