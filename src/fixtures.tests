@@ -53,7 +53,7 @@ pub fn outline_of(points: Str, banks: (F64, F64)? = none) -> Outline {
   })
 
   text = "\{\"distance\": 0, \"roughness\": 0.03, \"points\": {points}{plain else ""}}"
-  Outline(json.decode_strict<Section>(text))
+  json.decode_strict<Section>(text).outline()
 }
 
 // A channel that's 2 wide and 1 deep, between two level fields that are 50 wide, times `scale`.

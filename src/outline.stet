@@ -1,40 +1,10 @@
 // The line of the ground across the stream, at a surveyed section or between two.
-import ./section { Section }
 
 // Each part runs from left to right, as offsets and elevations, and begins at the point where the
 // one before it ends. Without a flood plain, the banks are the ends.
 pub data Outline { left: Line, channel: Line, right: Line, roughness: F64, plain_roughness: F64 }
 
-type Line = List<(F64, F64)>
-
-pub fn Outline.new(section: Section) -> Outline {
-  var points: Line = section.points.map(point => (F64(point.0), F64(point.1)))
-  var left = 0, right = points.size - 1
-  if section.flood_plain is some(plain) {
-    left = mark_bank(edit points, plain.left_bank)
-    right = mark_bank(edit points, plain.right_bank)
-  }
-
-  Outline {
-    left: points[..=left],
-    channel: points[left..=right],
-    right: points[right..],
-    roughness: section.roughness,
-    plain_roughness: section.flood_plain?.roughness else section.roughness,
-  }
-}
-
-// Returns the position of the point at this offset, and adds one if there's none. Where the ground
-// is upright, the bank is its top.
-fn mark_bank(edit points: Line, offset: F64) -> Int {
-  at = points.partition_point(point => point.0 < offset)
-  if points[at].0 > offset {
-    (from, to) = (points[at - 1], points[at])
-    points.insert(at, (offset, from.1 + (to.1 - from.1) * (offset - from.0) / (to.0 - from.0)))
-  }
-
-  points.find_max_by(point => (point.0 == offset, point.1)) else panic("there are points")
-}
+pub type Line = List<(F64, F64)>
 
 pub fn Outline.points(self) -> List<(F64, F64)> { @left + @channel[1..] + @right[1..] }
 

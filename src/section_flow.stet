@@ -1,8 +1,8 @@
 // One flow in one cross-section: its energy at each depth, and its critical and normal depths.
+import ./ground { Ground }
 import ./outline { Outline }
 import ./profile { Hydraulics }
 import ./roots
-import ./section { Ground }
 import ./units { Units }
 
 pub type SectionFlow {

@@ -10,16 +10,16 @@ const trapezoid = Section {
 
 test "the normal depth satisfies Manning's formula" {
   flow = 5.0 * (5.0 / (3.0 + 2.0 * 5.0.sqrt())).pow(2.0 / 3.0) / 0.03 * 0.002.sqrt()
-  expect SectionFlow(Outline(trapezoid), flow, :si).normal_depth(0.002).is_near(1.0, 1e-8)
+  expect SectionFlow(trapezoid.outline(), flow, :si).normal_depth(0.002).is_near(1.0, 1e-8)
 }
 
 test "the critical depth has a Froude number of 1" {
-  expect SectionFlow(Outline(trapezoid), (9.80665 * 125.0 / 7.0).sqrt(), :si).critical_depth
+  expect SectionFlow(trapezoid.outline(), (9.80665 * 125.0 / 7.0).sqrt(), :si).critical_depth
     .is_near(1.0, 1e-6)
 }
 
 fn valley_flow() -> SectionFlow {
-  SectionFlow(Outline(valley(0.0, 0.0)), each(2.0, 3.5, 4.0, 4.5, 5.0, 6.0, 9.0, 40.0), :si)
+  SectionFlow(valley(0.0, 0.0).outline(), each(2.0, 3.5, 4.0, 4.5, 5.0, 6.0, 9.0, 40.0), :si)
 }
 
 test "of several dips in the energy, the critical depth is at the lowest" {

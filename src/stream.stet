@@ -1,7 +1,6 @@
 // The stream on each side of the road, and the rules for the levels that it sets at the pipes' two
 // ends. Its water is traced in side.stet.
 import json { Json }
-import ./outline { Outline }
 import ./season { Season }
 import ./section { Section }
 import ./side { SectionLevel, Side, Survey }
@@ -46,7 +45,7 @@ pub fn Stream.tailwater(self, flow: F64, units: Units) -> Tailwater {
 pub fn Stream.low_tailwater(self, flow: F64, units: Units) -> Tailwater {
   sections = @trace_to_outlet(:low, flow, units)
   traced = level_at_outlet(sections)
-  water = Season.low.water_on(Outline(@downstream[0]), flow, units)
+  water = Season.low.water_on(@downstream[0].outline(), flow, units)
   bed = water.ground.bottom
   slope = if @downstream.get(1) is some(next) { (bed - next.bed()) / next.distance } else { @slope }
   is_backed_up = slope <= 0.0 or traced > bed + water.critical_depth * critical_margin
@@ -65,7 +64,7 @@ const critical_margin = 1.001
 // From the normal depth at the farthest section, up to the outlet's own section.
 fn Stream.trace_to_outlet(self, season: Season, flow: F64, units: Units) -> List<SectionLevel> {
   surveys = @downstream.reversed()
-    .map(section => Survey { distance: -section.distance, outline: Outline(section) })
+    .map(section => Survey { distance: -section.distance, outline: section.outline() })
 
   side = Side(surveys, season, flow, units)
   farthest = side.stations[0].water
@@ -77,13 +76,13 @@ fn level_at_outlet(sections: [SectionLevel]) -> F64 { sections[sections.size - 1
 // The level of a low flow's critical depth just above the road. If the headwater is lower, the
 // stream falls into it from here.
 pub fn Stream.brink(self, flow: F64, units: Units) -> F64 {
-  water = Season.low.water_on(Outline(@upstream[0]), flow, units)
+  water = Season.low.water_on(@upstream[0].outline(), flow, units)
   water.ground.bottom + water.critical_depth
 }
 
 pub fn Stream.upstream_side(self, flow: F64, units: Units) -> Side {
   surveys =
-    @upstream.map(section => Survey { distance: section.distance, outline: Outline(section) })
+    @upstream.map(section => Survey { distance: section.distance, outline: section.outline() })
 
   Side(surveys, :flood, flow, units)
 }

@@ -1,7 +1,8 @@
 import ./fixtures { Terrain, valley }
+import ./ground { Ground }
 import ./quantities { Coordinate }
 import ./ranges { OneTo9, OneTo30, OneTo50 }
-import ./section { FloodPlain, Ground }
+import ./section { FloodPlain }
 import ./side { Surface, overfull }
 
 // A rectangle whose walls are 3 high.
@@ -103,7 +104,7 @@ test "fish never get a higher tailwater than one that would carry their flow" (
 ) {
   (section, slope) = (terrain.section(), 0.01 / F64(gentleness))
   stream = Stream { ..even_stream(), slope, downstream: [section] }
-  ground = Ground(Outline(section).without_ditches(), :si)
+  ground = Ground(section.outline().without_ditches(), :si)
   for i in 1..=12 {
     depth = F64(i) * 0.11
     carried = ground.wetted(depth).conveyance * slope.sqrt()
