@@ -117,7 +117,8 @@ pub fn Design.new(site: Site) -> Design {
   // A road is only called dry if no water is above it.
   claim every option in result.options { option.keeps_road_dry == spares_road(site, option.floods) }
 
-  // What's recommended for a dry road does all that too, and has no water over the road.
+  // What's recommended for a dry road never blocks fish, floods a field or loses its gravel, and
+  // has no water over the road.
   claim if result.find_for_dry_road() is some(at) {
     meets_needs(site, result.options[at]) and spares_road(site, result.options[at].floods)
   }

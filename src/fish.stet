@@ -1,12 +1,10 @@
 // Whether fish can swim up through a pipe at a low flow.
 import json { Json }
 import ./barrel { Profile }
-import ./quantities { Distance, Flow }
+import ./quantities { Distance, Flow, Speed }
 
-pub data Limits { low_flows: List<Flow>, min_depth: Limit, max_speed: Limit, max_drop: Limit }
+pub data Limits { low_flows: List<Flow>, min_depth: Distance, max_speed: Speed, max_drop: Distance }
   where low_flows.size > 0, "needs at least one of low_flows"
-
-type Limit = Distance
 
 pub Limits is Json
 

@@ -1,12 +1,12 @@
 // The gravel that fills a sunk pipe up to the stream's bed.
 import json { Json }
-import ./quantities { Distance, Roughness }
+import ./quantities { Roughness, Speed }
 
 // If it's `required`, bare pipes aren't tried.
 pub data Gravel {
   percents: Percents,
   roughness: Roughness,
-  max_speed: Distance,
+  max_speed: Speed,
   required: Bool = false,
 }
 

@@ -54,7 +54,7 @@ fn sinkings(site: Site) -> List<Percent?> {
 }
 
 // A percent of a Measure needs two more places.
-type FineMeasure = Decimal(8)
+type PercentOfMeasure = Decimal(8)
 
 // This many of the pipe lie side by side in the trench, with cover above both of their ends.
 pub spec fn fits(site: Site, pipe: Pipe, sunk: Percent?, count: Int) -> Bool {
@@ -68,7 +68,7 @@ pub spec fn fits(site: Site, pipe: Pipe, sunk: Percent?, count: Int) -> Bool {
   height = rise.units + pipe.wall.units + trench.min_cover.units
   highest_invert = site.road.elevation.units - height
   has_cover = if sunk is some(percent) {
-    highest_bed = F64(FineMeasure.units(100 * highest_invert + percent * rise.units))
+    highest_bed = F64(PercentOfMeasure.units(100 * highest_invert + percent * rise.units))
     site.stream.upstream[0].bed() <= highest_bed and site.stream.downstream[0].bed() <= highest_bed
   } else {
     trench.inlet_invert.units <= highest_invert and trench.outlet_invert.units <= highest_invert
@@ -99,7 +99,7 @@ fn is_too_tall(site: Site, pipe: Pipe, sunk: Percent?) -> Bool {
 
   // The limit is exact until it's rounded as the beds were when they were read, so that an exact
   // fit is kept.
-  highest_bed = F64(FineMeasure.units(100 * highest_invert.units + percent * rise.units))
+  highest_bed = F64(PercentOfMeasure.units(100 * highest_invert.units + percent * rise.units))
   beds = site.beds()
   beds.inlet > highest_bed or beds.outlet > highest_bed
 }

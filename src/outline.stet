@@ -1,4 +1,5 @@
 // The line of the ground across the stream, at a surveyed section or between two.
+import ./interpolation { blend }
 
 // Each part runs from left to right, as offsets and elevations, and begins at the point where the
 // one before it ends. Without a flood plain, the banks are the ends.
@@ -63,8 +64,6 @@ pub fn Outline.toward(self, next: Outline, share: F64) -> Outline {
     plain_roughness: blend(@plain_roughness, next.plain_roughness, share),
   }
 }
-
-pub fn blend(from: F64, to: F64, share: F64) -> F64 { from * (1.0 - share) + to * share }
 
 // The channel down to the bed's first lowest point, on to its last, and up to the other bank.
 fn Outline.channel_parts(self) -> [Line; 3] {

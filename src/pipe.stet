@@ -24,7 +24,7 @@ pub Pipe is Json
 pub Trench is Json
 
 // A fifth of a Measure needs one more place.
-type FineMeasure = Decimal(7)
+type FifthOfMeasure = Decimal(7)
 
 // Whether more than a fifth of the rise is below the stream's bed, at an end with this invert.
 pub fn Pipe.is_too_deep_at(self, invert: Elevation, bed: F64) -> Bool {
@@ -34,7 +34,7 @@ pub fn Pipe.is_too_deep_at(self, invert: Elevation, bed: F64) -> Bool {
 
   // The limit is exact until it's rounded as the bed was when it was read, so that exactly a fifth
   // is kept. Subtracting floats would put 100.2 more than 0.6 above 99.6.
-  bed > F64(FineMeasure.units(10 * invert.units + 2 * @opening.rise().units))
+  bed > F64(FifthOfMeasure.units(10 * invert.units + 2 * @opening.rise().units))
 }
 
 // The fall for each unit of length. It's negative if the pipes run uphill.

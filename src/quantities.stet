@@ -5,6 +5,7 @@ pub const least_flow = 1e-6
 
 pub type Coordinate = F64 where -1e7 <= it <= 1e7, "must be from -10000000 to 10000000"
 pub type Distance = F64 where 0.0 <= it <= 1e7, "must be from 0 to 10000000"
+pub type Speed = F64 where 0.0 <= it <= 1e7, "must be from 0 to 10000000"
 pub type Flow = F64 where least_flow <= it <= 1e7, "must be from 0.000001 to 10000000"
 pub type Roughness = F64 where 0.001 <= it <= 1.0, "must be a Manning's n, from 0.001 to 1"
 

@@ -1,5 +1,5 @@
 // The stream from one station to the next, and whether two stations are close enough together.
-import ./outline { blend }
+import ./interpolation { blend }
 import ./profile { Hydraulics, Point, Waterway }
 import ./section_flow { SectionFlow }
 

@@ -1,7 +1,7 @@
 // A flood on its way up. A pipe slows as the tailwater drowns it, so it can be fastest at any flow
 // before the flood's peak.
 import ./crossing { Crossing }
-import ./outline { blend }
+import ./interpolation { blend }
 import ./quantities { Flow }
 import ./stream { Stream }
 import ./units { Units }

@@ -2,7 +2,7 @@
 import ./conditions { Conditions }
 import ./crossing { Crossing }
 import ./gravel { Gravel }
-import ./quantities { Distance }
+import ./quantities { Speed }
 import ./results { FloodResult }
 import ./rules { covers, never_runs_faster, rises_no_faster }
 import ./site { Site }
@@ -18,7 +18,7 @@ pub spec fn has_speeds_of(
   floods: [FloodResult],
 ) -> Bool {
   results.size == site.floods.size and every at, flood in site.floods {
-    every limit: Distance {
+    every limit: Speed {
       (results[at].speed <= limit) == never_runs_faster(site, crossing, floods, flood.flow, limit)
     }
   }
@@ -46,7 +46,7 @@ pub fn gravel_results(
   })
 
   prove every at, flood in site.floods {
-    legs[at].to_flow == flood.flow and every limit: Distance {
+    legs[at].to_flow == flood.flow and every limit: Speed {
       (legs[at].speed <= limit) == rises_no_faster(site, crossing, flood.flow, floods[at], limit)
     }
   }
@@ -61,7 +61,7 @@ pub fn gravel_results(
 data Leg { to_flow: F64, speed: F64 }
 
 fn fastest_up_to(flow: F64, legs: [Leg]) -> F64 {
-  claim every limit: Distance {
+  claim every limit: Speed {
     (result <= limit) == every leg in legs {
       if leg.to_flow <= flow { leg.speed <= limit }
     }
