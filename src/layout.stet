@@ -185,7 +185,12 @@ pub fn layouts_for(site: Site) -> List<Layout> {
   }
 
   var layouts = List<Layout>()
-  for pipe in 0..site.catalog.size { layouts.append(layouts_of(site, pipe)) }
+  for pipe in 0..site.catalog.size {
+    invariant every layout in layouts { layout.pipe < pipe }
+
+    layouts.append(layouts_of(site, pipe))
+  }
+
   layouts
 }
 
@@ -193,6 +198,7 @@ fn layouts_of(site: Site, pipe: Size) -> List<Layout> {
   require pipe < site.catalog.size
 
   claim every layout in result { layout.pipe == pipe and can_be_laid(site, layout) }
+  claim every layout in result { is_sunk_or_mostly_above_bed(site, layout) }
   claim every layout: Layout {
     if layout.pipe == pipe and can_be_laid(site, layout) { result.has(layout) }
   }

@@ -49,7 +49,8 @@ Site is Json
 pub data Mistake { message: Text }
 
 pub fn Site.beds(self) -> Beds {
-  claim result.inlet == @stream.upstream[0].bed() and result.outlet == @stream.downstream[0].bed()
+  claim identical(result.inlet, @stream.upstream[0].bed())
+  claim identical(result.outlet, @stream.downstream[0].bed())
 
   Beds { inlet: @stream.upstream[0].bed(), outlet: @stream.downstream[0].bed() }
 }
