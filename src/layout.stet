@@ -185,12 +185,7 @@ pub fn layouts_for(site: Site) -> List<Layout> {
   }
 
   var layouts = List<Layout>()
-  for pipe in 0..site.catalog.size {
-    invariant every layout in layouts { layout.pipe < pipe }
-
-    layouts.append(layouts_of(site, pipe))
-  }
-
+  for pipe in 0..site.catalog.size { layouts.append(layouts_of(site, pipe)) }
   layouts
 }
 

@@ -97,7 +97,7 @@ pub spec fn spares_road(site: Site, floods: [FloodResult]) -> Bool {
   }
 }
 
-// The positions of the fields that don't stay dry, each once.
+// The positions of the fields that aren't spared, each once.
 pub spec fn flooded_fields(site: Site, floods: [FloodResult]) -> [Int] {
   range_list(0, site.fields.size).filter(field => not is_spared(site, floods, field))
 }
