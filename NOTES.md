@@ -49,7 +49,6 @@ None.
 ### The report
 - If nothing is recommended, the options are still ranked. Gravel is only given as the reason if some
   option spares the fields and passes fish.
-- A recommendation says which floods overtop the road.
 - The `Drop` column has the greater of the two ends' drops. `drop too high` means the outlet's, and
   `inlet drop too high` comes after any other reasons.
 - A pipe that's left out gets one reason: too tall, or else too wide, or else too deep. If that
