@@ -67,7 +67,7 @@ pub fn Bore.wetted(self, depth: F64) -> Wetted {
   (span, height) = (F64(@opening.span()), @height())
   filled = min(depth, height)
   match @opening {
-    :circle(_) if @fill is not none => @wetted_band(depth)
+    :circle(_) if @fill is some(fill) => @wetted_band(fill, depth)
     :circle(_) => {
       angle = 4.0 * (filled / height).sqrt().asin()
       area = height * height / 8.0 * angle_less_its_sine(angle)
@@ -86,16 +86,18 @@ pub fn Bore.wetted(self, depth: F64) -> Wetted {
 
 // The water on the gravel in a circle is a trapezoid, with a bulge beyond each of its sides. Taking
 // the gravel from the circle's wetted area would round a trickle's to nothing.
-fn Bore.wetted_band(self, depth: F64) -> Wetted {
-  (diameter, filled) = (F64(@opening.rise()), min(depth, @height()))
-  (bottom, top) = (@floor_width(), 2.0 * ((@fill_depth() + filled) * (@height() - filled)).sqrt())
+fn Bore.wetted_band(self, fill: Fill, depth: F64) -> Wetted {
+  diameter = F64(@opening.rise())
+  height = diameter - fill.depth
+  filled = min(depth, height)
+  (bottom, top) = (@floor_width(), 2.0 * ((fill.depth + filled) * (height - filled)).sqrt())
   side_squared = filled * filled + ((top - bottom) / 2.0).powi(2)
   angle = 2.0 * (side_squared.sqrt() / diameter).asin()
   trapezoid = filled * (bottom + top) / 2.0
   bulges = diameter * diameter / 4.0 * angle_less_its_sine(angle)
   moment = trapezoid * depth
     - filled * filled * (bottom + 2.0 * top) / 6.0
-    + bulges * (@fill_depth() + depth - diameter / 2.0)
+    + bulges * (fill.depth + depth - diameter / 2.0)
     + side_squared * (top - bottom) / 12.0
   Wetted {
     area: trapezoid + bulges,
